@@ -1,0 +1,1 @@
+// Rewrites VCF rows in one standard form.
