@@ -1,1 +1,3 @@
 // Rewrites VCF rows in one standard form.
+
+import ./src/reference

@@ -1,0 +1,33 @@
+// The reference sequence, which the caller reads from its own files.
+
+import ./letters { find_non_dna }
+
+// The reference's contigs, by name. It has its own copy of their letters, and threads can share it.
+pub type Reference { contigs: Map<Text, List<u8>> }
+
+// Why a contig wasn't added. A position counts from 1.
+pub type ContigProblem = repeated_name(Text) | not_dna(contig: Text, position: Size)
+
+ContigProblem is Shown {
+  fn text(self) -> Text {
+    match self {
+      :repeated_name(name) => "the reference already has a contig named {name}"
+      :not_dna(contig, position) => "position {position} of {contig} isn't a DNA letter"
+    }
+  }
+}
+
+export fn Reference.new() -> Reference { Reference { contigs: Map() } }
+
+// Adds a whole contig, in upper or lower case, with no line breaks.
+export fn Reference.add_contig(edit self, name: Str, letters: [u8]) fails ContigProblem {
+  if @contigs.has(name) { fail :repeated_name(name) }
+  if find_non_dna(letters) is some(at) { fail :not_dna(contig: name, position: at + 1) }
+  @contigs[name] = letters.upper_ascii()
+}
+
+// Returns a contig's letters, in upper case.
+pub fn Reference.contig(self, name: Str) -> [u8]? {
+  letters = try @contigs.get(name)
+  letters[..]
+}

@@ -1,0 +1,60 @@
+// Checks a row's POS and REF against the reference, and rewrites them for one alternative.
+
+import ./letters { is_dna }
+import ./problem { RowProblem }
+import ./variant { Variant, is_standard, standardize }
+
+// POS, which counts from 1, with REF and one ALT.
+pub data Site { position: Int, reference: List<u8>, alternative: List<u8> } where reference.size > 0
+
+pub spec fn agrees(contig: [u8], site: Site) -> Bool {
+  start = site.position - 1
+  0 <= start <= contig.size - site.reference.size
+    and contig[start..start + site.reference.size] == site.reference
+}
+
+spec fn sequence(contig: [u8], site: Site) -> [u8] {
+  start = site.position - 1
+  contig[..start] + site.alternative + contig[start + site.reference.size..]
+}
+
+spec fn variant_of(site: Site) -> Variant {
+  start = site.position - 1
+  Variant { start, end: start + site.reference.size, letters: site.alternative }
+}
+
+// An alternative that isn't spelled out, such as <DEL> or *, has no letters to trim, so it's
+// checked and then left where it is.
+pub fn standard_site(contig: [u8], site: Site) -> Site fails RowProblem {
+  claim succeeds == (agrees(contig, site) and site.alternative != site.reference)
+  claim if succeeds {
+    agrees(contig, result) and sequence(contig, result) == sequence(contig, site)
+  }
+
+  claim if succeeds {
+    if is_dna(site.alternative) { is_standard(contig, variant_of(result)) } else { result == site }
+  }
+
+  if not 1 <= site.position <= contig.size - site.reference.size + 1 {
+    fail :outside_contig(contig_size: contig.size)
+  }
+
+  start = site.position - 1
+  end = start + site.reference.size
+  if contig[start..end] != site.reference {
+    fail :reference_mismatch(
+      in_row: site.reference.utf8_lossy(),
+      in_reference: contig[start..end].utf8_lossy(),
+    )
+  }
+
+  if site.alternative == site.reference { fail :same_as_reference }
+  if not is_dna(site.alternative) { return site }
+
+  standard = standardize(contig, Variant { start, end, letters: site.alternative })
+  Site {
+    position: standard.start + 1,
+    reference: contig[standard.start..standard.end],
+    alternative: standard.letters,
+  }
+}
