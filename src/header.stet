@@ -1,0 +1,147 @@
+// Reads a VCF header: the fields and contigs that it declares, and the birds' names.
+
+// How many values a field has, which its declaration gives as Number.
+pub type Number =
+  | fixed(Size)
+  | per_alternative
+  | per_allele  // The reference's value comes first.
+  | per_genotype
+  | varying
+
+pub type ValueType = integer | float | flag | character | string
+
+pub data Declaration { number: Number, value_type: ValueType }
+
+pub data Header {
+  // The header as it was given, with each line ended by LF.
+  text: Text = "",
+  info_fields: Map<Text, Declaration> = Map(),
+  format_fields: Map<Text, Declaration> = Map(),
+  // The place of each contig in the order that they were declared.
+  contig_ranks: Map<Text, Size> = Map(),
+  // The names on the #CHROM line.
+  columns: List<Text> = [],
+}
+
+// Why a header can't be used. Lines count from 1.
+pub type HeaderProblem =
+  // The first line isn't ##fileformat=VCFv4.x.
+  | not_vcf
+  // The last line isn't #CHROM, followed by VCF's other columns in their order.
+  | bad_columns
+  // A line doesn't start with ##, or declares a field or a contig in a way that can't be read.
+  | bad_line(line: Size)
+  // A field's Number is one that rows can't be split by, such as VCF 4.5's LA.
+  | unsupported_number(line: Size, number: Text)
+  // A field is declared again, with another Number or Type.
+  | conflicting_declaration(line: Size, id: Text)
+
+HeaderProblem is Shown {
+  fn text(self) -> Text {
+    match self {
+      :not_vcf => "the header doesn't start with ##fileformat=VCFv4"
+      :bad_columns => "the header doesn't end with a #CHROM line that has VCF's columns"
+      :bad_line(line) => "line {line} of the header can't be read"
+      :unsupported_number(line, number) => "line {line} has Number={number}, which isn't supported"
+      :conflicting_declaration(line, id) => "line {line} declares {id} again, differently"
+    }
+  }
+}
+
+// Every row has the first eight columns. FORMAT comes before the birds' columns, if there are any.
+const standard_columns: List<Text> = [
+  "#CHROM", "POS", "ID", "REF", "ALT", "QUAL", "FILTER", "INFO", "FORMAT",
+]
+
+pub const format_column = 8
+pub const first_bird_column = 9
+
+pub fn Header.parse(text: Str) -> Header fails HeaderProblem {
+  if not text.starts_with("##fileformat=VCFv4.") { fail :not_vcf }
+
+  lines = text.lines()
+  var header = Header { text: lines.join("\n") + "\n" }
+  header.columns = parse_columns(lines[lines.size - 1]) else fail :bad_columns
+  for index, line in lines[..lines.size - 1] {
+    line_number = index + 1
+    if line.strip_prefix("##INFO=") is some(declaration) {
+      declare(edit header.info_fields, declaration, line_number)
+    } else if line.strip_prefix("##FORMAT=") is some(declaration) {
+      declare(edit header.format_fields, declaration, line_number)
+    } else if line.strip_prefix("##contig=") is some(declaration) {
+      attributes = parse_attributes(declaration) else fail :bad_line(line_number)
+      name = attributes.get("ID") else fail :bad_line(line_number)
+      if not header.contig_ranks.has(name) { header.contig_ranks[name] = header.contig_ranks.size }
+    } else if not line.starts_with("##") {
+      fail :bad_line(line_number)
+    }
+  }
+
+  header
+}
+
+fn parse_columns(line: Str) -> List<Text>? {
+  columns = line.split('\t').map(name => Text(name))
+  leading = columns.first_items(first_bird_column)
+  if leading.size < format_column or leading != standard_columns[..leading.size] { return none }
+  columns
+}
+
+fn declare(edit fields: Map<Text, Declaration>, text: Str, line: Size) fails HeaderProblem {
+  attributes = parse_attributes(text) else fail :bad_line(line)
+  id = attributes.get("ID") else fail :bad_line(line)
+  number = attributes.get("Number") else fail :bad_line(line)
+  type_name = attributes.get("Type") else fail :bad_line(line)
+  declaration = Declaration {
+    number: parse_number(number) else fail :unsupported_number(line, number),
+    value_type: ValueType.from_name(type_name.lower_ascii()) else fail :bad_line(line),
+  }
+
+  if fields.get_or_insert(id, declaration) != declaration {
+    fail :conflicting_declaration(line, id)
+  }
+}
+
+fn parse_number(text: Str) -> Number? {
+  match text {
+    "A" => :per_alternative
+    "R" => :per_allele
+    "G" => :per_genotype
+    // P is one value for each allele in a call, and splitting keeps those in their places.
+    "." | "P" => :varying
+    else => :fixed(try Size.of(try text.to_int()))
+  }
+}
+
+// Reads <ID=DP,Description="Depth, in reads">. Quoted values are returned with their quotes.
+fn parse_attributes(text: Str) -> Map<Text, Text>? {
+  inside = try (try text.trim().strip_prefix("<")).strip_suffix(">")
+  var attributes = Map<Text, Text>()
+  for attribute in try split_outside_quotes(inside) {
+    (key, value) = attribute.cut('=')
+    if value is some(given) { attributes[key.trim()] = given.trim() }
+  }
+
+  attributes
+}
+
+// Splits at commas. Returns none if a quote isn't closed.
+fn split_outside_quotes(text: Str) -> List<Str>? {
+  var parts = List<Str>(), start = 0, is_quoted = false, is_escaped = false
+  for at, byte in text.bytes {
+    if is_escaped {
+      is_escaped = false
+    } else if byte == '\\' {
+      is_escaped = is_quoted
+    } else if byte == '"' {
+      is_quoted = not is_quoted
+    } else if byte == ',' and not is_quoted {
+      parts.push(text[start..at])
+      start = at + 1
+    }
+  }
+
+  if is_quoted { return none }
+  parts.push(text[start..])
+  parts
+}

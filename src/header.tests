@@ -1,0 +1,66 @@
+const columns = "#CHROM\tPOS\tID\tREF\tALT\tQUAL\tFILTER\tINFO"
+
+fn header_with(lines: Str) -> Header { Header.parse("##fileformat=VCFv4.3\n{lines}\n{columns}\n") }
+
+test "INFO and FORMAT have their own declarations" {
+  header =
+    header_with("##INFO=<ID=AD,Number=A,Type=Float>\n##FORMAT=<Type=Integer, ID=AD, Number=R>")
+
+  expect header.info_fields["AD"] == Declaration { number: :per_alternative, value_type: :float }
+  expect header.format_fields["AD"] == Declaration { number: :per_allele, value_type: :integer }
+}
+
+test "a description can't pass for a declaration" {
+  header = header_with(`##INFO=<ID=X,Number=G,Type=String,Description="a \",Number=1,\" > b\\">`)
+  expect header.info_fields["X"].number == :per_genotype
+}
+
+test parse_number {
+  "0"  => some(:fixed(0))
+  "2"  => some(:fixed(2))
+  "."  => some(:varying)
+  "P"  => some(:varying)
+  "-1" => none
+  ""   => none
+}
+
+test "contigs are ranked in the order that they're first declared" {
+  header = header_with("##contig=<ID=Z,length=9>\n##contig=<ID=1A>\n##contig=<ID=Z>")
+  expect header.contig_ranks.keys() == ["Z", "1A"] and header.contig_ranks.values() == [0, 1]
+}
+
+test "the text is kept, apart from its line endings" {
+  header = Header.parse("##fileformat=VCFv4.2\r\n##place=Galápagos\r\n{columns}\tFORMAT\tfortis")
+  expect header.text == "##fileformat=VCFv4.2\n##place=Galápagos\n{columns}\tFORMAT\tfortis\n"
+  expect header.columns[first_bird_column] == "fortis"
+}
+
+test "a field may be declared twice, but only in the same way" {
+  first = "##INFO=<ID=X,Number=A,Type=Float>"
+  expect header_with("{first}\n{first}").info_fields.size == 1
+  expect header_with("{first}\n##INFO=<ID=X,Number=R,Type=Float>") fails :conflicting_declaration(
+    3,
+    "X",
+  )
+}
+
+test "a line that can't be read is named" {
+  line = each(
+    "Z\t1",
+    "##contig=<length=9>",
+    "##INFO=ID=X,Number=1,Type=Float",
+    "##INFO=<ID=X,Type=Float>",
+    "##FORMAT=<ID=X,Number=1,Type=Real>",
+    `##INFO=<ID=X,Number=1,Type=Float,Description="open>`,
+  )
+
+  expect header_with(line) fails :bad_line(2)
+}
+
+expect header_with("##FORMAT=<ID=LAD,Number=LR,Type=Integer>") fails :unsupported_number(2, "LR")
+expect Header.parse(each("", columns, "##fileformat=VCFv3.3\n{columns}")) fails :not_vcf
+
+test "the last line has to name the columns" {
+  last = each("", "#CHROM\tPOS", "{columns}\tfortis", columns.replace("\t", " "))
+  expect Header.parse("##fileformat=VCFv4.3\n{last}") fails :bad_columns
+}
