@@ -1,0 +1,71 @@
+// A bird's call, which is its GT field, such as 0/1, 2|1 or ./. for one that's unknown.
+
+// One of the bird's copies of the contig. The allele is 0 for the reference, or the number of an
+// alternative, or none if it's unknown.
+pub data CalledAllele { separator: Separator, allele: Size? }
+
+// What's written before an allele. VCF 4.4 allows a / or a | even before the first.
+pub table Separator | text: Str {
+  absent            | ""
+  unphased          | "/"
+  phased            | "|"
+}
+
+const separators = ascii_set("/|")
+
+// Returns none if the text isn't a call, or names an alternative that the row doesn't have.
+pub fn parse_call(text: Str, alternatives: Size) -> List<CalledAllele>? {
+  var call = List<CalledAllele>(), rest = text
+  loop {
+    separator: Separator = if rest.starts_with("/") {
+      :unphased
+    } else if rest.starts_with("|") {
+      :phased
+    } else {
+      :absent
+    }
+
+    rest = rest[separator.text.size..]
+    end = rest.find_in(separators) else rest.size
+    if rest[..end] == "." {
+      call.push(CalledAllele { separator, allele: none })
+    } else {
+      number = try rest[..end].to_u64()
+      if number > alternatives { return none }
+      call.push(CalledAllele { separator, allele: Size(number) })
+    }
+
+    rest = rest[end..]
+    if rest.is_empty() { return call }
+  }
+}
+
+// Returns the call for the record that has just this alternative, where it's allele 1. Any other
+// alternative becomes 0.
+pub fn call_for(call: [CalledAllele], alternative: Size) -> List<CalledAllele> {
+  claim result.size == call.size
+  claim every i, after in result {
+    before = call[i]
+    after.separator == before.separator
+      and (after.allele is none) == (before.allele is none)
+      and (after.allele == 1) == (before.allele == alternative)
+      and (after.allele else 0) <= 1
+  }
+
+  call.map(called => CalledAllele {
+    ..called,
+    allele: called.allele.map(allele => if allele == alternative { Size(1) } else { 0 }),
+  })
+}
+
+pub fn write_call(edit out: Text, call: [CalledAllele]) {
+  for called in call {
+    out.add(called.separator.text)
+    if called.allele is some(allele) { out.add_int(allele) } else { out.push('.') }
+  }
+}
+
+// A lone dot says nothing about the bird, not even its ploidy.
+pub fn stated_ploidy(call: [CalledAllele]) -> Size? {
+  if call is [only] and only.allele is none { none } else { call.size }
+}
