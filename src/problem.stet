@@ -6,6 +6,14 @@ pub type RowProblem =
   | outside_contig(contig_size: Size)
   // An alternative has the same letters as REF, so it's no difference and has no leftmost position.
   | same_as_reference
+  // An INFO field is wrong, or one of the named bird's fields is.
+  | bad_field(key: Text, bird: Text?, fault: FieldFault)
+
+pub table FieldFault | description: Str {
+  wrong_count        | "doesn't have as many values as its Number asks for"
+  wrong_type         | "has a value that isn't of its Type"
+  undeclared         | "has several values and no declaration, so it can't be split"
+}
 
 RowProblem is Shown {
   fn text(self) -> Text {
@@ -15,6 +23,8 @@ RowProblem is Shown {
       }
       :outside_contig(contig_size) => "REF is outside its contig, which has {contig_size} letters"
       :same_as_reference => "an alternative is the same as REF"
+      :bad_field(key, none, fault) => "INFO's {key} {fault.description}"
+      :bad_field(key, some(bird), fault) => "{bird}'s {key} {fault.description}"
     }
   }
 }

@@ -1,0 +1,109 @@
+// The values of one INFO or FORMAT field, and which of them go with each alternative.
+
+import ./genotypes { genotype_count, place_of, places_for, ploidy_of }
+import ./header { Declaration, Number, ValueType }
+import ./problem { FieldFault }
+
+// Each value is kept as it was written, so that no number is rounded.
+pub data Values { items: List<Str>, layout: Layout }
+
+// How a field's values line up with a row's alleles.
+pub type Layout = common | per_alternative | per_allele | per_genotype(ploidy: Size)
+
+// The text is none for a flag. `ploidy` is that of the bird's call, if it has one.
+pub fn Values.parse(
+  text: Str?,
+  declaration: Declaration?,
+  alternatives: Size,
+  ploidy: Size?,
+) -> Values fails FieldFault {
+  items = if text is some(given) { given.split(',').list() } else { List<Str>() }
+  declared = declaration else {
+    // Copying a list to every record could hand one alternative's value to another.
+    if items.size > 1 and alternatives > 1 { fail :undeclared }
+    return Values { items, layout: :common }
+  }
+
+  // One dot stands for a whole list that's missing.
+  if text == "." { return Values { items, layout: :common } }
+
+  // A single string is often free text, with commas in it.
+  if declared == Declaration { number: :fixed(1), value_type: :string } and items.size > 0 {
+    return Values { items, layout: :common }
+  }
+
+  layout = layout_of(declared.number, items.size, alternatives, ploidy) else fail :wrong_count
+  if not items.all(item => item == "." or has_type(item, declared.value_type)) { fail :wrong_type }
+  Values { items, layout }
+}
+
+// Returns none if a field with this Number can't have `count` values.
+fn layout_of(number: Number, count: Size, alternatives: Size, ploidy: Size?) -> Layout? {
+  claim if alternatives > 0 and result is some(layout) {
+    match number {
+      :per_alternative => layout is :per_alternative and count == alternatives
+      :per_allele => layout is :per_allele and count == alternatives + 1
+      :per_genotype => layout is :per_genotype(found)
+        and count == genotype_count(alternatives + 1, found)
+        and (ploidy is none or ploidy == found)
+      :fixed(_) | :varying => layout is :common
+    }
+  }
+
+  match number {
+    :fixed(expected) => if count == expected { :common } else { none }
+    :varying => :common
+    // A row whose ALT is a dot has nothing to line its values up with.
+    _ if alternatives == 0 => :common
+    :per_alternative => if count == alternatives { :per_alternative } else { none }
+    :per_allele => if count == alternatives + 1 { :per_allele } else { none }
+    :per_genotype => {
+      found = try ploidy_of(alternatives + 1, count)
+      if ploidy is none or ploidy == found { :per_genotype(found) } else { none }
+    }
+  }
+}
+
+fn has_type(item: Str, value_type: ValueType) -> Bool {
+  match value_type {
+    :integer => item.to_int() is not none
+    :float => item.to_float() is not none or is_special_float(item)
+    :character => item.char_count() == 1
+    :string => true
+    :flag => false
+  }
+}
+
+fn is_special_float(item: Str) -> Bool {
+  word = item.strip_prefix("-") else item.trim_prefix("+")
+  ["nan", "inf", "infinity"].any(name => word.equals_no_case_ascii(name))
+}
+
+// Returns the values for the record that has just this alternative. The first alternative is 1.
+pub fn Values.for_alternative(self, alternative: Size) -> List<Str> {
+  require alternative >= 1
+  claim if @layout is :common { result == @items }
+  claim if @layout is :per_alternative { result == [@items[alternative - 1]] }
+  claim if @layout is :per_allele { result == [@items[0], @items[alternative]] }
+
+  // `place_is_right` shows which genotypes these places hold.
+  claim if @layout is :per_genotype(ploidy) {
+    result.size == ploidy + 1 and every copies in 0..=ploidy {
+      result[copies] == @items[place_of(alternative, ploidy, copies)]
+    }
+  }
+
+  match @layout {
+    :common => @items
+    :per_alternative => [@items[alternative - 1]]
+    :per_allele => [@items[0], @items[alternative]]
+    :per_genotype(ploidy) => places_for(alternative, ploidy).map(place => @items[place])
+  }
+}
+
+pub fn Values.write(self, edit out: Text, alternative: Size) {
+  for index, item in @for_alternative(alternative) {
+    if index > 0 { out.push(',') }
+    out.add(item)
+  }
+}
