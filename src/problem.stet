@@ -6,6 +6,12 @@ pub type RowProblem =
   | outside_contig(contig_size: Size)
   // An alternative has the same letters as REF, so it's no difference and has no leftmost position.
   | same_as_reference
+  // The row doesn't have the same number of columns as the header.
+  | wrong_column_count(expected: Size, found: Size)
+  // POS, REF, ALT or FORMAT can't be read, or a bird has more fields than FORMAT names.
+  | bad_column(name: Text)
+  // The text has more than one line.
+  | line_break
   // An INFO field is wrong, or one of the named bird's fields is.
   | bad_field(key: Text, bird: Text?, fault: FieldFault)
 
@@ -13,6 +19,7 @@ pub table FieldFault | description: Str {
   wrong_count        | "doesn't have as many values as its Number asks for"
   wrong_type         | "has a value that isn't of its Type"
   undeclared         | "has several values and no declaration, so it can't be split"
+  bad_call           | "isn't a call of this row's alleles"
 }
 
 RowProblem is Shown {
@@ -23,6 +30,9 @@ RowProblem is Shown {
       }
       :outside_contig(contig_size) => "REF is outside its contig, which has {contig_size} letters"
       :same_as_reference => "an alternative is the same as REF"
+      :wrong_column_count(expected, found) => "the row has {found} columns, and not {expected}"
+      :bad_column(name) => "the column {name} can't be read"
+      :line_break => "the row has a line break in it"
       :bad_field(key, none, fault) => "INFO's {key} {fault.description}"
       :bad_field(key, some(bird), fault) => "{bird}'s {key} {fault.description}"
     }

@@ -1,0 +1,151 @@
+// Reads one row of a VCF table, and writes the record for each of its alternatives.
+
+import ./calls { CalledAllele, call_for, parse_call, stated_ploidy, write_call }
+import ./header { Declaration, Header, first_bird_column, format_column }
+import ./letters { is_dna }
+import ./problem { RowProblem }
+import ./site { Site }
+import ./values { Values }
+
+pub type Row {
+  pub readonly contig: Str,
+  // One for each alternative, in ALT's order. If ALT is a dot, there's one for that.
+  pub readonly sites: List<Site>,
+  id: Str,
+  quality: Str,
+  filter: Str,
+  info: List<(Str, Values)>,
+  format: Str?,
+  birds: List<List<BirdField>>,
+}
+
+type BirdField = call(List<CalledAllele>) | values(Values)
+
+data FormatField { key: Str, declaration: Declaration? }
+
+pub fn Row.parse(text: Str, header: Header) -> Row fails RowProblem {
+  line = text.trim_suffix("\n").trim_suffix("\r")
+  if line.has('\n') or line.has('\r') { fail :line_break }
+
+  columns = line.split('\t').list()
+  if columns.size != header.columns.size {
+    fail :wrong_column_count(header.columns.size, columns.size)
+  }
+
+  [contig, position, id, reference, alt, quality, filter, info, ..] =
+    columns else panic("a header has at least eight columns")
+
+  sites = parse_sites(position, reference, alt)
+  alternatives = if alt == "." { 0 } else { sites.size }
+  Row {
+    contig,
+    sites,
+    id,
+    quality,
+    filter,
+    info: parse_info(info, header, alternatives),
+    format: columns.get(format_column),
+    birds: parse_birds(columns, header, alternatives),
+  }
+}
+
+fn parse_sites(pos: Str, ref: Str, alt: Str) -> List<Site> fails RowProblem {
+  position = pos.to_int() else fail :bad_column("POS")
+  if not is_dna(ref) { fail :bad_column("REF") }
+
+  var sites = List<Site>()
+  for allele in alt.split(',') {
+    if not (is_dna(allele) or is_symbolic(allele) or alt == ".") { fail :bad_column("ALT") }
+    alternative = if is_dna(allele) { allele.bytes.upper_ascii() } else { copy allele.bytes }
+    sites.push(Site { position, reference: ref.bytes.upper_ascii(), alternative })
+  }
+
+  sites
+}
+
+// An overlapping deletion (*), a named allele (<DEL>) or a breakend (A[Z:5[, A. or .A).
+fn is_symbolic(allele: Str) -> Bool {
+  allele == "*"
+    or (allele.starts_with("<") and allele.ends_with(">"))
+    or allele.count("[") == 2
+    or allele.count("]") == 2
+    or is_dna(allele.strip_prefix(".") else allele.strip_suffix(".") else "")
+}
+
+fn parse_info(text: Str, header: Header, alternatives: Size) -> List<(Str, Values)>
+    fails RowProblem {
+  var info = List<(Str, Values)>()
+  for entry in text.split(';') {
+    (key, value) = entry.cut('=')
+    values = Values.parse(value, header.info_fields.get(key), alternatives, none) catch fault {
+      fail :bad_field(key, none, fault)
+    }
+
+    info.push((key, values))
+  }
+
+  info
+}
+
+fn parse_birds(columns: [Str], header: Header, alternatives: Size) -> List<List<BirdField>>
+    fails RowProblem {
+  keys = (columns.get(format_column) else return []).split(':').list()
+
+  // VCF puts GT first, and a bird's other fields are checked against the ploidy that it shows.
+  if keys[1..].has("GT") { fail :bad_column("FORMAT") }
+  format = keys.map(key => FormatField { key, declaration: header.format_fields.get(key) })
+
+  var birds = List<List<BirdField>>()
+  for column in first_bird_column..columns.size {
+    birds.push(parse_bird(columns[column], header.columns[column], format, alternatives))
+  }
+
+  birds
+}
+
+// A bird may leave out FORMAT's last fields.
+fn parse_bird(text: Str, name: Str, format: [FormatField], alternatives: Size) -> List<BirdField>
+    fails RowProblem {
+  var fields = List<BirdField>(), ploidy: Size? = none
+  for value in text.split(':') {
+    field = format.get(fields.size) else fail :bad_column(name)
+    if field.key == "GT" {
+      call = parse_call(value, alternatives) else fail :bad_field(field.key, name, :bad_call)
+      ploidy = stated_ploidy(call)
+      fields.push(:call(call))
+    } else {
+      values = Values.parse(value, field.declaration, alternatives, ploidy) catch fault {
+        fail :bad_field(field.key, name, fault)
+      }
+
+      fields.push(:values(values))
+    }
+  }
+
+  fields
+}
+
+// Returns the line for one alternative, at its rewritten site. The first alternative is 1.
+pub fn Row.record_for(self, alternative: Size, site: Site) -> Text {
+  var out = "{@contig}\t{site.position}\t{@id}\t"
+  out.add("{site.reference.utf8_lossy()}\t{site.alternative.utf8_lossy()}\t{@quality}\t{@filter}")
+  for index, (key, values) in @info {
+    out.push(if index == 0 { '\t' } else { ';' })
+    out.add(key)
+    if not values.items.is_empty() { out.push('=') }
+    values.write(edit out, alternative)
+  }
+
+  if @format is some(format) { out.add("\t{format}") }
+  for bird in @birds {
+    for index, field in bird {
+      out.push(if index == 0 { '\t' } else { ':' })
+      match field {
+        :call(call) => write_call(edit out, call_for(call, alternative))
+        :values(values) => values.write(edit out, alternative)
+      }
+    }
+  }
+
+  out
+}
