@@ -1,3 +1,88 @@
-// Rewrites VCF rows in one standard form.
+// Rewrites VCF rows in one standard form: a record for each alternative, trimmed, shifted left and
+// sorted. The caller reads and writes the files, and supplies the reference.
 
-import ./src/reference
+import ./src/header { Header, HeaderProblem }
+import ./src/problem { RowProblem }
+import ./src/reference { Reference }
+import ./src/row { Row }
+import ./src/site { Site, agrees, sequence, standard_site }
+
+// Takes the rows of one VCF table, in any order, and holds their records until they're taken.
+pub type Normalizer { header: Header, records: List<Record> = [] }
+
+data Record { contig_rank: Size, contig: Text, site: Site, line: Text }
+
+// Takes all of the table's header, from ##fileformat to the #CHROM line.
+export fn Normalizer.new(header: Str) -> Normalizer fails HeaderProblem {
+  Normalizer { header: Header.parse(header) }
+}
+
+// Returns the header to write before the records. Each of its lines ends with a line feed.
+export fn Normalizer.header_text(self) -> Text { @header.text }
+
+// Adds a record for each of the row's alternatives. If the row has a problem, none is added, and
+// you can carry on with the next row.
+export fn Normalizer.add_row(edit self, line: Str, reference: Reference) fails RowProblem {
+  claim if fails { identical(self, old self) }
+  claim @records[..(old @records).size] == old @records
+
+  row = Row.parse(line, @header)
+  contig = reference.contig(row.contig) else fail :unknown_contig(row.contig)
+  rank = @header.contig_ranks.get(row.contig) else @header.contig_ranks.size
+  @records.append(records_of(row, contig, rank))
+}
+
+fn records_of(row: Row, contig: [u8], contig_rank: Size) -> List<Record> fails RowProblem {
+  claim succeeds
+    == every site in row.sites { agrees(contig, site) and site.alternative != site.reference }
+  claim if succeeds {
+    result.size == row.sites.size and every i, record in result {
+      agrees(contig, record.site)
+        and sequence(contig, record.site) == sequence(contig, row.sites[i])
+    }
+  }
+
+  var records = List<Record>()
+  for index, original in row.sites {
+    site = standard_site(contig, original)
+    records.push(Record {
+      contig_rank,
+      contig: row.contig,
+      site,
+      line: row.record_for(index + 1, site),
+    })
+  }
+
+  records
+}
+
+// Returns the records that have been added since the last call, sorted, as lines with no line feed.
+export fn Normalizer.take_records(edit self) -> List<Text> {
+  claim result == sorted(old @records).map(record => record.line)
+  claim @records.is_empty()
+
+  var lines = List<Text>()
+  for record in take sorted(replace(edit @records, [])) { lines.push(record.line) }
+  lines
+}
+
+// Contigs that the header doesn't declare share the last rank, so their names order them.
+fn sorted(take records: List<Record>) -> List<Record> {
+  claim is_permutation(result, old records)
+  claim every i in 1..result.size {
+    (a, b) = (result[i - 1], result[i])
+    (a.contig_rank, a.contig, a.site.position) <= (b.contig_rank, b.contig, b.site.position)
+  }
+
+  records.sort_by(
+    record => (
+      record.contig_rank,
+      record.contig[..],
+      record.site.position,
+      record.site.reference[..],
+      record.site.alternative[..],
+    )
+  )
+
+  records
+}

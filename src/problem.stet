@@ -4,6 +4,8 @@ pub type RowProblem =
   | reference_mismatch(in_row: Text, in_reference: Text)
   // REF starts before its contig, or ends after it.
   | outside_contig(contig_size: Size)
+  // The reference has no contig with CHROM's name.
+  | unknown_contig(name: Text)
   // An alternative has the same letters as REF, so it's no difference and has no leftmost position.
   | same_as_reference
   // The row doesn't have the same number of columns as the header.
@@ -29,6 +31,7 @@ RowProblem is Shown {
         "REF is {in_row}, but the reference has {in_reference}"
       }
       :outside_contig(contig_size) => "REF is outside its contig, which has {contig_size} letters"
+      :unknown_contig(name) => "the reference has no contig named {name}"
       :same_as_reference => "an alternative is the same as REF"
       :wrong_column_count(expected, found) => "the row has {found} columns, and not {expected}"
       :bad_column(name) => "the column {name} can't be read"

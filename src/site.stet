@@ -13,7 +13,7 @@ pub spec fn agrees(contig: [u8], site: Site) -> Bool {
     and contig[start..start + site.reference.size] == site.reference
 }
 
-spec fn sequence(contig: [u8], site: Site) -> [u8] {
+pub spec fn sequence(contig: [u8], site: Site) -> [u8] {
   start = site.position - 1
   contig[..start] + site.alternative + contig[start + site.reference.size..]
 }

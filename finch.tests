@@ -1,0 +1,59 @@
+const sites_header = """
+  ##fileformat=VCFv4.3
+  ##contig=<ID=Z>
+  ##contig=<ID=1A>
+  ##INFO=<ID=AC,Number=A,Type=Integer>
+  #CHROM\tPOS\tID\tREF\tALT\tQUAL\tFILTER\tINFO
+
+  """
+
+fn genome() -> Reference {
+  var reference = Reference.new()
+  for name in ["Un2", "Un1", "1A", "Z"] { reference.add_contig(name, "GGGCacacAGGG") }
+  reference
+}
+
+// These helpers take and return spaces in place of tabs.
+fn Normalizer.add(edit self, row: Str) { @add_row(row.replace(" ", "\t"), genome()) }
+
+fn Normalizer.taken(edit self) -> List<Text> {
+  @take_records().map(line => line.replace("\t", " "))
+}
+
+fn normalized(rows: List<Text>) -> List<Text> {
+  var normalizer = Normalizer.new(sites_header)
+  for row in rows { normalizer.add(row) }
+  normalizer.taken()
+}
+
+expect Normalizer.new(sites_header).header_text() == sites_header
+expect normalized([]).is_empty()
+
+test "each alternative moves by itself, past other rows, and its values go with it" {
+  expect normalized(["Z 5 a A T . . AC=1", "Z 7 b ACA ATA,A,ACACA . . AC=2,3,4"])
+    == ["Z 3 b G GCA . . AC=4", "Z 3 b GCA G . . AC=3", "Z 5 a A T . . AC=1", "Z 8 b C T . . AC=2"]
+}
+
+test "contigs come in the header's order, and then by name" {
+  rows: List<Text> = [
+    "Z 2 . G T . . .", "Z 10 . G T . . .", "1A 1 . G T . . .", "Un1 2 . G T . . .",
+    "Un2 1 . G T . . .",
+  ]
+  expect normalized(rows.reversed()) == rows
+}
+
+test "rows that turn out to be the same variant are both kept, in their order" {
+  expect normalized(["Z 7 b ACA A . . .", "Z 4 a CAC C . . ."])
+    == ["Z 3 b GCA G . . .", "Z 3 a GCA G . . ."]
+}
+
+test "a row that's reported adds nothing, and the rows around it are kept" {
+  var normalizer = Normalizer.new(sites_header)
+  normalizer.add("Z 1 . G T . . .")
+  expect normalizer.add("Z 4 . T C . . .") fails :reference_mismatch("T", "C")
+  expect normalizer.add("W 4 . C T . . .") fails :unknown_contig("W")
+  expect normalizer.add("Z 4 . C T,c . . .") fails :same_as_reference
+  normalizer.add("Z 2 . G T . . .")
+  expect normalizer.taken() == ["Z 1 . G T . . .", "Z 2 . G T . . ."]
+  expect normalizer.taken().is_empty()
+}
