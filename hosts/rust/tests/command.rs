@@ -1,0 +1,44 @@
+//! Runs the caller on the files in sample/.
+use std::{fs, process::Command};
+
+const ROOT: &str = concat!(env!("CARGO_MANIFEST_DIR"), "/../..");
+
+/// Returns the exit code, the output and the reports.
+fn run(args: &[&str]) -> (i32, String, String) {
+    let mut command = Command::new(env!("CARGO_BIN_EXE_finch-norm"));
+    let output = command.current_dir(ROOT).args(args).output().unwrap();
+    (
+        output.status.code().unwrap(),
+        String::from_utf8(output.stdout).unwrap(),
+        String::from_utf8(output.stderr).unwrap(),
+    )
+}
+
+fn normalized() -> String {
+    fs::read_to_string(format!("{ROOT}/sample/normalized.vcf")).unwrap()
+}
+
+#[test]
+fn the_sample_is_rewritten_and_its_wrong_row_is_reported() {
+    let report = "sample/calls.vcf:11: REF is G, but the reference has T\n";
+    let outcome = run(&["sample/reference.fa", "sample/calls.vcf"]);
+    assert_eq!(outcome, (1, normalized(), report.into()));
+}
+
+#[test]
+fn a_table_in_standard_form_is_unchanged() {
+    let outcome = run(&["sample/reference.fa", "sample/normalized.vcf"]);
+    assert_eq!(outcome, (0, normalized(), String::new()));
+}
+
+#[test]
+fn a_file_of_the_wrong_kind_stops_the_job() {
+    let report = "finch-norm: sample/calls.vcf: it doesn't start with >\n";
+    let outcome = run(&["sample/calls.vcf", "sample/calls.vcf"]);
+    assert_eq!(outcome, (2, String::new(), report.into()));
+
+    let report =
+        "finch-norm: sample/reference.fa: the header doesn't start with ##fileformat=VCFv4\n";
+    let outcome = run(&["sample/reference.fa", "sample/reference.fa"]);
+    assert_eq!(outcome, (2, String::new(), report.into()));
+}
