@@ -57,3 +57,10 @@ test "a row that's reported adds nothing, and the rows around it are kept" {
   expect normalizer.taken() == ["Z 1 . G T . . .", "Z 2 . G T . . ."]
   expect normalizer.taken().is_empty()
 }
+
+test "END moves with a variant that's spelled out, and stays with one that isn't" {
+  expect normalized(["Z 7 . ACA A,ATA,<DEL> . . END=9"])
+    == ["Z 3 . GCA G . . END=5", "Z 7 . ACA <DEL> . . END=9", "Z 8 . C T . . END=8"]
+  expect normalized(["Z 7 . ACA A . . END=."]) == ["Z 3 . GCA G . . END=."]
+  expect normalized(["Z 2 . G . . . END=11"]) == ["Z 2 . G . . . END=11"]
+}

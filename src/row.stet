@@ -133,7 +133,12 @@ pub fn Row.record_for(self, alternative: Size, site: Site) -> Text {
     out.push(if index == 0 { '\t' } else { ';' })
     out.add(key)
     if not values.items.is_empty() { out.push('=') }
-    values.write(edit out, alternative)
+    if key == "END" and values.items is [end] and end != "." and is_dna(site.alternative) {
+      // Indexes take END for REF's last position, so it has to move with the site.
+      out.add_int(site.position + site.reference.size - 1)
+    } else {
+      values.write(edit out, alternative)
+    }
   }
 
   if @format is some(format) { out.add("\t{format}") }
