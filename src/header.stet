@@ -77,7 +77,22 @@ pub fn Header.parse(text: Str) -> Header fails HeaderProblem {
     }
   }
 
+  assume_number(edit header.info_fields, ["AC", "AF"], :per_alternative)
+  assume_number(edit header.info_fields, ["AD", "ADF", "ADR"], :per_allele)
+  assume_number(edit header.format_fields, ["EC"], :per_alternative)
+  assume_number(edit header.format_fields, ["AD", "ADF", "ADR"], :per_allele)
+  assume_number(edit header.format_fields, ["GL", "GP", "PL", "PP"], :per_genotype)
   header
+}
+
+// Gives fields that VCF reserves their standard Number, where the header leaves it open. Files from
+// before VCF 4.2 had no R, and say Number=. for AD. Copying that to every record would give the
+// first alternative's reads to the others.
+fn assume_number(edit fields: Map<Text, Declaration>, keys: [Str], number: Number) {
+  for key in keys {
+    edit declaration = fields.get_or_insert(key, Declaration { number, value_type: :string })
+    if declaration.number is :varying { declaration.number = number }
+  }
 }
 
 fn parse_columns(line: Str) -> List<Text>? {

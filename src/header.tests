@@ -37,7 +37,7 @@ test "the text is kept, apart from its line endings" {
 
 test "a field may be declared twice, but only in the same way" {
   first = "##INFO=<ID=X,Number=A,Type=Float>"
-  expect header_with("{first}\n{first}").info_fields.size == 1
+  expect header_with("{first}\n{first}").info_fields == header_with(first).info_fields
   expect header_with("{first}\n##INFO=<ID=X,Number=R,Type=Float>") fails :conflicting_declaration(
     3,
     "X",
@@ -63,4 +63,12 @@ expect Header.parse(each("", columns, "##fileformat=VCFv3.3\n{columns}")) fails 
 test "the last line has to name the columns" {
   last = each("", "#CHROM\tPOS", "{columns}\tfortis", columns.replace("\t", " "))
   expect Header.parse("##fileformat=VCFv4.3\n{last}") fails :bad_columns
+}
+
+test "a reserved field has its standard Number, unless the header gives another" {
+  header = header_with("##FORMAT=<ID=AD,Number=.,Type=Integer>\n##INFO=<ID=AF,Number=1,Type=Float>")
+  expect header.format_fields["AD"] == Declaration { number: :per_allele, value_type: :integer }
+  expect header.format_fields["PL"].number == :per_genotype
+  expect header.info_fields["AC"].number == :per_alternative
+  expect header.info_fields["AF"].number == :fixed(1)
 }
