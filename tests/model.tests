@@ -1,0 +1,138 @@
+// Compares whole tables with a slow model, which finds the standard form by trying every variant,
+// and a genotype's value by listing every genotype. It calls nothing of the library's.
+
+import random
+import ../finch { Normalizer }
+import ../src/reference { Reference }
+
+const header_text = """
+  ##fileformat=VCFv4.3
+  ##INFO=<ID=PA,Number=A,Type=String>
+  ##INFO=<ID=PR,Number=R,Type=String>
+  ##FORMAT=<ID=PA,Number=A,Type=String>
+  ##FORMAT=<ID=PR,Number=R,Type=String>
+  ##FORMAT=<ID=PG,Number=G,Type=String>
+  #CHROM\tPOS\tID\tREF\tALT\tQUAL\tFILTER\tINFO\tFORMAT\tb0\tb1\tb2
+  """
+
+// The first allele is REF. Each label stands for one allele's values, wherever the allele goes.
+data ModelRow {
+  id: Int,
+  position: Int,
+  alleles: List<Text>,
+  labels: List<Text>,
+  calls: List<List<Int?>>,
+}
+
+// With just two letters, repeats are common.
+fn draw_letters(edit rng: random.Rng, size: Int) -> Text {
+  var letters = ""
+  for _ in 0..size {
+    letters.add(if rng.below(2) == 0 { "A" } else { "C" })
+  }
+
+  letters
+}
+
+fn draw_row(edit rng: random.Rng, id: Int, contig: Str) -> ModelRow {
+  start = rng.below(contig.size)
+  size = 1 + rng.below(min(4, contig.size - start))
+  var alleles: List<Text> = [contig[start..start + size]]
+  if rng.below(8) == 0 { alleles[0] = draw_letters(edit rng, size) }
+
+  wanted = 2 + rng.below(4)
+  while alleles.size < wanted {
+    length = 1 + rng.below(4)
+    alleles.push_unique(draw_letters(edit rng, length))
+  }
+
+  var calls = List<List<Int?>>()
+  for _ in 0..3 {
+    var call = List<Int?>()
+    for _ in 0..=rng.below(4) {
+      call.push(if rng.below(5) == 0 { none } else { rng.below(wanted) })
+    }
+
+    calls.push(call)
+  }
+
+  ModelRow {
+    id,
+    position: start + 1,
+    alleles,
+    labels: alleles.map(allele => "{id}{allele}"),
+    calls,
+  }
+}
+
+// The ordering that the VCF specification gives.
+fn genotypes(labels: [Text], ploidy: Int) -> List<Text> {
+  if ploidy == 0 { return [""] }
+  var all = List<Text>()
+  for last, label in labels {
+    for rest in genotypes(labels[..last + 1], ploidy - 1) { all.push("{rest}_{label}") }
+  }
+
+  all
+}
+
+fn tagged(owner: Str, labels: [Text]) -> Text { labels.map(label => "{owner}{label}").join(",") }
+
+fn line_of(row: ModelRow) -> Text {
+  var line = "Z\t{row.position}\t{row.id}\t{row.alleles[0]}\t{row.alleles[1..].join(",")}\t.\t.\t"
+  line.add("PA={tagged("a", row.labels[1..])};PR={tagged("r", row.labels)}\tGT:PA:PR:PG")
+  for bird, call in row.calls {
+    gt = call.map(allele => if allele is some(n) { "{n}" } else { Text(".") }).join("|")
+    line.add("\t{gt}:{tagged("a{bird}", row.labels[1..])}:{tagged("r{bird}", row.labels)}")
+    line.add(":{tagged("g{bird}", genotypes(row.labels, call.size))}")
+  }
+
+  line
+}
+
+// Tries the shortest REF first, and then the leftmost.
+fn shortest_variant(contig: Str, changed: Str) -> (Int, List<Text>) {
+  for size in max(1, contig.size - changed.size + 1)..=contig.size {
+    for start in 0..=contig.size - size {
+      alt = changed[start..start + size + changed.size - contig.size]
+      if "{contig[..start]}{alt}{contig[start + size..]}" == changed {
+        return (start + 1, [contig[start..start + size], alt])
+      }
+    }
+  }
+
+  panic("replacing the whole contig always works")
+}
+
+fn record_of(row: ModelRow, kept: Int, contig: Str) -> ModelRow {
+  start = row.position - 1
+  changed = "{contig[..start]}{row.alleles[kept]}{contig[start + row.alleles[0].size..]}"
+  (position, alleles) = shortest_variant(contig, changed)
+  calls = row.calls.map(call => call.map(allele => allele.map(n => Int(n == kept))))
+  ModelRow { id: row.id, position, alleles, labels: [row.labels[0], row.labels[kept]], calls }
+}
+
+test "a table comes out as the model says, and then doesn't change again" (seed: u32) {
+  var rng = random.new(seed)
+  size = 1 + rng.below(14)
+  contig = draw_letters(edit rng, size)
+  var genome = Reference.new(), normalizer = Normalizer.new(header_text), model = List<ModelRow>()
+  genome.add_contig("Z", contig)
+
+  for id in 0..8 {
+    row = draw_row(edit rng, id, contig)
+    if contig[row.position - 1..].starts_with(row.alleles[0]) {
+      normalizer.add_row(line_of(row), genome)
+      for kept in 1..row.alleles.size { model.push(record_of(row, kept, contig)) }
+    } else {
+      expect normalizer.add_row(line_of(row), genome) fails :reference_mismatch(_, _)
+    }
+  }
+
+  model.sort_by(row => (row.position, row.alleles[0][..], row.alleles[1][..]))
+  records = normalizer.take_records()
+  expect records == model.map(line_of)
+
+  for record in records { normalizer.add_row(record, genome) }
+  expect normalizer.take_records() == records
+}
