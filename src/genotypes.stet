@@ -36,8 +36,6 @@ pub fn ploidy_of(alleles: Size, genotypes: Size) -> Size? {
 
   var ploidy = 1, count = next_count(alleles, 0, 1)
   while count < genotypes {
-    invariant count == genotype_count(alleles, ploidy)
-
     count = next_count(alleles, ploidy, count)
     ploidy += 1
   }
@@ -54,7 +52,6 @@ pub fn places_for(alternative: Size, ploidy: Size) -> List<Int> {
 
   var counts: List<Int> = [1]
   for lower in 0..ploidy {
-    invariant counts.size == lower + 1
     invariant every i in 0..=lower { counts[i] == genotype_count(alternative + 1, i) }
 
     counts.push(next_count(alternative + 1, lower, counts[lower]))

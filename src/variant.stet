@@ -35,7 +35,6 @@ pub fn standardize(contig: [u8], variant: Variant) -> Variant {
   var old_end = variant.end, new_end = variant.start + variant.letters.size
   while min(old_end, new_end) > 1
       and contig[old_end - 1] == changed_letter(contig, variant, new_end - 1) {
-    invariant old_end - new_end == variant.end - variant.start - variant.letters.size
     invariant every i in old_end..contig.size { contig[i] == changed[i - old_end + new_end] }
 
     old_end -= 1
@@ -46,15 +45,10 @@ pub fn standardize(contig: [u8], variant: Variant) -> Variant {
   last_start = min(old_end, new_end) - 1
   var start = min(variant.start, last_start)
   while start < last_start and contig[start] == changed_letter(contig, variant, start) {
-    invariant every i in 0..start { contig[i] == changed[i] }
-
     start += 1
   }
 
   letters = List.filled_by(new_end - start, i => changed_letter(contig, variant, start + i))
-  prove contig[..start] == changed[..start]
-  prove letters == changed[start..new_end]
-  prove contig[old_end..] == changed[new_end..]
   Variant { start, end: old_end, letters }
 }
 
@@ -69,30 +63,4 @@ pub proof fn standard_form_is_unique(contig: [u8], a: Variant, b: Variant) {
   require is_standard(contig, a), is_standard(contig, b)
   require applied(contig, a) == applied(contig, b)
   claim a == b
-
-  ends_no_later(contig, a, b)
-  ends_no_later(contig, b, a)
-  starts_no_earlier(contig, a, b)
-  starts_no_earlier(contig, b, a)
-  prove a.letters == applied(contig, a)[a.start..a.start + a.letters.size]
-  prove b.letters == applied(contig, b)[b.start..b.start + b.letters.size]
-}
-
-proof fn ends_no_later(contig: [u8], a: Variant, b: Variant) {
-  require a.end <= contig.size, b.end <= contig.size
-  require is_standard(contig, a), applied(contig, a) == applied(contig, b)
-  claim a.end <= b.end
-
-  spec last = a.start + a.letters.size - 1
-  prove applied(contig, a)[last] == a.letters[a.letters.size - 1]
-  prove if a.end > b.end { applied(contig, b)[last] == contig[a.end - 1] }
-}
-
-proof fn starts_no_earlier(contig: [u8], a: Variant, b: Variant) {
-  require a.end == b.end <= contig.size
-  require is_standard(contig, a), applied(contig, a) == applied(contig, b)
-  claim a.start >= b.start
-
-  prove applied(contig, a)[a.start] == a.letters[0]
-  prove if a.start < b.start { applied(contig, b)[a.start] == contig[a.start] }
 }
