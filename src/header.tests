@@ -48,6 +48,9 @@ test "a line that can't be read is named" {
   line = each(
     "Z\t1",
     "##contig=<length=9>",
+    "##contig=Z",
+    "##INFO=<Number=1,Type=Float>",
+    "##INFO=<ID=X,Number=1>",
     "##INFO=ID=X,Number=1,Type=Float",
     "##INFO=<ID=X,Type=Float>",
     "##FORMAT=<ID=X,Number=1,Type=Real>",
