@@ -18,3 +18,32 @@
 5. A row that disagrees with the reference is reported, and is never corrected.
 6. No row is lost silently. It gives one record for each alternative, or it's reported and gives none.
 7. Records come out sorted.
+
+## Other rules
+Sites
+- Letters are A, C, G, T, N and IUPAC's other codes. They're read in either case and written in upper
+  case. Each matches only itself, so a REF of N disagrees with a reference that has A.
+- `*`, `<DEL>` and the like, breakends and an ALT of `.` keep their POS and REF, which are still checked.
+- A row is reported if an alternative equals REF, or if REF isn't inside its contig, as at POS 0.
+- An insertion or a deletion keeps the letter before it, or at the start of a contig the one after.
+- A change of several letters stays one variant, and isn't broken into single ones.
+- INFO's END, if it has a value, becomes the last position of REF when the alternative is spelled out.
+
+Fields
+- Values are picked and never recalculated, so AF isn't rescaled and PL's smallest needn't be 0.
+- ID, QUAL, FILTER, and fields whose Number is fixed, `.` or P are copied to each record.
+- If AC, AF, AD, ADF, ADR, EC, GL, GP, PL or PP is undeclared or has `Number=.`, it's given the Number
+  that VCF reserves for it.
+- Any other undeclared field is copied, unless it's a list in a row with several alternatives. That
+  row is reported.
+- A row is reported if a declared field has the wrong type or number of values. A lone `.` fits any
+  field, one String may have commas, and A, R and G aren't counted when ALT is `.`.
+- GT, if it's there, has to be first in FORMAT. A bird's Number=G values have to fit the ploidy of its
+  call. With no call, or a lone `.`, their count gives the ploidy.
+
+Header and order
+- The header is written as it came, with LF line endings. A contig's declared length isn't checked.
+- A header is refused if it isn't VCF 4, has a declaration that can't be read, declares a field in two
+  ways, or uses VCF 4.5's Numbers LA, LR, LG or M.
+- Contigs come in the header's order, and then undeclared ones by name. Within one, records are sorted
+  by POS, REF and ALT, and then keep the order that they came in. Duplicates are kept, and not merged.
