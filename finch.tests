@@ -64,3 +64,20 @@ test "END moves with a variant that's spelled out, and stays with one that isn't
   expect normalized(["Z 7 . ACA A . . END=."]) == ["Z 3 . GCA G . . END=."]
   expect normalized(["Z 2 . G . . . END=11"]) == ["Z 2 . G . . . END=11"]
 }
+
+test "each of a repeat's many alternatives gets its own calls and counts" {
+  count = each(6, 12, 120)
+  numbers = List.filled_by(count, i => "{i + 1}").join(",")
+  insertions = List.filled_by(count, i => "G" + "CA".repeat(i + 1)).join(",")
+  columns = "#CHROM\tPOS\tID\tREF\tALT\tQUAL\tFILTER\tINFO\tFORMAT\tcock\then"
+  var normalizer = Normalizer.new("##fileformat=VCFv4.3\n{columns}")
+  normalizer.add(
+    "Z 3 . G {insertions} . . AC={numbers} GT:AD:PL {count - 2}|{count}:0,{numbers} .:.:0,{numbers}"
+  )
+
+  expect normalizer.taken() == List.filled_by(count, i => {
+    n = i + 1
+    cock = "{Int(n == count - 2)}|{Int(n == count)}:0,{n}"
+    "Z 3 . G G{"CA".repeat(n)} . . AC={n} GT:AD:PL {cock} .:.:0,{n}"
+  })
+}

@@ -40,7 +40,8 @@ fn draw_row(edit rng: random.Rng, id: Int, contig: Str) -> ModelRow {
   var alleles: List<Text> = [contig[start..start + size]]
   if rng.below(8) == 0 { alleles[0] = draw_letters(edit rng, size) }
 
-  wanted = 2 + rng.below(4)
+  // Rows in repeats have many alternatives, and from the tenth on a call has two digits.
+  wanted = 2 + rng.below(if id == 0 { 13 } else { 4 })
   while alleles.size < wanted {
     length = 1 + rng.below(4)
     alleles.push_unique(draw_letters(edit rng, length))
