@@ -32,8 +32,8 @@ Sites
 Fields
 - Values are picked and never recalculated, so AF isn't rescaled and PL's smallest needn't be 0.
 - ID, QUAL, FILTER, and fields whose Number is fixed, `.` or P are copied to each record.
-- If AC, AF, AD, ADF, ADR, EC, GL, GP, PL or PP is undeclared or has `Number=.`, it's given the Number
-  that VCF reserves for it.
+- If INFO's AC, AF, AD, ADF or ADR, or FORMAT's EC, AD, ADF, ADR, GL, GP, PL or PP, is undeclared or
+  has `Number=.`, it's given the Number that VCF reserves for it.
 - Any other undeclared field is copied, unless it's a list in a row with several alternatives. That
   row is reported.
 - A row is reported if a declared field has the wrong type or number of values. A lone `.` fits any

@@ -81,3 +81,48 @@ test "each of a repeat's many alternatives gets its own calls and counts" {
     "Z 3 . G G{"CA".repeat(n)} . . AC={n} GT:AD:PL {cock} .:.:0,{n}"
   })
 }
+
+// Splits one field of a row that has two alternatives, and returns its values in each record. The
+// header gives the field this Number, or doesn't declare it.
+fn split_field(column: Str, key: Str, number: Str?, values: Str) -> List<Text> {
+  var header = "##fileformat=VCFv4.3\n"
+  if number is some(given) {
+    header.add("##{column}=<ID={key},Number={given},Type=Integer>\n")
+  }
+
+  header.add("#CHROM\tPOS\tID\tREF\tALT\tQUAL\tFILTER\tINFO\tFORMAT\then")
+
+  var normalizer = Normalizer.new(header)
+  is_info = column == "INFO"
+  fields = if is_info { "{key}={values} GT 1/2" } else { ". GT:{key} 1/2:{values}" }
+  normalizer.add("Z 1 . G A,T . . {fields}")
+  normalizer.taken().map(line => {
+    columns = line.split(' ').list()
+    field = if is_info { columns[7].cut('=') } else { columns[9].cut(':') }
+    Text(field.1 else "")
+  })
+}
+
+test "every reserved field is split when the header leaves its Number open" {
+  number: Str? = each(none, ".")
+  for key in ["AC", "AF"] { expect split_field("INFO", key, number, "1,2") == ["1", "2"] }
+  expect split_field("FORMAT", "EC", number, "1,2") == ["1", "2"]
+  for key in ["AD", "ADF", "ADR"] {
+    expect split_field("INFO", key, number, "9,1,2") == ["9,1", "9,2"]
+    expect split_field("FORMAT", key, number, "9,1,2") == ["9,1", "9,2"]
+  }
+
+  for key in ["GL", "GP", "PL", "PP"] {
+    expect split_field("FORMAT", key, number, "0,1,11,2,12,22") == ["0,1,11", "0,2,22"]
+  }
+}
+
+test "a field is only reserved in the column that VCF gives it" {
+  (column, key) = each(("INFO", "EC"), ("INFO", "PL"), ("FORMAT", "AC"), ("FORMAT", "AF"))
+  expect split_field(column, key, ".", "1,2") == ["1,2", "1,2"]
+  expect split_field(column, key, none, "1,2") fails :bad_field(_, _, :undeclared)
+}
+
+test "a Number that's fixed or P is copied, even for a reserved field" {
+  expect split_field("FORMAT", each("EC", "AD", "XY"), each("2", "P"), "1,2") == ["1,2", "1,2"]
+}

@@ -6,6 +6,7 @@ pub type Number =
   | per_alternative
   | per_allele  // The reference's value comes first.
   | per_genotype
+  | per_called_allele  // Splitting keeps a call's alleles in their places, so these are copied.
   | varying
 
 pub type ValueType = integer | float | flag | character | string
@@ -122,8 +123,8 @@ fn parse_number(text: Str) -> Number? {
     "A" => :per_alternative
     "R" => :per_allele
     "G" => :per_genotype
-    // P is one value for each allele in a call, and splitting keeps those in their places.
-    "." | "P" => :varying
+    "P" => :per_called_allele
+    "." => :varying
     else => :fixed(try Size.of(try text.to_int()))
   }
 }

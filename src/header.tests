@@ -19,7 +19,7 @@ test parse_number {
   "0"  => some(:fixed(0))
   "2"  => some(:fixed(2))
   "."  => some(:varying)
-  "P"  => some(:varying)
+  "P"  => some(:per_called_allele)
   "-1" => none
   ""   => none
 }

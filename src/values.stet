@@ -46,13 +46,13 @@ fn layout_of(number: Number, count: Size, alternatives: Size, ploidy: Size?) -> 
       :per_genotype => layout is :per_genotype(found)
         and count == genotype_count(alternatives + 1, found)
         and (ploidy is none or ploidy == found)
-      :fixed(_) | :varying => layout is :common
+      :fixed(_) | :per_called_allele | :varying => layout is :common
     }
   }
 
   match number {
     :fixed(expected) => if count == expected { :common } else { none }
-    :varying => :common
+    :per_called_allele | :varying => :common
     // A row whose ALT is a dot has nothing to line its values up with.
     _ if alternatives == 0 => :common
     :per_alternative => if count == alternatives { :per_alternative } else { none }
