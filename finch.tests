@@ -65,6 +65,17 @@ test "END moves with a variant that's spelled out, and stays with one that isn't
   expect normalized(["Z 2 . G . . . END=11"]) == ["Z 2 . G . . . END=11"]
 }
 
+test "an ambiguity code is read in either case, and matches only itself" {
+  code = each("N", "R", "Y", "S", "W", "K", "M", "B", "D", "H", "V")
+  written = each(Text(code), code.lower_ascii())
+  var reference = Reference.new(), normalizer = Normalizer.new(sites_header)
+  reference.add_contig("Z", "A{code.lower_ascii()}")
+  normalizer.add_row("Z\t2\t.\t{written}\tA\t.\t.\t.", reference)
+  normalizer.add_row("Z\t1\t.\tA\t{written}\t.\t.\t.", reference)
+  expect normalizer.taken() == ["Z 1 . A {code} . . .", "Z 2 . {code} A . . ."]
+  expect normalizer.add("Z 5 . {written} C . . .") fails :reference_mismatch(_, "A")
+}
+
 test "each of a repeat's many alternatives gets its own calls and counts" {
   count = each(6, 12, 120)
   numbers = List.filled_by(count, i => "{i + 1}").join(",")
