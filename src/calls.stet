@@ -1,5 +1,7 @@
 // A bird's call, which is its GT field, such as 0/1, 2|1 or ./. for one that's unknown.
 
+import ./rules/calls as rules
+
 // One of the bird's copies of the contig. The allele is 0 for the reference, or the number of an
 // alternative, or none if it's unknown.
 pub data CalledAllele { separator: Separator, allele: Size? }
@@ -15,8 +17,23 @@ const separators = ascii_set("/|")
 
 // Returns none if the text isn't a call, or names an alternative that the row doesn't have.
 pub fn parse_call(text: Str, alternatives: Size) -> List<CalledAllele>? {
+  claim (result is not none) == rules.is_call(text, alternatives)
+  claim if result is some(call) {
+    stated_ploidy(call) == rules.ploidy_in(text) and every alternative: Size {
+      written_for(call, alternative) == rules.call_text_for(text, alternative)
+    }
+  }
+
   var call = List<CalledAllele>(), rest = text
   loop {
+    invariant rules.is_call(text, alternatives) == rules.is_call(rest, alternatives)
+    invariant rules.alleles_in(text).size == call.size + rules.alleles_in(rest).size
+    invariant if call.is_empty() { rest == text }
+    invariant every alternative: Size {
+      rules.call_text_for(text, alternative)
+        == written_for(call, alternative) + rules.call_text_for(rest, alternative)
+    }
+
     separator: Separator = if rest.starts_with("/") {
       :unphased
     } else if rest.starts_with("|") {
@@ -43,6 +60,7 @@ pub fn parse_call(text: Str, alternatives: Size) -> List<CalledAllele>? {
 // Returns the call for the record that has just this alternative, where it's allele 1. Any other
 // alternative becomes 0.
 pub fn call_for(call: [CalledAllele], alternative: Size) -> List<CalledAllele> {
+  claim written(result) == written_for(call, alternative)
   claim result.size == call.size
   claim every i, after in result {
     before = call[i]
@@ -59,6 +77,8 @@ pub fn call_for(call: [CalledAllele], alternative: Size) -> List<CalledAllele> {
 }
 
 pub fn write_call(edit out: Text, call: [CalledAllele]) {
+  claim out == old out + written(call)
+
   for called in call {
     out.add(called.separator.text)
     if called.allele is some(allele) { out.add_int(allele) } else { out.push('.') }
@@ -68,4 +88,21 @@ pub fn write_call(edit out: Text, call: [CalledAllele]) {
 // A lone dot says nothing about the bird, not even its ploidy.
 pub fn stated_ploidy(call: [CalledAllele]) -> Size? {
   if call is [only] and only.allele is none { none } else { call.size }
+}
+
+pub spec fn written(call: [CalledAllele]) -> [u8] {
+  last = call.last() else return []
+  allele = if last.allele is some(number) { signed_decimal(number) } else { ['.'] }
+  written(call[..call.size - 1]) + last.separator.text.bytes + allele
+}
+
+pub spec fn written_for(call: [CalledAllele], alternative: Int) -> [u8] {
+  last = call.last() else return []
+  allele: u8 = if last.allele is some(number) {
+    if number == alternative { '1' } else { '0' }
+  } else {
+    '.'
+  }
+
+  written_for(call[..call.size - 1], alternative) + last.separator.text.bytes + [allele]
 }
