@@ -29,17 +29,31 @@ pub spec fn with_copies(alternative: Int, ploidy: Int, copies: Int) -> [Int] {
   with_copies(alternative, ploidy - 1, copies - 1) + [if copies > 0 { alternative } else { 0 }]
 }
 
+// The least ploidy that has this many genotypes. There are always more genotypes than the ploidy.
+pub spec fn ploidy_with(alleles: Int, genotypes: Int) -> Int? {
+  range_list(0, genotypes)
+    .find_where(ploidy => ploidy >= 1 and genotype_count(alleles, ploidy) == genotypes)
+}
+
 // Returns the ploidy that has this many genotypes, if one does.
 pub fn ploidy_of(alleles: Size, genotypes: Size) -> Size? {
   require alleles >= 2
   claim if result is some(ploidy) { genotype_count(alleles, ploidy) == genotypes }
+  claim result == ploidy_with(alleles, genotypes)
+  claim every ploidy: Size {
+    if ploidy >= 1 and genotype_count(alleles, ploidy) == genotypes { result == ploidy }
+  }
 
   var ploidy = 1, count = next_count(alleles, 0, 1)
   while count < genotypes {
+    invariant every lower in 1..ploidy { genotype_count(alleles, lower) < genotypes }
+
     count = next_count(alleles, ploidy, count)
     ploidy += 1
   }
 
+  proof counts_grow(alleles, 0)
+  proof counts_grow(alleles, ploidy)
   if count == genotypes { ploidy } else { none }
 }
 

@@ -1,8 +1,9 @@
 // The values of one INFO or FORMAT field, and which of them go with each alternative.
 
-import ./genotypes { genotype_count, place_of, places_for, ploidy_of }
+import ./genotypes { genotype_count, place_of, places_for, ploidy_of, ploidy_with }
 import ./header { Declaration, Number, ValueType }
 import ./problem { FieldFault }
+import ./rules/values as rules
 
 // Each value is kept as it was written, so that no number is rounded.
 pub data Values { items: List<Str>, layout: Layout }
@@ -17,7 +18,18 @@ pub fn Values.parse(
   alternatives: Size,
   ploidy: Size?,
 ) -> Values fails FieldFault {
+  claim succeeds == rules.fits(text, declaration, alternatives, ploidy)
+  claim if succeeds { result.items.is_empty() == (text is none) }
+  claim if succeeds and text is some(given) {
+    every alternative in 1..=max(alternatives, 1) {
+      result.written_for(alternative)
+        == rules.values_for(given, declaration, alternatives, alternative)
+    }
+  }
+
   items = if text is some(given) { given.split(',').list() } else { List<Str>() }
+  spec whole: [u8] = text else ""
+  proof parts_rejoin(whole, whole.parts(','), ",")
   declared = declaration else {
     // Copying a list to every record could hand one alternative's value to another.
     if items.size > 1 and alternatives > 1 { fail :undeclared }
@@ -39,6 +51,7 @@ pub fn Values.parse(
 
 // Returns none if a field with this Number can't have `count` values.
 fn layout_of(number: Number, count: Size, alternatives: Size, ploidy: Size?) -> Layout? {
+  claim (result is not none) == rules.is_right_count(number, count, alternatives, ploidy)
   claim if alternatives > 0 and result is some(layout) {
     match number {
       :per_alternative => layout is :per_alternative and count == alternatives
@@ -65,6 +78,8 @@ fn layout_of(number: Number, count: Size, alternatives: Size, ploidy: Size?) -> 
 }
 
 fn has_type(item: Str, value_type: ValueType) -> Bool {
+  claim result == rules.is_of_type(item, value_type)
+
   match value_type {
     :integer => item.to_int() is not none
     :float => item.to_float() is not none or is_special_float(item)
@@ -82,6 +97,7 @@ fn is_special_float(item: Str) -> Bool {
 // Returns the values for the record that has just this alternative. The first alternative is 1.
 pub fn Values.for_alternative(self, alternative: Size) -> List<Str> {
   require alternative >= 1
+  claim result == @picked_for(alternative)
   claim if @layout is :common { result == @items }
   claim if @layout is :per_alternative { result == [@items[alternative - 1]] }
   claim if @layout is :per_allele { result == [@items[0], @items[alternative]] }
@@ -102,8 +118,28 @@ pub fn Values.for_alternative(self, alternative: Size) -> List<Str> {
 }
 
 pub fn Values.write(self, edit out: Text, alternative: Size) {
+  claim out == old out + @written_for(alternative)
+
   for index, item in @for_alternative(alternative) {
+    invariant out == old out + @picked_for(alternative)[..index].join(",")
+
     if index > 0 { out.push(',') }
     out.add(item)
   }
+}
+
+pub spec fn Values.written_for(self, alternative: Int) -> [u8] {
+  @picked_for(alternative).join(",")
+}
+
+pub spec fn Values.picked_for(self, alternative: Int) -> [[u8]] {
+  places: [Int] = match @layout {
+    :common => return @items
+    :per_alternative => [alternative - 1]
+    :per_allele => [0, alternative]
+    :per_genotype(ploidy) =>
+      range_list(0, ploidy + 1).map(copies => place_of(alternative, ploidy, copies))
+  }
+
+  places.map(place => @items.get(place) else "")
 }

@@ -49,6 +49,7 @@ test has_type {
   "á", :character     => true
   "ab", :character    => false
   "anything", :string => true
+  "1", :flag          => false
 }
 
 test "only a flag has no value" {

@@ -38,3 +38,10 @@ proof fn count_ratio(alleles: Int, ploidy: Int) {
   if alleles > 0 { count_ratio(alleles - 1, ploidy) }
   if alleles > 0 and ploidy > 0 { count_ratio(alleles, ploidy - 1) }
 }
+
+proof fn counts_grow(alleles: Int, ploidy: Int) {
+  require alleles >= 2, ploidy >= 0
+  claim every higher in ploidy..=1 << 56 {
+    genotype_count(alleles, higher) >= genotype_count(alleles, ploidy) + higher - ploidy
+  }
+}

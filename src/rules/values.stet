@@ -1,0 +1,80 @@
+// Which texts a field may have, and what each becomes in each record.
+
+import ../genotypes { genotype_count, place_of, ploidy_with }
+import ../header { Declaration, Number, ValueType }
+
+// Whether a row can have this field. The text is none for a flag, and the ploidy is that of the
+// bird's call, if it has one.
+pub spec fn fits(text: [u8]?, declaration: Declaration?, alternatives: Int, ploidy: Int?) -> Bool {
+  items: [[u8]] = if text is some(given) { given.parts(',') } else { [] }
+  declared = declaration else return items.size <= 1 or alternatives <= 1
+  is_missing = items.size == 1 and items[0] == "."
+  is_free_text = declared.number is :fixed(1) and declared.value_type is :string and items.size > 0
+  is_missing
+    or is_free_text
+    or (is_right_count(declared.number, items.size, alternatives, ploidy)
+      and every item in items { item == "." or is_of_type(item, declared.value_type) })
+}
+
+pub spec fn is_right_count(number: Number, count: Int, alternatives: Int, ploidy: Int?) -> Bool {
+  match number {
+    :fixed(expected) => count == expected
+    :per_called_allele | :varying => true
+    :per_alternative => alternatives == 0 or count == alternatives
+    :per_allele => alternatives == 0 or count == alternatives + 1
+    :per_genotype => alternatives == 0
+      or if ploidy is some(called) {
+        called >= 1 and count == genotype_count(alternatives + 1, called)
+      } else {
+        ploidy_with(alternatives + 1, count) is not none
+      }
+  }
+}
+
+pub spec fn is_of_type(item: [u8], value_type: ValueType) -> Bool {
+  match value_type {
+    :integer => is_integer(item)
+    :float => is_float(item)
+    :character => item.char_count() == 1
+    :string => true
+    :flag => false
+  }
+}
+
+pub spec fn is_integer(text: [u8]) -> Bool {
+  parsed_int(text) is some(number) and -(1 << 63) <= number < 1 << 63
+}
+
+// A decimal number is whatever std's `to_float` reads.
+pub spec fn is_float(text: [u8]) -> Bool {
+  word = if text.size > 0 and text[0] is '+' | '-' { text[1..] } else { text }
+  word.equals_no_case_ascii("nan")
+    or word.equals_no_case_ascii("inf")
+    or word.equals_no_case_ascii("infinity")
+    or (text.size <= 1 << 48 and is_utf8(text) and Str.to_float(text) is not none)
+}
+
+// The values that go with one alternative. The first alternative is 1.
+pub spec fn values_for(
+  text: [u8],
+  declaration: Declaration?,
+  alternatives: Int,
+  alternative: Int,
+) -> [u8] {
+  declared = declaration else return text
+  if text == "." or alternatives == 0 { return text }
+
+  items = text.parts(',')
+  places: [Int] = match declared.number {
+    :per_alternative => [alternative - 1]
+    :per_allele => [0, alternative]
+    // `place_is_right` shows which genotypes these places hold.
+    :per_genotype => {
+      ploidy = ploidy_with(alternatives + 1, items.size) else 0
+      range_list(0, ploidy + 1).map(copies => place_of(alternative, ploidy, copies))
+    }
+    :fixed(_) | :per_called_allele | :varying => return text
+  }
+
+  places.map(place => items.get(place) else "").join(",")
+}
