@@ -1,9 +1,12 @@
 // Reads one row of a VCF table, and writes the record for each of its alternatives.
 
+part proofs/row
+
 import ./calls { CalledAllele, call_for, parse_call, stated_ploidy, write_call }
 import ./header { Declaration, Header, first_bird_column, format_column }
 import ./letters { is_dna }
 import ./problem { RowProblem }
+import ./rules/row as rules
 import ./site { Site }
 import ./values { Values }
 
@@ -89,25 +92,76 @@ fn parse_info(text: Str, header: Header, alternatives: Size) -> List<(Str, Value
 
 fn parse_birds(columns: [Str], header: Header, alternatives: Size) -> List<List<BirdField>>
     fails RowProblem {
+  proved require columns.size == header.columns.size
+  claim succeeds == rules.are_birds(columns, header, alternatives)
+  claim if succeeds {
+    result.size == max(columns.size - 9, 0) and every i, bird in result {
+      every alternative in 1..=max(alternatives, 1) {
+        written_bird(bird, alternative) == rules.bird_for(
+          columns[9 + i],
+          columns[8].parts(':'),
+          header,
+          alternatives,
+          alternative,
+        )
+      }
+    }
+  }
+
   keys = (columns.get(format_column) else return []).split(':').list()
 
   // VCF puts GT first, and a bird's other fields are checked against the ploidy that it shows.
   if keys[1..].has("GT") { fail :bad_column("FORMAT") }
   format = keys.map(key => FormatField { key, declaration: header.format_fields.get(key) })
 
+  prove format.map(field => field.key) == keys
   var birds = List<List<BirdField>>()
   for column in first_bird_column..columns.size {
-    birds.push(parse_bird(columns[column], header.columns[column], format, alternatives))
+    birds.push(parse_bird(columns[column], column, header, format, alternatives))
   }
 
   birds
 }
 
 // A bird may leave out FORMAT's last fields.
-fn parse_bird(text: Str, name: Str, format: [FormatField], alternatives: Size) -> List<BirdField>
-    fails RowProblem {
+fn parse_bird(
+  text: Str,
+  column: Size,
+  header: Header,
+  format: [FormatField],
+  alternatives: Size,
+) -> List<BirdField> fails RowProblem {
+  proved require every i, field in format {
+    field.declaration == header.format_fields.get(field.key) and (i == 0 or field.key != "GT")
+  }
+
+  spec keys = format.map(field => field.key)
+  claim succeeds == rules.is_bird(text, keys, header, alternatives)
+  claim if succeeds {
+    every alternative in 1..=max(alternatives, 1) {
+      written_bird(result, alternative)
+        == rules.bird_for(text, keys, header, alternatives, alternative)
+    }
+  }
+
+  name = header.columns[column]
+  spec texts = text.parts(':')
   var fields = List<BirdField>(), ploidy: Size? = none
   for value in text.split(':') {
+    invariant fields.size <= min(texts.size, format.size)
+      and _rest.remaining() == texts[fields.size..]
+    invariant ploidy == if fields.size > 0 { rules.ploidy_of_bird(text, keys) } else { none }
+    invariant every i in 0..fields.size {
+      rules.is_field(texts[i], keys[i], header, alternatives, rules.ploidy_of_bird(text, keys))
+    }
+
+    invariant every i, field in fields {
+      every alternative in 1..=max(alternatives, 1) {
+        field.written_for(alternative)
+          == rules.field_for(texts[i], keys[i], header, alternatives, alternative)
+      }
+    }
+
     field = format.get(fields.size) else fail :bad_column(name)
     if field.key == "GT" {
       call = parse_call(value, alternatives) else fail :bad_field(field.key, name, :bad_call)
@@ -143,14 +197,23 @@ pub fn Row.record_for(self, alternative: Size, site: Site) -> Text {
 
   if @format is some(format) { out.add("\t{format}") }
   for bird in @birds {
-    for index, field in bird {
-      out.push(if index == 0 { '\t' } else { ':' })
-      match field {
-        :call(call) => write_call(edit out, call_for(call, alternative))
-        :values(values) => values.write(edit out, alternative)
-      }
-    }
+    out.push('\t')
+    write_bird(edit out, bird, alternative)
   }
 
   out
+}
+
+fn write_bird(edit out: Text, bird: [BirdField], alternative: Size) {
+  claim out == old out + written_bird(bird, alternative)
+
+  for index, field in bird {
+    invariant out == old out + bird.map(each => each.written_for(alternative))[..index].join(":")
+
+    if index > 0 { out.push(':') }
+    match field {
+      :call(call) => write_call(edit out, call_for(call, alternative))
+      :values(values) => values.write(edit out, alternative)
+    }
+  }
 }
