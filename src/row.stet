@@ -4,7 +4,7 @@ part proofs/row
 
 import ./calls { CalledAllele, call_for, parse_call, stated_ploidy, write_call }
 import ./header { Declaration, Header, first_bird_column, format_column }
-import ./letters { is_dna }
+import ./letters { is_dna, is_spelled }
 import ./problem { RowProblem }
 import ./rules/row as rules
 import ./site { Site }
@@ -77,17 +77,53 @@ fn is_symbolic(allele: Str) -> Bool {
 
 fn parse_info(text: Str, header: Header, alternatives: Size) -> List<(Str, Values)>
     fails RowProblem {
+  claim succeeds == rules.is_info(text, header, alternatives)
+  claim if succeeds {
+    every alternative in 1..=max(alternatives, 1) {
+      every site: Site {
+        written_info(result, alternative, site)
+          == rules.info_for(text, header, alternatives, alternative, site)
+      }
+    }
+  }
+
+  spec texts = text.parts(';')
   var info = List<(Str, Values)>()
   for entry in text.split(';') {
-    (key, value) = entry.cut('=')
-    values = Values.parse(value, header.info_fields.get(key), alternatives, none) catch fault {
-      fail :bad_field(key, none, fault)
+    invariant info.size <= texts.size and _rest.remaining() == texts[info.size..]
+    invariant every i in 0..info.size { rules.is_entry(texts[i], header, alternatives) }
+    invariant every i, (key, values) in info {
+      every alternative in 1..=max(alternatives, 1) {
+        every site: Site {
+          written_entry(key, values, alternative, site)
+            == rules.entry_for(texts[i], header, alternatives, alternative, site)
+        }
+      }
     }
 
-    info.push((key, values))
+    info.push(parse_entry(entry, header, alternatives))
   }
 
   info
+}
+
+fn parse_entry(text: Str, header: Header, alternatives: Size) -> (Str, Values) fails RowProblem {
+  claim succeeds == rules.is_entry(text, header, alternatives)
+  claim if succeeds {
+    every alternative in 1..=max(alternatives, 1) {
+      every site: Site {
+        written_entry(result.0, result.1, alternative, site)
+          == rules.entry_for(text, header, alternatives, alternative, site)
+      }
+    }
+  }
+
+  (key, value) = text.cut('=')
+  values = Values.parse(value, header.info_fields.get(key), alternatives, none) catch fault {
+    fail :bad_field(key, none, fault)
+  }
+
+  (key, values)
 }
 
 fn parse_birds(columns: [Str], header: Header, alternatives: Size) -> List<List<BirdField>>
@@ -183,18 +219,8 @@ fn parse_bird(
 pub fn Row.record_for(self, alternative: Size, site: Site) -> Text {
   var out = "{@contig}\t{site.position}\t{@id}\t"
   out.add("{site.reference.utf8_lossy()}\t{site.alternative.utf8_lossy()}\t{@quality}\t{@filter}")
-  for index, (key, values) in @info {
-    out.push(if index == 0 { '\t' } else { ';' })
-    out.add(key)
-    if not values.items.is_empty() { out.push('=') }
-    if key == "END" and values.items is [end] and end != "." and is_dna(site.alternative) {
-      // Indexes take END for REF's last position, so it has to move with the site.
-      out.add_int(site.position + site.reference.size - 1)
-    } else {
-      values.write(edit out, alternative)
-    }
-  }
-
+  out.push('\t')
+  write_info(edit out, @info, alternative, site)
   if @format is some(format) { out.add("\t{format}") }
   for bird in @birds {
     out.push('\t')
@@ -202,6 +228,31 @@ pub fn Row.record_for(self, alternative: Size, site: Site) -> Text {
   }
 
   out
+}
+
+fn write_info(edit out: Text, info: [(Str, Values)], alternative: Size, site: Site) {
+  claim out == old out + written_info(info, alternative, site)
+
+  spec entries = info.map(((key, values)) => written_entry(key, values, alternative, site))
+  for index, (key, values) in info {
+    invariant out == old out + entries[..index].join(";")
+
+    if index > 0 { out.push(';') }
+    write_entry(edit out, key, values, alternative, site)
+  }
+}
+
+fn write_entry(edit out: Text, key: Str, values: Values, alternative: Size, site: Site) {
+  claim out == old out + written_entry(key, values, alternative, site)
+
+  out.add(key)
+  if not values.items.is_empty() { out.push('=') }
+  if key == "END" and values.items is [end] and end != "." and is_dna(site.alternative) {
+    // Indexes take END for REF's last position, so it has to move with the site.
+    out.add_int(site.position + site.reference.size - 1)
+  } else {
+    values.write(edit out, alternative)
+  }
 }
 
 fn write_bird(edit out: Text, bird: [BirdField], alternative: Size) {

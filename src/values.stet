@@ -19,7 +19,14 @@ pub fn Values.parse(
   ploidy: Size?,
 ) -> Values fails FieldFault {
   claim succeeds == rules.fits(text, declaration, alternatives, ploidy)
-  claim if succeeds { result.items.is_empty() == (text is none) }
+  claim if succeeds {
+    if text is some(given) {
+      result.items == given.parts(',')
+    } else {
+      result.items.is_empty() and result.layout is :common
+    }
+  }
+
   claim if succeeds and text is some(given) {
     every alternative in 1..=max(alternatives, 1) {
       result.written_for(alternative)

@@ -12,3 +12,21 @@ spec fn BirdField.written_for(self, alternative: Int) -> [u8] {
 spec fn written_bird(bird: [BirdField], alternative: Int) -> [u8] {
   bird.map(field => field.written_for(alternative)).join(":")
 }
+
+spec fn written_entry(key: [u8], values: Values, alternative: Int, site: Site) -> [u8] {
+  name = if values.items.is_empty() { key } else { key + "=" }
+  is_moved = key == "END"
+    and values.items.size == 1
+    and values.items[0] != "."
+    and is_spelled(site.alternative)
+  name
+    + if is_moved {
+      signed_decimal(site.position + site.reference.size - 1)
+    } else {
+      values.written_for(alternative)
+    }
+}
+
+spec fn written_info(info: [(Str, Values)], alternative: Int, site: Site) -> [u8] {
+  info.map(((key, values)) => written_entry(key, values, alternative, site)).join(";")
+}

@@ -1,8 +1,19 @@
 // Which rows can be read, and what each of their records says, in terms of their text.
 
 import ../header { Header }
+import ../letters { is_spelled }
+import ../site { Site }
 import ./calls { call_text_for, is_call, ploidy_in }
 import ./values { fits, values_for }
+
+pub spec fn is_info(text: [u8], header: Header, alternatives: Int) -> Bool {
+  every entry in text.parts(';') { is_entry(entry, header, alternatives) }
+}
+
+pub spec fn is_entry(text: [u8], header: Header, alternatives: Int) -> Bool {
+  (key, value) = text.cut('=')
+  fits(value, header.info_fields.get(key), alternatives, none)
+}
 
 // FORMAT is the ninth column, and the birds come after it.
 pub spec fn are_birds(columns: [[u8]], header: Header, alternatives: Int) -> Bool {
@@ -33,6 +44,33 @@ pub spec fn is_field(
 
 pub spec fn ploidy_of_bird(text: [u8], keys: [[u8]]) -> Int? {
   if keys.size > 0 and keys[0] == "GT" { ploidy_in(text.parts(':')[0]) } else { none }
+}
+
+pub spec fn info_for(
+  text: [u8],
+  header: Header,
+  alternatives: Int,
+  alternative: Int,
+  site: Site,
+) -> [u8] {
+  text.parts(';').map(entry => entry_for(entry, header, alternatives, alternative, site)).join(";")
+}
+
+// `site` is the record's own, whose last position is its END.
+pub spec fn entry_for(
+  text: [u8],
+  header: Header,
+  alternatives: Int,
+  alternative: Int,
+  site: Site,
+) -> [u8] {
+  (key, value) = text.cut('=')
+  given = value else return text
+  if key == "END" and given != "." and given.parts(',').size == 1 and is_spelled(site.alternative) {
+    return "END=" + signed_decimal(site.position + site.reference.size - 1)
+  }
+
+  key + "=" + values_for(given, header.info_fields.get(key), alternatives, alternative)
 }
 
 pub spec fn bird_for(
