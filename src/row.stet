@@ -27,6 +27,20 @@ type BirdField = call(List<CalledAllele>) | values(Values)
 data FormatField { key: Str, declaration: Declaration? }
 
 pub fn Row.parse(text: Str, header: Header) -> Row fails RowProblem {
+  spec texts = rules.columns_in(text)
+  claim succeeds == rules.is_readable(text, header)
+  claim if succeeds {
+    result.contig == texts[0] and rules.are_sites_of(result.sites, texts)
+  }
+
+  claim if succeeds {
+    every alternative in 1..=result.sites.size {
+      every site: Site {
+        result.columns_for(alternative, site) == rules.columns_for(texts, header, alternative, site)
+      }
+    }
+  }
+
   line = text.trim_suffix("\n").trim_suffix("\r")
   if line.has('\n') or line.has('\r') { fail :line_break }
 
@@ -53,6 +67,12 @@ pub fn Row.parse(text: Str, header: Header) -> Row fails RowProblem {
 }
 
 fn parse_sites(pos: Str, ref: Str, alt: Str) -> List<Site> fails RowProblem {
+  claim succeeds == rules.can_read_sites(pos, ref, alt)
+  claim if succeeds {
+    result.size == alt.parts(',').size
+      and every i, site in result { rules.site_of(pos, ref, alt.parts(',')[i]) == site }
+  }
+
   position = pos.to_int() else fail :bad_column("POS")
   if not is_dna(ref) { fail :bad_column("REF") }
 
@@ -68,6 +88,8 @@ fn parse_sites(pos: Str, ref: Str, alt: Str) -> List<Site> fails RowProblem {
 
 // An overlapping deletion (*), a named allele (<DEL>) or a breakend (A[Z:5[, A. or .A).
 fn is_symbolic(allele: Str) -> Bool {
+  claim result == rules.is_symbol(allele)
+
   allele == "*"
     or (allele.starts_with("<") and allele.ends_with(">"))
     or allele.count("[") == 2
@@ -217,12 +239,26 @@ fn parse_bird(
 
 // Returns the line for one alternative, at its rewritten site. The first alternative is 1.
 pub fn Row.record_for(self, alternative: Size, site: Site) -> Text {
+  spec columns = @columns_for(alternative, site)
+  claim if is_utf8(site.reference) and is_utf8(site.alternative) { result == columns.join("\t") }
+
   var out = "{@contig}\t{site.position}\t{@id}\t"
   out.add("{site.reference.utf8_lossy()}\t{site.alternative.utf8_lossy()}\t{@quality}\t{@filter}")
   out.push('\t')
   write_info(edit out, @info, alternative, site)
-  if @format is some(format) { out.add("\t{format}") }
-  for bird in @birds {
+  prove if is_utf8(site.reference) and is_utf8(site.alternative) {
+    out == columns[..8].join("\t")
+  } by {
+    unfold columns[..8].join("\t") 8
+  }
+
+  format = @format else return out
+  out.add("\t{format}")
+  for index, bird in @birds {
+    invariant if is_utf8(site.reference) and is_utf8(site.alternative) {
+      out == columns[..9 + index].join("\t")
+    }
+
     out.push('\t')
     write_bird(edit out, bird, alternative)
   }

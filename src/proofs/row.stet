@@ -30,3 +30,18 @@ spec fn written_entry(key: [u8], values: Values, alternative: Int, site: Site) -
 spec fn written_info(info: [(Str, Values)], alternative: Int, site: Site) -> [u8] {
   info.map(((key, values)) => written_entry(key, values, alternative, site)).join(";")
 }
+
+pub spec fn Row.columns_for(self, alternative: Int, site: Site) -> [[u8]] {
+  fixed: [[u8]] = [
+    @contig,
+    signed_decimal(site.position),
+    @id,
+    site.reference,
+    site.alternative,
+    @quality,
+    @filter,
+    written_info(@info, alternative, site),
+  ]
+  format = @format else return fixed
+  fixed + [format] + @birds.map(bird => written_bird(bird, alternative))
+}

@@ -1,10 +1,69 @@
 // Which rows can be read, and what each of their records says, in terms of their text.
 
-import ../header { Header }
+import ../header { Declaration, Header }
 import ../letters { is_spelled }
 import ../site { Site }
 import ./calls { call_text_for, is_call, ploidy_in }
-import ./values { fits, values_for }
+import ./values { fits, is_integer, is_text, values_for }
+
+// A row may end with a line ending, which isn't part of it.
+pub spec fn line_in(text: [u8]) -> [u8] {
+  line = if text.ends_with("\n") { text[..text.size - 1] } else { text }
+  if line.ends_with("\r") { line[..line.size - 1] } else { line }
+}
+
+// CHROM, POS, ID, REF, ALT, QUAL, FILTER and INFO, and then FORMAT and the birds.
+pub spec fn columns_in(text: [u8]) -> [[u8]] { line_in(text).parts('\t') }
+
+pub spec fn alternatives_in(alt: [u8]) -> Int {
+  if alt == "." { 0 } else { alt.parts(',').size }
+}
+
+pub spec fn is_readable(text: [u8], header: Header) -> Bool {
+  columns = columns_in(text)
+  if line_in(text).has('\n') or line_in(text).has('\r') { return false }
+  if columns.size != header.columns.size or columns.size < 8 { return false }
+
+  alternatives = alternatives_in(columns[4])
+  can_read_sites(columns[1], columns[3], columns[4])
+    and is_info(columns[7], header, alternatives)
+    and are_birds(columns, header, alternatives)
+}
+
+pub spec fn can_read_sites(pos: [u8], ref: [u8], alt: [u8]) -> Bool {
+  is_integer(pos)
+    and is_spelled(ref)
+    and (alt == "." or every allele in alt.parts(',') { is_spelled(allele) or is_symbol(allele) })
+}
+
+// An overlapping deletion (*), a named allele (<DEL>) or a breakend (A[Z:5[, A. or .A).
+pub spec fn is_symbol(text: [u8]) -> Bool {
+  text == "*"
+    or (text.starts_with("<") and text.ends_with(">"))
+    or text.count_occurrences("[") == 2
+    or text.count_occurrences("]") == 2
+    or (text.starts_with(".") and is_spelled(text[1..]))
+    or (text.ends_with(".") and is_spelled(text[..text.size - 1]))
+}
+
+pub spec fn are_sites_of(sites: [Site], columns: [[u8]]) -> Bool {
+  columns.size >= 5 and sites.size == columns[4].parts(',').size and every i, site in sites {
+    site_of(columns[1], columns[3], columns[4].parts(',')[i]) == site
+  }
+}
+
+// Letters are read in either case. No list can hold more than 2^48 of them.
+pub spec fn site_of(pos: [u8], ref: [u8], allele: [u8]) -> Site? {
+  position = parsed_int(pos) else return none
+  if not (is_integer(pos) and 0 < ref.size <= 1 << 48 and allele.size <= 1 << 48) { return none }
+  Site {
+    position,
+    reference: upper_case(ref),
+    alternative: if is_spelled(allele) { upper_case(allele) } else { allele },
+  }
+}
+
+pub spec fn upper_case(text: [u8]) -> [u8] { text.map(letter => letter.upper_ascii()) }
 
 pub spec fn is_info(text: [u8], header: Header, alternatives: Int) -> Bool {
   every entry in text.parts(';') { is_entry(entry, header, alternatives) }
@@ -12,7 +71,7 @@ pub spec fn is_info(text: [u8], header: Header, alternatives: Int) -> Bool {
 
 pub spec fn is_entry(text: [u8], header: Header, alternatives: Int) -> Bool {
   (key, value) = text.cut('=')
-  fits(value, header.info_fields.get(key), alternatives, none)
+  fits(value, declaration_of(header.info_fields, key), alternatives, none)
 }
 
 // FORMAT is the ninth column, and the birds come after it.
@@ -39,11 +98,34 @@ pub spec fn is_field(
   ploidy: Int?,
 ) -> Bool {
   if key == "GT" { return is_call(text, alternatives) }
-  fits(text, header.format_fields.get(key), alternatives, ploidy)
+  fits(text, declaration_of(header.format_fields, key), alternatives, ploidy)
 }
 
 pub spec fn ploidy_of_bird(text: [u8], keys: [[u8]]) -> Int? {
   if keys.size > 0 and keys[0] == "GT" { ploidy_in(text.parts(':')[0]) } else { none }
+}
+
+// The columns of the record for one alternative, which counts from 1, at its rewritten site.
+pub spec fn columns_for(columns: [[u8]], header: Header, alternative: Int, site: Site) -> [[u8]] {
+  range_list(0, columns.size).map(i => column_for(columns, i, header, alternative, site))
+}
+
+pub spec fn column_for(
+  columns: [[u8]],
+  i: Int,
+  header: Header,
+  alternative: Int,
+  site: Site,
+) -> [u8] {
+  text = columns.get(i) else return ""
+  match i {
+    0 | 2 | 5 | 6 | 8 => text
+    1 => signed_decimal(site.position)
+    3 => site.reference
+    4 => site.alternative
+    7 => info_for(text, header, alternatives_in(columns[4]), alternative, site)
+    else => bird_for(text, columns[8].parts(':'), header, alternatives_in(columns[4]), alternative)
+  }
 }
 
 pub spec fn info_for(
@@ -70,7 +152,7 @@ pub spec fn entry_for(
     return "END=" + signed_decimal(site.position + site.reference.size - 1)
   }
 
-  key + "=" + values_for(given, header.info_fields.get(key), alternatives, alternative)
+  key + "=" + values_for(given, declaration_of(header.info_fields, key), alternatives, alternative)
 }
 
 pub spec fn bird_for(
@@ -94,5 +176,9 @@ pub spec fn field_for(
   alternative: Int,
 ) -> [u8] {
   if key == "GT" { return call_text_for(text, alternative) }
-  values_for(text, header.format_fields.get(key), alternatives, alternative)
+  values_for(text, declaration_of(header.format_fields, key), alternatives, alternative)
+}
+
+pub spec fn declaration_of(fields: Map<Text, Declaration>, key: [u8]) -> Declaration? {
+  if is_text(key) { fields.get(key) } else { none }
 }

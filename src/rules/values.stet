@@ -51,7 +51,7 @@ pub spec fn is_float(text: [u8]) -> Bool {
   word.equals_no_case_ascii("nan")
     or word.equals_no_case_ascii("inf")
     or word.equals_no_case_ascii("infinity")
-    or (text.size <= 1 << 48 and is_utf8(text) and Str.to_float(text) is not none)
+    or (is_text(text) and Str.to_float(text) is not none)
 }
 
 // The values that go with one alternative. The first alternative is 1.
@@ -78,3 +78,6 @@ pub spec fn values_for(
 
   places.map(place => items.get(place) else "").join(",")
 }
+
+// Whether these bytes can be given to code as a Str. Any piece of a row can.
+pub spec fn is_text(bytes: [u8]) -> Bool { bytes.size <= 1 << 48 and is_utf8(bytes) }
