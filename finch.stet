@@ -2,10 +2,13 @@
 // sorted. The caller reads and writes the files, and supplies the reference.
 
 import ./src/header { Header, HeaderProblem }
+import ./src/letters { are_codes }
 import ./src/problem { RowProblem }
 import ./src/reference { Reference }
 import ./src/row { Row }
-import ./src/site { Site, agrees, sequence, standard_site }
+import ./src/rules/row as row_rules
+import ./src/rules/table as rules
+import ./src/site { Site, agrees, is_rewriting, standard_site }
 
 // Takes the rows of one VCF table, in any order, and holds their records until they're taken.
 pub type Normalizer { header: Header, records: List<Record> = [] }
@@ -14,6 +17,8 @@ data Record { contig_rank: Size, contig: Text, site: Site, line: Text }
 
 // Takes all of the table's header, from ##fileformat to the #CHROM line.
 export fn Normalizer.new(header: Str) -> Normalizer fails HeaderProblem {
+  claim if succeeds { result.records.is_empty() }
+
   Normalizer { header: Header.parse(header) }
 }
 
@@ -23,8 +28,19 @@ export fn Normalizer.header_text(self) -> Text { @header.text }
 // Adds a record for each of the row's alternatives. If the row has a problem, none is added, and
 // you can carry on with the next row.
 export fn Normalizer.add_row(edit self, line: Str, reference: Reference) fails RowProblem {
+  spec columns = row_rules.columns_in(line)
+  claim succeeds == rules.is_accepted(line, @header, reference)
   claim if fails { identical(self, old self) }
-  claim @records[..(old @records).size] == old @records
+  claim identical(@header, old @header) and @records[..(old @records).size] == old @records
+  claim if succeeds {
+    @records.size == (old @records).size + rules.alleles_in(line).size
+      and every i, record in @records[(old @records).size..] {
+        rules.is_standard_site(record.site, line, i, reference)
+          and record.line == row_rules.columns_for(columns, @header, i + 1, record.site).join("\t")
+          and record.contig == columns[0]
+          and record.contig_rank == rules.rank_of(record.contig, @header)
+      }
+  }
 
   row = Row.parse(line, @header)
   contig = reference.contig(row.contig) else fail :unknown_contig(row.contig)
@@ -33,12 +49,15 @@ export fn Normalizer.add_row(edit self, line: Str, reference: Reference) fails R
 }
 
 fn records_of(row: Row, contig: [u8], contig_rank: Size) -> List<Record> fails RowProblem {
+  proved require are_codes(contig)
   claim succeeds
     == every site in row.sites { agrees(contig, site) and site.alternative != site.reference }
   claim if succeeds {
     result.size == row.sites.size and every i, record in result {
-      agrees(contig, record.site)
-        and sequence(contig, record.site) == sequence(contig, row.sites[i])
+      is_rewriting(contig, row.sites[i], record.site)
+        and record.line == row.columns_for(i + 1, record.site).join("\t")
+        and record.contig == row.contig
+        and record.contig_rank == contig_rank
     }
   }
 

@@ -8,6 +8,10 @@ pub spec fn is_code(letter: u8) -> Bool {
   letter is 'A'..='D' | 'G' | 'H' | 'K' | 'M' | 'N' | 'R'..='T' | 'V' | 'W' | 'Y'
 }
 
+pub spec fn are_codes(text: [u8]) -> Bool {
+  every letter in text { is_code(letter) }
+}
+
 // Whether the text is spelled out in DNA's letters, in either case.
 pub spec fn is_spelled(text: [u8]) -> Bool {
   text.size > 0 and every letter in text { is_code(letter.upper_ascii()) }

@@ -1,12 +1,10 @@
 // The reference sequence, which the caller reads from its own files.
 
-import ./letters { find_non_dna, is_code }
+import ./letters { are_codes, find_non_dna, is_code }
 
 // The reference's contigs, by name. It has its own copy of their letters, and threads can share it.
 pub type Reference { contigs: Map<Text, List<u8>> }
-  claim every _, letters in @contigs {
-    every letter in letters { is_code(letter) }
-  }
+  claim every _, letters in @contigs { are_codes(letters) }
 
 // Why a contig wasn't added. A position counts from 1.
 pub type ContigProblem = repeated_name(Text) | not_dna(contig: Text, position: Size)
@@ -45,9 +43,7 @@ export fn Reference.add_contig(edit self, name: Str, letters: [u8]) fails Contig
 
 // Returns a contig's letters, in upper case.
 pub fn Reference.contig(self, name: Str) -> [u8]? {
-  claim if result is some(letters) {
-    every letter in letters { is_code(letter) }
-  }
+  claim if result is some(letters) { are_codes(letters) }
 
   letters = try @contigs.get(name)
   letters[..]

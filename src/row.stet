@@ -4,7 +4,7 @@ part proofs/row
 
 import ./calls { CalledAllele, call_for, parse_call, stated_ploidy, write_call }
 import ./header { Declaration, Header, first_bird_column, format_column }
-import ./letters { is_dna, is_spelled }
+import ./letters { are_codes, is_dna, is_spelled }
 import ./problem { RowProblem }
 import ./rules/row as rules
 import ./site { Site }
@@ -21,6 +21,9 @@ pub type Row {
   format: Str?,
   birds: List<List<BirdField>>,
 }
+  claim every site in @sites {
+    is_utf8(site.alternative) and (are_codes(site.alternative) or not is_spelled(site.alternative))
+  }
 
 type BirdField = call(List<CalledAllele>) | values(Values)
 

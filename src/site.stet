@@ -1,6 +1,6 @@
 // Checks a row's POS and REF against the reference, and rewrites them for one alternative.
 
-import ./letters { is_dna }
+import ./letters { are_codes, is_dna, is_spelled }
 import ./problem { RowProblem }
 import ./variant { Variant, is_standard, standardize }
 
@@ -23,16 +23,26 @@ spec fn variant_of(site: Site) -> Variant {
   Variant { start, end: start + site.reference.size, letters: site.alternative }
 }
 
+// Whether `site` is the standard form of `original`: it gives the same sequence, and is trimmed and
+// left-aligned unless it has no letters to trim.
+pub spec fn is_rewriting(contig: [u8], original: Site, site: Site) -> Bool {
+  agrees(contig, original)
+    and agrees(contig, site)
+    and sequence(contig, site) == sequence(contig, original)
+    and if is_spelled(original.alternative) {
+      site.alternative.size > 0 and is_standard(contig, variant_of(site))
+    } else {
+      site == original
+    }
+}
+
 // An alternative that isn't spelled out, such as <DEL> or *, has no letters to trim, so it's
 // checked and then left where it is.
 pub fn standard_site(contig: [u8], site: Site) -> Site fails RowProblem {
   claim succeeds == (agrees(contig, site) and site.alternative != site.reference)
-  claim if succeeds {
-    agrees(contig, result) and sequence(contig, result) == sequence(contig, site)
-  }
-
-  claim if succeeds {
-    if is_dna(site.alternative) { is_standard(contig, variant_of(result)) } else { result == site }
+  claim if succeeds { is_rewriting(contig, site, result) }
+  claim if succeeds and are_codes(contig) and are_codes(site.alternative) {
+    are_codes(result.alternative)
   }
 
   if not 1 <= site.position <= contig.size - site.reference.size + 1 {

@@ -27,6 +27,7 @@ pub fn standardize(contig: [u8], variant: Variant) -> Variant {
   claim result.end <= contig.size
   claim applied(contig, result) == applied(contig, variant)
   claim is_standard(contig, result)
+  claim every letter in result.letters { contig.has(letter) or variant.letters.has(letter) }
 
   spec changed = applied(contig, variant)
 

@@ -1,0 +1,42 @@
+// Which rows a table takes, and where their records go on the reference.
+
+import ../header { Header }
+import ../reference { Reference }
+import ../site { Site, agrees, is_rewriting }
+import ./row { columns_in, is_readable, site_of }
+import ./values { is_text }
+
+// A row is taken if it can be read, agrees with the reference, and differs from it in each allele.
+pub spec fn is_accepted(text: [u8], header: Header, reference: Reference) -> Bool {
+  contig = contig_of(text, reference) else return false
+  is_readable(text, header) and every i in 0..alleles_in(text).size {
+    site_in(text, i) is some(site) and agrees(contig, site) and site.alternative != site.reference
+  }
+}
+
+// Whether `site` is the standard form of the row's allele at this index in ALT.
+pub spec fn is_standard_site(site: Site, text: [u8], index: Int, reference: Reference) -> Bool {
+  contig = contig_of(text, reference) else return false
+  site_in(text, index) is some(original) and is_rewriting(contig, original, site)
+}
+
+// Contigs that the header doesn't declare share the last rank.
+pub spec fn rank_of(contig: Str, header: Header) -> Int {
+  header.contig_ranks.get(contig) else header.contig_ranks.size
+}
+
+pub spec fn contig_of(text: [u8], reference: Reference) -> [u8]? {
+  name = columns_in(text)[0]
+  if is_text(name) { reference.contig(name) } else { none }
+}
+
+// What ALT lists, which is just a dot if the row has no alternative.
+pub spec fn alleles_in(text: [u8]) -> [[u8]] {
+  alt = columns_in(text).get(4) else return []
+  alt.parts(',')
+}
+
+pub spec fn site_in(text: [u8], index: Int) -> Site? {
+  allele = alleles_in(text).get(index) else return none
+  site_of(columns_in(text)[1], columns_in(text)[3], allele)
+}
