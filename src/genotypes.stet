@@ -16,6 +16,7 @@ pub spec fn genotype_at(alleles: Int, ploidy: Int, place: Int) -> [Int] {
 
 pub spec fn genotype_count(alleles: Int, ploidy: Int) -> Int {
   claim result >= if alleles > 0 { 1 } else { 0 }
+  claim if alleles >= 2 { result > ploidy }
   decreases max(alleles, 0) + max(ploidy, 0)
 
   if ploidy <= 0 { return 1 }
@@ -52,7 +53,6 @@ pub fn ploidy_of(alleles: Size, genotypes: Size) -> Size? {
     ploidy += 1
   }
 
-  proof counts_grow(alleles, 0)
   proof counts_grow(alleles, ploidy)
   if count == genotypes { ploidy } else { none }
 }

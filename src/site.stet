@@ -2,7 +2,7 @@
 
 import ./letters { are_codes, is_dna, is_spelled }
 import ./problem { RowProblem }
-import ./variant { Variant, is_standard, standardize }
+import ./variant { Variant, is_standard, standard_form_is_unique, standardize }
 
 // POS, which counts from 1, with REF and one ALT.
 pub data Site { position: Int, reference: List<u8>, alternative: List<u8> } where reference.size > 0
@@ -67,4 +67,14 @@ pub fn standard_site(contig: [u8], site: Site) -> Site fails RowProblem {
     reference: contig[standard.start..standard.end],
     alternative: standard.letters,
   }
+}
+
+// Two rows that give the same sequence come out with the same POS, REF and ALT.
+pub proof fn same_difference_same_site(contig: [u8], a: Site, from_a: Site, b: Site, from_b: Site) {
+  require is_spelled(a.alternative), is_rewriting(contig, a, from_a)
+  require is_spelled(b.alternative), is_rewriting(contig, b, from_b)
+  require sequence(contig, a) == sequence(contig, b)
+  claim from_a == from_b
+
+  standard_form_is_unique(contig, variant_of(from_a), variant_of(from_b))
 }
