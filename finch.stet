@@ -12,6 +12,7 @@ import ./src/site { Site, agrees, is_rewriting, standard_site }
 
 // Takes the rows of one VCF table, in any order, and holds their records until they're taken.
 pub type Normalizer { header: Header, records: List<Record> = [] }
+  claim every record in @records { record.contig_rank == rules.rank_of(record.contig, @header) }
 
 data Record { contig_rank: Size, contig: Text, site: Site, line: Text }
 
@@ -38,7 +39,6 @@ export fn Normalizer.add_row(edit self, line: Str, reference: Reference) fails R
         rules.is_standard_site(record.site, line, i, reference)
           and record.line == row_rules.columns_for(columns, @header, i + 1, record.site).join("\t")
           and record.contig == columns[0]
-          and record.contig_rank == rules.rank_of(record.contig, @header)
       }
   }
 
@@ -78,7 +78,7 @@ fn records_of(row: Row, contig: [u8], contig_rank: Size) -> List<Record> fails R
 // Returns the records that have been added since the last call, sorted, as lines with no line feed.
 export fn Normalizer.take_records(edit self) -> List<Text> {
   claim result == sorted(old @records).map(record => record.line)
-  claim @records.is_empty()
+  claim @records.is_empty() and identical(@header, old @header)
 
   var lines = List<Text>()
   for record in take sorted(replace(edit @records, [])) { lines.push(record.line) }
@@ -88,10 +88,8 @@ export fn Normalizer.take_records(edit self) -> List<Text> {
 // Contigs that the header doesn't declare share the last rank, so their names order them.
 fn sorted(take records: List<Record>) -> List<Record> {
   claim is_permutation(result, old records)
-  claim every i in 1..result.size {
-    (a, b) = (result[i - 1], result[i])
-    (a.contig_rank, a.contig, a.site.position) <= (b.contig_rank, b.contig, b.site.position)
-  }
+  claim every i in 1..result.size { not comes_before(result[i], result[i - 1]) }
+  claim keeps_ties(result, old records, comes_before)
 
   records.sort_by(
     record => (
@@ -104,4 +102,9 @@ fn sorted(take records: List<Record>) -> List<Record> {
   )
 
   records
+}
+
+spec fn comes_before(a: Record, b: Record) -> Bool {
+  (a.contig_rank, a.contig, a.site.position, a.site.reference, a.site.alternative)
+    < (b.contig_rank, b.contig, b.site.position, b.site.reference, b.site.alternative)
 }
