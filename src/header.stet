@@ -58,6 +58,16 @@ pub const format_column = 8
 pub const first_bird_column = 9
 
 pub fn Header.parse(text: Str) -> Header fails HeaderProblem {
+  claim if succeeds { result.columns.size >= 8 and has_ranks_in_order(result) }
+
+  // A reserved field is never copied to every record just because the header leaves it open.
+  claim if succeeds {
+    (every key in ["AC", "AF", "AD", "ADF", "ADR"] { has_number(result.info_fields, key) })
+      and every key in ["EC", "AD", "ADF", "ADR", "GL", "GP", "PL", "PP"] {
+        has_number(result.format_fields, key)
+      }
+  }
+
   if not text.starts_with("##fileformat=VCFv4.") { fail :not_vcf }
 
   lines = text.lines()
@@ -86,10 +96,28 @@ pub fn Header.parse(text: Str) -> Header fails HeaderProblem {
   header
 }
 
+// So no two contigs share a rank, and an undeclared one can have the rank after them all.
+spec fn has_ranks_in_order(header: Header) -> Bool {
+  every place, rank in header.contig_ranks.values() { rank == place }
+}
+
+spec fn has_number(fields: Map<Text, Declaration>, key: Str) -> Bool {
+  fields.get(key) is some(declaration) and declaration.number is not :varying
+}
+
 // Gives fields that VCF reserves their standard Number, where the header leaves it open. Files from
 // before VCF 4.2 had no R, and say Number=. for AD. Copying that to every record would give the
 // first alternative's reads to the others.
 fn assume_number(edit fields: Map<Text, Declaration>, keys: [Str], number: Number) {
+  claim every key: Text {
+    fields.get(key)
+      == if keys.has(key) and not has_number(old fields, key) {
+        Declaration { number, value_type: (old fields).get(key)?.value_type else :string }
+      } else {
+        (old fields).get(key)
+      }
+  }
+
   for key in keys {
     edit declaration = fields.get_or_insert(key, Declaration { number, value_type: :string })
     if declaration.number is :varying { declaration.number = number }

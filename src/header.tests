@@ -1,3 +1,5 @@
+import random
+
 const columns = "#CHROM\tPOS\tID\tREF\tALT\tQUAL\tFILTER\tINFO"
 
 fn header_with(lines: Str) -> Header { Header.parse("##fileformat=VCFv4.3\n{lines}\n{columns}\n") }
@@ -74,4 +76,46 @@ test "a reserved field has its standard Number, unless the header gives another"
   expect header.format_fields["PL"].number == :per_genotype
   expect header.info_fields["AC"].number == :per_alternative
   expect header.info_fields["AF"].number == :fixed(1)
+}
+
+type NumberName = zero | one | twelve | a | r | g | p | dot
+
+table number_named(name: NumberName) -> (Str, Number) {
+  :zero   => ("0", :fixed(0))
+  :one    => ("1", :fixed(1))
+  :twelve => ("12", :fixed(12))
+  :a      => ("A", :per_alternative)
+  :r      => ("R", :per_allele)
+  :g      => ("G", :per_genotype)
+  :p      => ("P", :per_called_allele)
+  :dot    => (".", :varying)
+}
+
+data Declared { is_info: Bool, number: NumberName, value_type: ValueType, description: Text }
+
+test "every declaration is read back, in any order and whatever it's described as" (
+  fields: List<Declared>,
+  seed: u32,
+) {
+  var rng = random.new(seed), lines: List<Text> = ["##source=test"]
+  for id, field in fields {
+    type_name = field.value_type.name
+    escaped = field.description.replace("\n", " ").replace(`\`, `\\`).replace(`"`, `\"`)
+    var attributes: List<Text> = [
+      "ID=F{id}",
+      "Number={number_named(field.number).0}",
+      "Type={type_name[..1].upper_ascii()}{type_name[1..]}",
+      "Description=\"{escaped},ID=AD,Number=7,Type=Flag\"",
+    ]
+    rng.shuffle(edit attributes)
+    lines.push("##{if field.is_info { "INFO" } else { "FORMAT" }}=<{attributes.join(",")}>")
+  }
+
+  rng.shuffle(edit lines)
+  header = header_with(lines.join("\n"))
+  for id, field in fields {
+    declaration = Declaration { number: number_named(field.number).1, value_type: field.value_type }
+    expect header.info_fields.get("F{id}") == if field.is_info { declaration } else { none }
+    expect header.format_fields.get("F{id}") == if field.is_info { none } else { declaration }
+  }
 }
