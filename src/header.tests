@@ -62,7 +62,12 @@ test "a line that can't be read is named" {
   expect header_with(line) fails :bad_line(2)
 }
 
-expect header_with("##FORMAT=<ID=LAD,Number=LR,Type=Integer>") fails :unsupported_number(2, "LR")
+test "VCF 4.5's new Numbers are refused, and named" {
+  number = each("LA", "LR", "LG", "M")
+  line = "##FORMAT=<ID=LAD,Number={number},Type=Integer>"
+  expect header_with(line) fails :unsupported_number(2, named) and named == number
+}
+
 expect Header.parse(each("", columns, "##fileformat=VCFv3.3\n{columns}")) fails :not_vcf
 
 test "the last line has to name the columns" {
@@ -118,4 +123,14 @@ test "every declaration is read back, in any order and whatever it's described a
     expect header.info_fields.get("F{id}") == if field.is_info { declaration } else { none }
     expect header.format_fields.get("F{id}") == if field.is_info { none } else { declaration }
   }
+}
+
+fn message(problem: HeaderProblem) -> Text { "{problem}" }
+
+test message {
+  :not_vcf                         => "the header doesn't start with ##fileformat=VCFv4"
+  :bad_columns                     => "the header doesn't end with a #CHROM line that has VCF's columns"
+  :bad_line(2)                     => "line 2 of the header can't be read"
+  :unsupported_number(2, "LR")     => "line 2 has Number=LR, which isn't supported"
+  :conflicting_declaration(3, "X") => "line 3 declares X again, differently"
 }

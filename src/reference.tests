@@ -13,3 +13,10 @@ test "a contig that's refused changes nothing" {
   expect reference.contig("Z") is some(letters) and letters == "AC".bytes
   expect reference.contig("W") is none
 }
+
+fn message(problem: ContigProblem) -> Text { "{problem}" }
+
+test message {
+  :repeated_name("Z") => "the reference already has a contig named Z"
+  :not_dna("W", 3)    => "position 3 of W isn't a DNA letter"
+}

@@ -42,3 +42,23 @@ fn a_file_of_the_wrong_kind_stops_the_job() {
     let outcome = run(&["sample/reference.fa", "sample/reference.fa"]);
     assert_eq!(outcome, (2, String::new(), report.into()));
 }
+
+#[test]
+fn windows_line_endings_and_blank_lines_lose_no_row_and_keep_its_line_number() {
+    let [fasta, vcf] = ["reference.fa", "calls.vcf"].map(|name| {
+        let text = fs::read_to_string(format!("{ROOT}/sample/{name}")).unwrap();
+        let spaced: String = text
+            .lines()
+            .map(|line| match line.starts_with('#') {
+                true => format!("{line}\r\n"),
+                false => format!("\r\n{line}\r\n"),
+            })
+            .collect();
+        let path = format!("{}/{name}", env!("CARGO_TARGET_TMPDIR"));
+        fs::write(&path, spaced.trim_end()).unwrap();
+        path
+    });
+
+    let report = format!("{vcf}:14: REF is G, but the reference has T\n");
+    assert_eq!(run(&[&fasta, &vcf]), (1, normalized(), report));
+}
