@@ -75,7 +75,8 @@ pub proof fn columns_read_back(text: [u8], header: Header, alternative: Int, sit
   columns_lack(text, header, alternative, site, '\n')
   columns_lack(text, header, alternative, site, '\r')
   joined_lacks(columns, '\t', '\n')
-  joined_lacks(columns, '\t', '\r')
+
+  // No column has a tab in it, so splitting undoes joining.
   joined_splits(columns, '\t')
 }
 
@@ -100,7 +101,6 @@ pub proof fn fields_read_back(
     field == field_for(before[i], keys[i], header, alternatives, alternative)
   }
 
-  pieces_lack(text, ':', ':')
   prove every i, field in before {
     not field_for(field, keys[i], header, alternatives, alternative).has(':')
   } by {

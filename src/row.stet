@@ -249,11 +249,7 @@ pub fn Row.record_for(self, alternative: Size, site: Site) -> Text {
   out.add("{site.reference.utf8_lossy()}\t{site.alternative.utf8_lossy()}\t{@quality}\t{@filter}")
   out.push('\t')
   write_info(edit out, @info, alternative, site)
-  prove if is_utf8(site.reference) and is_utf8(site.alternative) {
-    out == columns[..8].join("\t")
-  } by {
-    unfold columns[..8].join("\t") 8
-  }
+  prove if is_utf8(site.reference) and is_utf8(site.alternative) { out == columns[..8].join("\t") }
 
   format = @format else return out
   out.add("\t{format}")
@@ -272,10 +268,7 @@ pub fn Row.record_for(self, alternative: Size, site: Site) -> Text {
 fn write_info(edit out: Text, info: [(Str, Values)], alternative: Size, site: Site) {
   claim out == old out + written_info(info, alternative, site)
 
-  spec entries = info.map(((key, values)) => written_entry(key, values, alternative, site))
   for index, (key, values) in info {
-    invariant out == old out + entries[..index].join(";")
-
     if index > 0 { out.push(';') }
     write_entry(edit out, key, values, alternative, site)
   }
@@ -298,8 +291,6 @@ fn write_bird(edit out: Text, bird: [BirdField], alternative: Size) {
   claim out == old out + written_bird(bird, alternative)
 
   for index, field in bird {
-    invariant out == old out + bird.map(each => each.written_for(alternative))[..index].join(":")
-
     if index > 0 { out.push(':') }
     match field {
       :call(call) => write_call(edit out, call_for(call, alternative))

@@ -84,5 +84,6 @@ pub proof fn same_difference_same_site(contig: [u8], a: Site, from_a: Site, b: S
   require sequence(contig, a) == sequence(contig, b)
   claim from_a == from_b
 
+  // Both are standard, and a sequence has only one standard variant.
   standard_form_is_unique(contig, variant_of(from_a), variant_of(from_b))
 }

@@ -128,8 +128,6 @@ pub fn Values.write(self, edit out: Text, alternative: Size) {
   claim out == old out + @written_for(alternative)
 
   for index, item in @for_alternative(alternative) {
-    invariant out == old out + @picked_for(alternative)[..index].join(",")
-
     if index > 0 { out.push(',') }
     out.add(item)
   }

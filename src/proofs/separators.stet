@@ -12,11 +12,9 @@ proof fn columns_lack(text: [u8], header: Header, alternative: Int, site: Site, 
   }
 
   spec columns = columns_in(text)
-  pieces_lack(line_in(text), '\t', byte)
   prove every i in 0..columns.size {
     not column_for(columns, i, header, alternative, site).has(byte)
   } by {
-    if i == 1 { number_lacks(site.position, byte) }
     if i == 7 {
       info_lacks(columns[7], header, alternatives_in(columns[4]), alternative, site, byte)
     }
@@ -45,8 +43,6 @@ proof fn info_lacks(
   require byte is '\t' | '\n' | '\r', not text.has(byte)
   claim not info_for(text, header, alternatives, alternative, site).has(byte)
 
-  pieces_lack(text, ';', byte)
-  number_lacks(site.position + site.reference.size - 1, byte)
   prove every entry in text.parts(';') {
     not entry_for(entry, header, alternatives, alternative, site).has(byte)
   } by {
@@ -55,12 +51,6 @@ proof fn info_lacks(
       values_lack(given, declaration_of(header.info_fields, key), alternatives, alternative, byte)
     }
   }
-
-  joined_lacks(
-    text.parts(';').map(entry => entry_for(entry, header, alternatives, alternative, site)),
-    ';',
-    byte,
-  )
 }
 
 proof fn bird_lacks(
@@ -76,18 +66,11 @@ proof fn bird_lacks(
 
   spec fields = text.parts(':')
   spec count = min(fields.size, keys.size)
-  pieces_lack(text, ':', byte)
   prove every i in 0..count {
     not field_for(fields[i], keys[i], header, alternatives, alternative).has(byte)
   } by {
     field_lacks(fields[i], keys[i], header, alternatives, alternative, byte)
   }
-
-  joined_lacks(
-    range_list(0, count).map(i => field_for(fields[i], keys[i], header, alternatives, alternative)),
-    ':',
-    byte,
-  )
 }
 
 proof fn field_lacks(
@@ -101,17 +84,7 @@ proof fn field_lacks(
   require byte is '\t' | '\n' | '\r' | ':', not text.has(byte)
   claim not field_for(text, key, header, alternatives, alternative).has(byte)
 
-  call_lacks(text, alternative, byte)
   values_lack(text, declaration_of(header.format_fields, key), alternatives, alternative, byte)
-}
-
-proof fn call_lacks(text: [u8], alternative: Int, byte: u8) {
-  require byte is not '0' | '1' | '.', not text.has(byte)
-  claim not call_text_for(text, alternative).has(byte)
-  decreases text.size
-
-  end = first_allele(text).1
-  if end < text.size { call_lacks(text[end..], alternative, byte) }
 }
 
 proof fn values_lack(
@@ -125,11 +98,6 @@ proof fn values_lack(
   claim not values_for(text, declaration, alternatives, alternative).has(byte)
 
   pieces_lack(text, ',', byte)
-}
-
-proof fn number_lacks(number: Int, byte: u8) {
-  require byte is '\t' | '\n' | '\r'
-  claim not signed_decimal(number).has(byte)
 }
 
 proof fn pieces_lack(text: [u8], separator: u8, byte: u8) {
@@ -148,6 +116,5 @@ proof fn joined_splits(pieces: [[u8]], separator: u8) {
   decreases pieces.size
 
   last = pieces.size - 1
-  parts_join(pieces[..last].join([separator]), separator, pieces[last])
   if last > 0 { joined_splits(pieces[..last], separator) }
 }
