@@ -38,6 +38,7 @@ Fields
   row is reported.
 - A row is reported if a declared field has the wrong type or number of values. A lone `.` fits any
   field, one String may have commas, and A, R and G aren't counted when ALT is `.`.
+- An Integer has to fit in 64 bits, and so does a Float, which may also be NaN, Inf or Infinity.
 - GT, if it's there, has to be first in FORMAT. A bird's Number=G values have to fit the ploidy of its
   call. With no call, or a lone `.`, their count gives the ploidy.
 

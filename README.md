@@ -57,24 +57,36 @@ Records stay in memory until you take them. With a 1.1 GB reference, the caller 
 `take_records` after each contig, since no record moves to another. Threads can share a `Reference`.
 
 ## What's proved
-Each of these is about one step, on a row that has been read, and holds for every call that returns:
+The proofs run from the text that `add_row` is given to the lines that `take_records` returns. They
+start from the header as it was read, and hold for every call that returns. src/rules/ says which rows
+are good and what each record's text is, and proved.stet has what a reader then finds in that text.
 
-- **The same sequence.** A row gives one record for each alternative. Each record's POS, REF and ALT
-  agree with the contig, and give the same sequence as the row's did.
-- **One form.** A variant that's spelled out in letters comes out trimmed and left-aligned, and a
-  sequence has only one such variant. Any other, such as `<DEL>`, stays where it is.
-- **Nothing is corrected.** The check against the contig refuses a row exactly when its REF isn't at
-  POS, or an alternative equals REF. A row that's refused for any reason changes nothing.
-- **Calls.** Renumbering a call for one alternative keeps its ploidy, its phasing, its unknown
-  alleles and its copies of that alternative.
-- **Counts.** The step that picks an alternative's values picks its own, for Number=A, R and G. For G,
+- **No row is lost.** A row is accepted exactly when it can be read, its fields fit their
+  declarations, its REF is at POS in its contig, and no alternative equals REF. It then adds one record
+  for each alternative. Any other row is refused and changes nothing, so none is corrected.
+- **The same sequence.** The POS, REF and ALT in a record's line agree with the contig, and give the
+  same sequence as the row's did. The contig is the one that you added under that name, in upper case.
+- **One form.** A variant that's spelled out in letters comes out trimmed and left-aligned, and two
+  that give the same sequence come out alike. Any other, such as `<DEL>`, stays where it is. The
+  letters are just IUPAC's fifteen, in either case.
+- **Calls.** A bird's call keeps its ploidy, its phasing and its unknown alleles, and has a 1 just
+  where it had the record's alternative.
+- **Counts.** A field with Number=A, R or G has the values of the record's own alternative. For G,
   that's by VCF's ordering of genotypes, with any ploidy and any number of alternatives.
-- **Order.** Taking the records returns each one that's held, once, by contig and then position.
+- **The rest of the line.** Each bird stays in its column, and each of its fields under its key. INFO's
+  END moves with a variant that's spelled out, and everything else is copied.
+- **Order.** Taking the records returns each one that's held, once. They're sorted by the contig's
+  place in the header and its name, and then by POS, REF and ALT. Duplicates keep their order.
 
 ## What's only tested
-Reading and writing the text is only tested. That includes finding a row's contig and its place in
-the order, telling letters from symbols, matching each field with its declaration and its bird,
-passing each step the right alternative, moving END, and the Rust caller. Generated tables are
-compared with a slow model that tries every variant and lists every genotype. Damaged input is tested
-not to cause a panic, and indexes and sums that aren't proved are checked at run time. The output
-hasn't been compared with another program's, such as bcftools.
+- **Reading the header:** which headers are accepted, each field's Number and Type, the order of
+  contigs, and the text that's written back. It's proved that no reserved field is left with an open
+  Number, but that it gets the right one is only tested. Generated declarations are read back.
+- **The reason for a refusal,** and its wording. The check against the contig is proved to name both
+  REF and the reference's letters, but that this report reaches you is only tested.
+- **That a call returns.** Indexes and sums that aren't proved are checked at run time. Damaged input
+  and large input are tested not to cause a panic.
+- **The Rust caller,** including how it reads FASTA.
+- **That src/rules/ says what VCF means.** Generated tables are compared with a slow model that tries
+  every variant and lists every genotype. The output hasn't been compared with another program's, such
+  as bcftools.

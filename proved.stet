@@ -107,6 +107,7 @@ pub proof fn fields_read_back(
     field_lacks(field, keys[i], header, alternatives, alternative, ':')
   }
 
+  // No field has a colon in it, so splitting undoes joining.
   joined_splits(
     range_list(0, before.size)
       .map(i => field_for(before[i], keys[i], header, alternatives, alternative)),

@@ -43,6 +43,8 @@ test has_type {
   "3.0", :integer     => false
   "", :integer        => false
   "-.5E+3", :float    => true
+  "1e999", :float     => false
+  "+Infinity", :float => true
   "NaN", :float       => true
   "-Inf", :float      => true
   "1.2.3", :float     => false
