@@ -37,6 +37,16 @@ test "the text is kept, apart from its line endings" {
   expect header.columns[first_bird_column] == "fortis"
 }
 
+test "rows that follow a lone CR aren't taken for birds' names" {
+  rows = "Z\t5\t.\tT\tC\t.\t.\t.\tGT\t0/1\r"
+  expect Header.parse("##fileformat=VCFv4.3\n{columns}\tFORMAT\tfortis\r{rows}") fails :bad_line(2)
+}
+
+test "a header that was cut between CR and LF keeps its last bird's name" {
+  header = Header.parse("##fileformat=VCFv4.3\r\n{columns}\tFORMAT\tfortis\r")
+  expect header.columns[first_bird_column] == "fortis"
+}
+
 test "a field may be declared twice, but only in the same way" {
   first = "##INFO=<ID=X,Number=A,Type=Float>"
   expect header_with("{first}\n{first}").info_fields == header_with(first).info_fields
