@@ -60,6 +60,9 @@ pub const first_bird_column = 9
 pub fn Header.parse(text: Str) -> Header fails HeaderProblem {
   claim if succeeds { result.columns.size >= 8 and has_ranks_in_order(result) }
 
+  // Some readers end a line at a CR, and would find a row after it that was never checked.
+  claim if succeeds { not result.text.has('\r') }
+
   // A reserved field is never copied to every record just because the header leaves it open.
   claim if succeeds {
     (every key in ["AC", "AF", "AD", "ADF", "ADR"] { has_number(result.info_fields, key) })

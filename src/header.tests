@@ -47,6 +47,32 @@ test "a header that was cut between CR and LF keeps its last bird's name" {
   expect header.columns[first_bird_column] == "fortis"
 }
 
+type Ending = lf | cr_lf | cr | cr_cr_lf
+
+table ending_text(ending: Ending) -> Str {
+  :lf       => "\n"
+  :cr_lf    => "\r\n"
+  :cr       => "\r"
+  :cr_cr_lf => "\r\r\n"
+}
+
+test "however its lines end, a header is read in the same way or is refused" {
+  lines: List<Text> = [
+    "##fileformat=VCFv4.3",
+    "##INFO=<ID=X,Number=A,Type=Float>",
+    "{columns}\tFORMAT\tfortis",
+  ]
+  endings = [each(Ending.all), each(Ending.all), each(Ending.all)]
+  var text = ""
+  for i, line in lines { text.add(line + ending_text(endings[i])) }
+
+  if endings[..2].all(ending => ending is :lf | :cr_lf) and endings[2] is not :cr_cr_lf {
+    expect Header.parse(text) == Header.parse(lines.join("\n"))
+  } else {
+    expect Header.parse(text) fails :bad_line(_)
+  }
+}
+
 test "a field may be declared twice, but only in the same way" {
   first = "##INFO=<ID=X,Number=A,Type=Float>"
   expect header_with("{first}\n{first}").info_fields == header_with(first).info_fields
