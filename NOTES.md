@@ -44,7 +44,7 @@ Fields
 
 Header and order
 - The header is written as it came, with LF line endings. A contig's declared length isn't checked.
-- A header is refused if it isn't VCF 4, has a declaration that can't be read, declares a field in two
-  ways, or uses VCF 4.5's Numbers LA, LR, LG or M.
+- A header is refused if it isn't VCF 4, has a CR inside a line, has a declaration that can't be read,
+  declares a field in two ways, or uses VCF 4.5's Numbers LA, LR, LG or M.
 - Contigs come in the header's order, and then undeclared ones by name. Within one, records are sorted
   by POS, REF and ALT, and then keep the order that they came in. Duplicates are kept, and not merged.

@@ -30,7 +30,7 @@ pub type HeaderProblem =
   | not_vcf
   // The last line isn't #CHROM, followed by VCF's other columns in their order.
   | bad_columns
-  // A line doesn't start with ##, or declares a field or a contig in a way that can't be read.
+  // A line doesn't start with ##, has a CR inside it, or has a declaration that can't be read.
   | bad_line(line: Size)
   // A field's Number is one that rows can't be split by, such as VCF 4.5's LA.
   | unsupported_number(line: Size, number: Text)
@@ -73,7 +73,9 @@ pub fn Header.parse(text: Str) -> Header fails HeaderProblem {
 
   if not text.starts_with("##fileformat=VCFv4.") { fail :not_vcf }
 
-  lines = text.lines()
+  lines = text.trim_suffix("\r").lines()
+  if lines.find_where(line => line.has('\r')) is some(index) { fail :bad_line(index + 1) }
+
   var header = Header { text: lines.join("\n") + "\n" }
   header.columns = parse_columns(lines[lines.size - 1]) else fail :bad_columns
   for index, line in lines[..lines.size - 1] {

@@ -85,6 +85,7 @@ test "a field may be declared twice, but only in the same way" {
 test "a line that can't be read is named" {
   line = each(
     "Z\t1",
+    "##INFO=<ID=X,Number=1,Type=Float,Description=\"a\rb\">",
     "##contig=<length=9>",
     "##contig=Z",
     "##INFO=<Number=1,Type=Float>",
@@ -153,7 +154,10 @@ test "every declaration is read back, in any order and whatever it's described a
   }
 
   rng.shuffle(edit lines)
-  header = header_with(lines.join("\n"))
+  text = lines.join("\n")
+  if text.has('\r') { expect header_with(text) fails :bad_line(_) }
+
+  header = header_with(text.replace("\r", " "))
   for id, field in fields {
     declaration = Declaration { number: number_named(field.number).1, value_type: field.value_type }
     expect header.info_fields.get("F{id}") == if field.is_info { declaration } else { none }
