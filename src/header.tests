@@ -82,6 +82,10 @@ test "a field may be declared twice, but only in the same way" {
   )
 }
 
+test "a second Number can't replace the first" {
+  expect header_with("##INFO=<ID=X,Number=A,Type=Integer,Number=.>") fails :bad_line(2)
+}
+
 test "a line that can't be read is named" {
   line = each(
     "Z\t1",
