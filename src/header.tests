@@ -86,6 +86,29 @@ test "a second Number can't replace the first" {
   expect header_with("##INFO=<ID=X,Number=A,Type=Integer,Number=.>") fails :bad_line(2)
 }
 
+test "a repeated attribute is refused just when it leaves a declaration in doubt" {
+  (kind, given) = each(
+    ("INFO", "ID=X,Number=A,Type=Float,Source=a"),
+    ("FORMAT", "ID=X,Number=A,Type=Float,Source=a"),
+    ("contig", "ID=X,Source=a"),
+  )
+
+  repeated = each(0..given.split(',').count())
+  attribute = given.split(',').list()[repeated]
+  key = attribute.cut('=').0
+  other = if key == "Number" { "R" } else { "String" }
+  for extra in [Text(attribute), "{key}={other}"] {
+    for line in ["##{kind}=<{extra},{given}>", "##{kind}=<{given},{extra}>"] {
+      if extra == attribute or key == "Source" {
+        plain = header_with("##{kind}=<{given}>")
+        expect Header { ..header_with(line), text: plain.text } == plain
+      } else {
+        expect header_with(line) fails :bad_line(2)
+      }
+    }
+  }
+}
+
 test "a line that can't be read is named" {
   line = each(
     "Z\t1",
