@@ -86,7 +86,7 @@ pub fn Header.parse(text: Str) -> Header fails HeaderProblem {
       declare(edit header.format_fields, declaration, line_number)
     } else if line.strip_prefix("##contig=") is some(declaration) {
       attributes = parse_attributes(declaration) else fail :bad_line(line_number)
-      name = attributes.get("ID") else fail :bad_line(line_number)
+      name = value_of(attributes, "ID") else fail :bad_line(line_number)
       if not header.contig_ranks.has(name) { header.contig_ranks[name] = header.contig_ranks.size }
     } else if not line.starts_with("##") {
       fail :bad_line(line_number)
@@ -138,9 +138,9 @@ fn parse_columns(line: Str) -> List<Text>? {
 
 fn declare(edit fields: Map<Text, Declaration>, text: Str, line: Size) fails HeaderProblem {
   attributes = parse_attributes(text) else fail :bad_line(line)
-  id = attributes.get("ID") else fail :bad_line(line)
-  number = attributes.get("Number") else fail :bad_line(line)
-  type_name = attributes.get("Type") else fail :bad_line(line)
+  id = value_of(attributes, "ID") else fail :bad_line(line)
+  number = value_of(attributes, "Number") else fail :bad_line(line)
+  type_name = value_of(attributes, "Type") else fail :bad_line(line)
   declaration = Declaration {
     number: parse_number(number) else fail :unsupported_number(line, number),
     value_type: ValueType.from_name(type_name.lower_ascii()) else fail :bad_line(line),
@@ -163,15 +163,22 @@ fn parse_number(text: Str) -> Number? {
 }
 
 // Reads <ID=DP,Description="Depth, in reads">. Quoted values are returned with their quotes.
-fn parse_attributes(text: Str) -> Map<Text, Text>? {
+fn parse_attributes(text: Str) -> List<(Str, Str)>? {
   inside = try (try text.trim().strip_prefix("<")).strip_suffix(">")
-  var attributes = Map<Text, Text>()
+  var attributes = List<(Str, Str)>()
   for attribute in try split_outside_quotes(inside) {
     (key, value) = attribute.cut('=')
-    if value is some(given) { attributes[key.trim()] = given.trim() }
+    if value is some(given) { attributes.push((key.trim(), given.trim())) }
   }
 
   attributes
+}
+
+// Returns none if the attribute is missing, or is given twice with different values.
+fn value_of(attributes: [(Str, Str)], name: Str) -> Text? {
+  (_, first) = try attributes.first_where(((key, _)) => key == name)
+  if attributes.any(((key, value)) => key == name and value != first) { return none }
+  first
 }
 
 // Splits at commas. Returns none if a quote isn't closed.
