@@ -137,3 +137,12 @@ test "a field is only reserved in the column that VCF gives it" {
 test "a Number that's fixed or P is copied, even for a reserved field" {
   expect split_field("FORMAT", each("EC", "AD", "XY"), each("2", "P"), "1,2") == ["1,2", "1,2"]
 }
+
+const birds_columns = "#CHROM\tPOS\tID\tREF\tALT\tQUAL\tFILTER\tINFO\tFORMAT\then"
+
+test "a bird's reads of C aren't given to T when they're listed by local alleles" {
+  var normalizer =
+    Normalizer.new("##fileformat=VCFv4.2\n##FORMAT=<ID=LAD,Number=.,Type=Integer>\n{birds_columns}")
+
+  expect normalizer.add("Z 1 . G C,T . . . GT:LAA:LAD 0/1:1:9,7") fails _
+}
