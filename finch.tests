@@ -146,3 +146,45 @@ test "a bird's reads of C aren't given to T when they're listed by local alleles
 
   expect normalizer.add("Z 1 . G C,T . . . GT:LAA:LAD 0/1:1:9,7") fails _
 }
+
+// Finds the bird's reads of a record's alternative, in AD, or in LAD by way of LAA.
+fn reads_in(record: Str) -> Text {
+  fields = record.split(' ').list()[9].split(':').list()
+  if fields is [_, depths] { return depths.split(',').list()[1] }
+
+  place = fields[1].split(',').list().find("1") else return "0"
+  fields[2].split(',').list()[place + 1]
+}
+
+test "however a bird's reads are listed, no record has another alternative's" {
+  count = each(1..=3)
+  seen = each(0..1 << count)  // There's a bit for each alternative that the bird has reads of.
+  is_local = each(false, true)
+  number: Str? = each(none, ".")
+
+  alternatives = List.filled_by(count, i => i + 1)
+  reads = alternatives.map(n => if ((seen >> (n - 1)) & 1) == 1 { "1{n}" } else { Text("0") })
+  local = alternatives.filter(n => reads[n - 1] != "0")
+  fields = if not is_local {
+    "GT:AD 0/0:9,{reads.join(",")}"
+  } else if local.is_empty() {
+    Text("GT:LAA:LAD 0/0:.:9")
+  } else {
+    "GT:LAA:LAD 0/0:{local.map(n => "{n}").join(",")}:9,{local.map(n => reads[n - 1]).join(",")}"
+  }
+
+  var header = "##fileformat=VCFv4.2\n"
+  if number is some(given) {
+    for key in ["AD", "LAA", "LAD"] {
+      header.add("##FORMAT=<ID={key},Number={given},Type=Integer>\n")
+    }
+  }
+
+  var normalizer = Normalizer.new(header + birds_columns)
+  normalizer.add("Z 1 . G {["A", "C", "T"][..count].join(",")} . . . {fields}") catch _ {
+    expect is_local and count > 1
+    return
+  }
+
+  expect normalizer.taken().map(record => reads_in(record)) == reads
+}
