@@ -36,6 +36,8 @@ Fields
   has `Number=.`, it's given the Number that VCF reserves for it.
 - Any other undeclared field is copied, unless it's a list in a row with several alternatives. That
   row is reported.
+- A row with several alternatives is reported if FORMAT has LAA, since values that are listed by a
+  bird's local alleles aren't split.
 - A row is reported if a declared field has the wrong type or number of values. A lone `.` fits any
   field, one String may have commas, and A, R and G aren't counted when ALT is `.`.
 - An Integer has to fit in 64 bits, and so does a Float, which may also be NaN, Inf or Infinity.

@@ -144,7 +144,7 @@ test "a bird's reads of C aren't given to T when they're listed by local alleles
   var normalizer =
     Normalizer.new("##fileformat=VCFv4.2\n##FORMAT=<ID=LAD,Number=.,Type=Integer>\n{birds_columns}")
 
-  expect normalizer.add("Z 1 . G C,T . . . GT:LAA:LAD 0/1:1:9,7") fails _
+  expect normalizer.add("Z 1 . G C,T . . . GT:LAA:LAD 0/1:1:9,7") fails :local_alleles
 }
 
 // Finds the bird's reads of a record's alternative, in AD, or in LAD by way of LAA.
@@ -181,7 +181,9 @@ test "however a bird's reads are listed, no record has another alternative's" {
   }
 
   var normalizer = Normalizer.new(header + birds_columns)
-  normalizer.add("Z 1 . G {["A", "C", "T"][..count].join(",")} . . . {fields}") catch _ {
+  normalizer.add(
+    "Z 1 . G {["A", "C", "T"][..count].join(",")} . . . {fields}"
+  ) catch :local_alleles {
     expect is_local and count > 1
     return
   }

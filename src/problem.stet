@@ -16,6 +16,8 @@ pub type RowProblem =
   | line_break
   // An INFO field is wrong, or one of the named bird's fields is.
   | bad_field(key: Text, bird: Text?, fault: FieldFault)
+  // The row has several alternatives, and its birds list their values by local alleles (LAA).
+  | local_alleles
 
 pub table FieldFault | description: Str {
   wrong_count        | "doesn't have as many values as its Number asks for"
@@ -38,6 +40,7 @@ RowProblem is Shown {
       :line_break => "the row has a line break in it"
       :bad_field(key, none, fault) => "INFO's {key} {fault.description}"
       :bad_field(key, some(bird), fault) => "{bird}'s {key} {fault.description}"
+      :local_alleles => "the row has local alleles (LAA), so it can't be split"
     }
   }
 }

@@ -12,4 +12,5 @@ test message {
   :bad_field("AC", none, :wrong_count)  => "INFO's AC doesn't have as many values as its Number asks for"
   :bad_field("X", none, :undeclared)    => "INFO's X has several values and no declaration, so it can't be split"
   :bad_field("GT", "fortis", :bad_call) => "fortis's GT isn't a call of this row's alleles"
+  :local_alleles                        => "the row has local alleles (LAA), so it can't be split"
 }
