@@ -128,6 +128,12 @@ test "every reserved field is split when the header leaves its Number open" {
   }
 }
 
+test "a duplication doesn't get the length of the deletion in its row" {
+  var normalizer = Normalizer.new(sites_header.replace("ID=AC,Number=A", "ID=SVLEN,Number=."))
+  normalizer.add("Z 1 . G <DEL>,<DUP> . . SVLEN=-3,5")
+  expect normalizer.taken() == ["Z 1 . G <DEL> . . SVLEN=-3", "Z 1 . G <DUP> . . SVLEN=5"]
+}
+
 test "a field is only reserved in the column that VCF gives it" {
   (column, key) = each(("INFO", "EC"), ("INFO", "PL"), ("FORMAT", "AC"), ("FORMAT", "AF"))
   expect split_field(column, key, ".", "1,2") == ["1,2", "1,2"]
