@@ -128,6 +128,30 @@ test "every reserved field is split when the header leaves its Number open" {
   }
 }
 
+// VCF 4.3's two tables of reserved keys, whole apart from flags, GT and END, and then SVLEN.
+const reserved_keys: List<(Text, Text)> = [
+  ("INFO", "AA=1 AC=A AD=R ADF=R ADR=R AF=A AN=1 BQ=1 CIGAR=A DP=1 MQ=1 MQ0=1 NS=1 SB=4"),
+  ("FORMAT", "AD=R ADF=R ADR=R DP=1 EC=A FT=1 GL=G GP=G GQ=1 HQ=2 MQ=1 PL=G PP=G PQ=1 PS=1"),
+  ("INFO", "SVLEN=A"),
+]
+
+test "Number=. gives the same records as the Number that VCF reserves for the key" {
+  for (column, keys) in reserved_keys {
+    for reserved in keys.words() {
+      (key, number) = reserved.cut('=')
+      count = match number else "" {
+        "A" => 2
+        "R" => 3
+        "G" => 6
+        else => (number else "").to_int() else panic("any other Number is fixed")
+      }
+
+      values = List.filled_by(count, i => "{i}").join(",")
+      expect split_field(column, key, ".", values) == split_field(column, key, number, values)
+    }
+  }
+}
+
 test "a duplication doesn't get the length of the deletion in its row" {
   var normalizer = Normalizer.new(sites_header.replace("ID=AC,Number=A", "ID=SVLEN,Number=."))
   normalizer.add("Z 1 . G <DEL>,<DUP> . . SVLEN=-3,5")

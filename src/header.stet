@@ -65,7 +65,9 @@ pub fn Header.parse(text: Str) -> Header fails HeaderProblem {
 
   // A reserved field is never copied to every record just because the header leaves it open.
   claim if succeeds {
-    (every key in ["AC", "AF", "AD", "ADF", "ADR"] { has_number(result.info_fields, key) })
+    (every key in ["AC", "AF", "AD", "ADF", "ADR", "CIGAR", "SVLEN"] {
+      has_number(result.info_fields, key)
+    })
       and every key in ["EC", "AD", "ADF", "ADR", "GL", "GP", "PL", "PP"] {
         has_number(result.format_fields, key)
       }
