@@ -32,8 +32,8 @@ Sites
 Fields
 - Values are picked and never recalculated, so AF isn't rescaled and PL's smallest needn't be 0.
 - ID, QUAL, FILTER, and fields whose Number is fixed, `.` or P are copied to each record.
-- If INFO's AC, AF, AD, ADF or ADR, or FORMAT's EC, AD, ADF, ADR, GL, GP, PL or PP, is undeclared or
-  has `Number=.`, it's given the Number that VCF reserves for it.
+- If INFO's AC, AF, CIGAR, SVLEN, AD, ADF or ADR, or FORMAT's EC, AD, ADF, ADR, GL, GP, PL or PP, is
+  undeclared or has `Number=.`, it's given the Number that VCF reserves for it.
 - Any other undeclared field is copied, unless it's a list in a row with several alternatives. That
   row is reported.
 - A row with several alternatives is reported if FORMAT has LAA, since values that are listed by a

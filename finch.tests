@@ -116,7 +116,10 @@ fn split_field(column: Str, key: Str, number: Str?, values: Str) -> List<Text> {
 
 test "every reserved field is split when the header leaves its Number open" {
   number: Str? = each(none, ".")
-  for key in ["AC", "AF"] { expect split_field("INFO", key, number, "1,2") == ["1", "2"] }
+  for key in ["AC", "AF", "CIGAR", "SVLEN"] {
+    expect split_field("INFO", key, number, "1,2") == ["1", "2"]
+  }
+
   expect split_field("FORMAT", "EC", number, "1,2") == ["1", "2"]
   for key in ["AD", "ADF", "ADR"] {
     expect split_field("INFO", key, number, "9,1,2") == ["9,1", "9,2"]

@@ -95,7 +95,7 @@ pub fn Header.parse(text: Str) -> Header fails HeaderProblem {
     }
   }
 
-  assume_number(edit header.info_fields, ["AC", "AF"], :per_alternative)
+  assume_number(edit header.info_fields, ["AC", "AF", "CIGAR", "SVLEN"], :per_alternative)
   assume_number(edit header.info_fields, ["AD", "ADF", "ADR"], :per_allele)
   assume_number(edit header.format_fields, ["EC"], :per_alternative)
   assume_number(edit header.format_fields, ["AD", "ADF", "ADR"], :per_allele)
