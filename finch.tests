@@ -65,6 +65,17 @@ test "END moves with a variant that's spelled out, and stays with one that isn't
   expect normalized(["Z 2 . G . . . END=11"]) == ["Z 2 . G . . . END=11"]
 }
 
+test "END moves when each alternative has its own" {
+  var normalizer = Normalizer.new(sites_header.replace("ID=AC", "ID=END"))
+  normalizer.add("Z 7 . ACA A,ATA,<DEL>,AGA . . END=9,9,11,.")
+  expect normalizer.taken() == [
+    "Z 3 . GCA G . . END=5",
+    "Z 7 . ACA <DEL> . . END=11",
+    "Z 8 . C G . . END=.",
+    "Z 8 . C T . . END=8",
+  ]
+}
+
 test "an ambiguity code is read in either case, and matches only itself" {
   code = each("N", "R", "Y", "S", "W", "K", "M", "B", "D", "H", "V")
   written = each(Text(code), code.lower_ascii())
