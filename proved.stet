@@ -115,6 +115,24 @@ pub proof fn fields_read_back(
   )
 }
 
+// Unless it's missing or a list, the END of a record that's spelled out is REF's last position,
+// however END is declared and however many alternatives the row had.
+pub proof fn end_reads_back(
+  given: [u8],
+  header: Header,
+  alternatives: Int,
+  alternative: Int,
+  site: Site,
+) {
+  require is_spelled(site.alternative), 1 <= alternative <= alternatives
+  require fits(given, declaration_of(header.info_fields, "END"), alternatives, none)
+
+  spec entry = entry_for("END=" + given, header, alternatives, alternative, site)
+  claim entry == "END=" + signed_decimal(site.position + site.reference.size - 1)
+    or entry == "END=."
+    or entry.has(',')
+}
+
 // A record's field has the reference's value, the alternative's, or those of their genotypes.
 pub proof fn values_read_back(
   text: [u8],
