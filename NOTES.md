@@ -27,7 +27,8 @@ Sites
 - A row is reported if an alternative equals REF, or if REF isn't inside its contig, as at POS 0.
 - An insertion or a deletion keeps the letter before it, or at the start of a contig the one after.
 - A change of several letters stays one variant, and isn't broken into single ones.
-- INFO's END, if it has a value, becomes the last position of REF when the alternative is spelled out.
+- INFO's END becomes the last position of REF when the alternative is spelled out, whatever it was,
+  unless the record's END is missing or is a list.
 
 Fields
 - Values are picked and never recalculated, so AF isn't rescaled and PL's smallest needn't be 0.

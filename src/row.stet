@@ -284,7 +284,10 @@ fn write_entry(edit out: Text, key: Str, values: Values, alternative: Size, site
 
   out.add(key)
   if not values.items.is_empty() { out.push('=') }
-  if key == "END" and values.items is [end] and end != "." and is_dna(site.alternative) {
+  if key == "END"
+      and values.for_alternative(alternative) is [end]
+      and end != "."
+      and is_dna(site.alternative) {
     // Indexes take END for REF's last position, so it has to move with the site.
     out.add_int(site.position + site.reference.size - 1)
   } else {

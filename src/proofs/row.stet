@@ -15,10 +15,8 @@ spec fn written_bird(bird: [BirdField], alternative: Int) -> [u8] {
 
 spec fn written_entry(key: [u8], values: Values, alternative: Int, site: Site) -> [u8] {
   name = if values.items.is_empty() { key } else { key + "=" }
-  is_moved = key == "END"
-    and values.items.size == 1
-    and values.items[0] != "."
-    and is_spelled(site.alternative)
+  picked = values.picked_for(alternative)
+  is_moved = key == "END" and picked.size == 1 and picked[0] != "." and is_spelled(site.alternative)
   name
     + if is_moved {
       signed_decimal(site.position + site.reference.size - 1)

@@ -149,11 +149,12 @@ pub spec fn entry_for(
 ) -> [u8] {
   (key, value) = text.cut('=')
   given = value else return text
-  if key == "END" and given != "." and given.parts(',').size == 1 and is_spelled(site.alternative) {
+  own = values_for(given, declaration_of(header.info_fields, key), alternatives, alternative)
+  if key == "END" and own != "." and not own.has(',') and is_spelled(site.alternative) {
     return "END=" + signed_decimal(site.position + site.reference.size - 1)
   }
 
-  key + "=" + values_for(given, declaration_of(header.info_fields, key), alternatives, alternative)
+  key + "=" + own
 }
 
 pub spec fn bird_for(
