@@ -32,6 +32,12 @@ test "too few or too many values are refused" {
   expect split("1,2", :fixed(1)) fails :wrong_count
 }
 
+test "Number=P asks for a value for each allele of the bird's call" {
+  expect split(each("1", "1,2,3"), :per_called_allele, 2) fails :wrong_count
+  expect split("1,2", :per_called_allele, 2) == "1,2 1,2"
+  expect split("1,2,3", :per_called_allele) == "1,2,3 1,2,3"
+}
+
 test "a diploid bird's three likelihoods aren't mistaken for a haploid's" {
   expect split("0,10,90", :per_genotype, 2) fails :wrong_count
 }
