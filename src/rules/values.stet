@@ -31,6 +31,14 @@ pub spec fn is_right_count(number: Number, count: Int, alternatives: Int, ploidy
   }
 }
 
+// Only Number=. leaves a count open, once a row has an alternative and the bird's ploidy is known.
+pub proof fn one_count_is_right(number: Number, a: Int, b: Int, alternatives: Int, ploidy: Int) {
+  require number is not :varying, alternatives >= 1
+  require is_right_count(number, a, alternatives, ploidy)
+  require is_right_count(number, b, alternatives, ploidy)
+  claim a == b
+}
+
 pub spec fn is_of_type(item: [u8], value_type: ValueType) -> Bool {
   match value_type {
     :integer => is_integer(item)
