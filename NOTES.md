@@ -42,8 +42,8 @@ Fields
 - A row is reported if a declared field has the wrong type or number of values. A lone `.` fits any
   field, one String may have commas, and A, R and G aren't counted when ALT is `.`.
 - An Integer has to fit in 64 bits, and so does a Float, which may also be NaN, Inf or Infinity.
-- GT, if it's there, has to be first in FORMAT. A bird's Number=G values have to fit the ploidy of its
-  call. With no call, or a lone `.`, their count gives the ploidy.
+- GT, if it's there, has to be first in FORMAT. A bird's Number=G and P values have to fit the ploidy
+  of its call. With no call, or a lone `.`, their count gives the ploidy.
 
 Header and order
 - The header is written as it came, with LF line endings. A contig's declared length isn't checked.

@@ -72,7 +72,8 @@ fn layout_of(number: Number, count: Size, alternatives: Size, ploidy: Size?) -> 
 
   match number {
     :fixed(expected) => if count == expected { :common } else { none }
-    :per_called_allele | :varying => :common
+    :varying => :common
+    :per_called_allele => if ploidy is none or ploidy == count { :common } else { none }
     // A row whose ALT is a dot has nothing to line its values up with.
     _ if alternatives == 0 => :common
     :per_alternative => if count == alternatives { :per_alternative } else { none }

@@ -19,7 +19,8 @@ pub spec fn fits(text: [u8]?, declaration: Declaration?, alternatives: Int, ploi
 pub spec fn is_right_count(number: Number, count: Int, alternatives: Int, ploidy: Int?) -> Bool {
   match number {
     :fixed(expected) => count == expected
-    :per_called_allele | :varying => true
+    :varying => true
+    :per_called_allele => ploidy is none or ploidy == count
     :per_alternative => alternatives == 0 or count == alternatives
     :per_allele => alternatives == 0 or count == alternatives + 1
     :per_genotype => alternatives == 0
