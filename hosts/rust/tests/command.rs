@@ -62,3 +62,30 @@ fn windows_line_endings_and_blank_lines_lose_no_row_and_keep_its_line_number() {
     let report = format!("{vcf}:14: REF is G, but the reference has T\n");
     assert_eq!(run(&[&fasta, &vcf]), (1, normalized(), report));
 }
+
+/// Writes a table of sample/reference.fa's contigs, with spaces for tabs, and returns its path.
+fn table(name: &str, lines: &[&str]) -> String {
+    let path = format!("{}/{name}", env!("CARGO_TARGET_TMPDIR"));
+    fs::write(&path, lines.join("\n").replace(' ', "\t")).unwrap();
+    path
+}
+
+const FORMAT: &str = "##fileformat=VCFv4.3";
+const COLUMNS: &str = "#CHROM POS ID REF ALT QUAL FILTER INFO FORMAT";
+
+#[test]
+fn a_second_table_with_its_birds_swapped_stops_the_job() {
+    let vcf = table(
+        "swapped.vcf",
+        &[
+            FORMAT,
+            &format!("{COLUMNS} fortis scandens"),
+            "Z 1 . A T . . . GT 0/0 1/1",
+            &format!("{COLUMNS} scandens fortis"),
+            "Z 2 . A T . . . GT 1/1 0/0",
+        ],
+    );
+    let report = format!("finch-norm: {vcf}: line 4 starts a table with other columns\n");
+    let outcome = run(&["sample/reference.fa", &vcf]);
+    assert_eq!(outcome, (2, String::new(), report));
+}
