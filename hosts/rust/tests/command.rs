@@ -89,3 +89,25 @@ fn a_second_table_with_its_birds_swapped_stops_the_job() {
     let outcome = run(&["sample/reference.fa", &vcf]);
     assert_eq!(outcome, (2, String::new(), report));
 }
+
+#[test]
+fn no_call_is_written_under_another_birds_name() {
+    let birds = [("fortis", "0/0"), ("scandens", "0/1"), ("fusca", "1/1")];
+    let first = format!("{COLUMNS} fortis scandens");
+    for (a, a_call) in birds {
+        for (b, b_call) in birds {
+            let second = format!("{COLUMNS} {a} {b}");
+            let row = format!("Z 2 . A T . . . GT {a_call} {b_call}");
+            let vcf = table("joined.vcf", &[FORMAT, &first, "", FORMAT, &second, &row]);
+            let (code, output, _) = run(&["sample/reference.fa", &vcf]);
+
+            let kept = format!("{FORMAT}\n{first}\nZ 2 . A T . . . GT 0/0 0/1\n");
+            let expected = if second == first {
+                (1, &kept[..])
+            } else {
+                (2, "")
+            };
+            assert_eq!((code, &output.replace('\t', " ")[..]), expected);
+        }
+    }
+}
