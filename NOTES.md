@@ -49,5 +49,7 @@ Header and order
 - The header is written as it came, with LF line endings. A contig's declared length isn't checked.
 - A header is refused if it isn't VCF 4, has a CR inside a line, has a declaration that can't be read,
   declares a field in two ways, or uses VCF 4.5's Numbers LA, LR, LG or M.
+- The small caller stops at a second #CHROM line that differs from the first. Any other header line
+  among the rows is reported as a bad row.
 - Contigs come in the header's order, and then undeclared ones by name. Within one, records are sorted
   by POS, REF and ALT, and then keep the order that they came in. Duplicates are kept, and not merged.

@@ -69,12 +69,17 @@ fn read_table(path: &str, reference: &Reference) -> Result<(Normalizer, usize)> 
         input.read_line(&mut header)?;
     }
     let mut normalizer = Normalizer::new(&header)?;
+    let columns = header.lines().last();
 
     let mut reported = 0;
     for (line_number, line) in (header.lines().count() + 1..).zip(input.lines()) {
         let line = line?;
         if line.is_empty() {
             continue;
+        }
+        // In tables that were joined, the next rows would get the first table's birds' names.
+        if line.starts_with("#CHROM\t") && Some(&line[..]) != columns {
+            return Err(format!("line {line_number} starts a table with other columns").into());
         }
         match normalizer.add_row(&line, reference) {
             Err(stet::Error::Failed(problem)) => {
