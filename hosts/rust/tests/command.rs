@@ -3,10 +3,15 @@ use std::{fs, process::Command};
 
 const ROOT: &str = concat!(env!("CARGO_MANIFEST_DIR"), "/../..");
 
+fn caller() -> Command {
+    let mut command = Command::new(env!("CARGO_BIN_EXE_finch-norm"));
+    command.current_dir(ROOT);
+    command
+}
+
 /// Returns the exit code, the output and the reports.
 fn run(args: &[&str]) -> (i32, String, String) {
-    let mut command = Command::new(env!("CARGO_BIN_EXE_finch-norm"));
-    let output = command.current_dir(ROOT).args(args).output().unwrap();
+    let output = caller().args(args).output().unwrap();
     (
         output.status.code().unwrap(),
         String::from_utf8(output.stdout).unwrap(),
@@ -110,4 +115,35 @@ fn no_call_is_written_under_another_birds_name() {
             assert_eq!((code, &output.replace('\t', " ")[..]), expected);
         }
     }
+}
+
+#[cfg(unix)]
+#[test]
+fn a_report_that_cant_be_written_stops_the_job() {
+    use std::os::{fd::OwnedFd, unix::net::UnixStream};
+
+    let (reports, _) = UnixStream::pair().unwrap();
+    reports.shutdown(std::net::Shutdown::Write).unwrap();
+    let output = caller()
+        .args(["sample/reference.fa", "sample/calls.vcf"])
+        .stderr(OwnedFd::from(reports))
+        .output()
+        .unwrap();
+    assert_eq!((output.status.code(), output.stdout), (Some(2), vec![]));
+}
+
+#[cfg(target_os = "linux")]
+#[test]
+fn a_files_name_neednt_be_utf8() {
+    use std::{ffi::OsStr, os::unix::ffi::OsStrExt, path::Path};
+
+    let vcf = Path::new(env!("CARGO_TARGET_TMPDIR")).join(OsStr::from_bytes(b"gal\xe1pagos.vcf"));
+    fs::write(&vcf, normalized()).unwrap();
+    let output = caller()
+        .arg("sample/reference.fa")
+        .arg(vcf)
+        .output()
+        .unwrap();
+    assert_eq!(output.status.code(), Some(0));
+    assert_eq!(output.stdout, normalized().into_bytes());
 }
