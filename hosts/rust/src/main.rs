@@ -5,6 +5,7 @@ use std::{
     error::Error,
     fs::File,
     io::{self, BufRead, BufReader, BufWriter, Write},
+    path::{Path, PathBuf},
     process::ExitCode,
 };
 use stet_finch::{stet, Normalizer, Reference};
@@ -16,7 +17,8 @@ fn main() -> ExitCode {
         Ok(0) => ExitCode::SUCCESS,
         Ok(_) => ExitCode::from(1),
         Err(error) => {
-            eprintln!("finch-norm: {error}");
+            // If even this can't be written, the exit code still says that the job failed.
+            let _ = writeln!(io::stderr(), "finch-norm: {error}");
             ExitCode::from(2)
         }
     }
@@ -24,13 +26,14 @@ fn main() -> ExitCode {
 
 /// Returns how many rows were reported.
 fn run() -> Result<usize> {
-    let args: Vec<String> = env::args().skip(1).collect();
+    let args: Vec<PathBuf> = env::args_os().skip(1).map(PathBuf::from).collect();
     let [fasta, vcf] = &args[..] else {
         return Err("usage: finch-norm REFERENCE.fa CALLS.vcf".into());
     };
-    let reference = read_reference(fasta).map_err(|error| format!("{fasta}: {error}"))?;
+    let in_file = |path: &Path, error| format!("{}: {error}", path.display());
+    let reference = read_reference(fasta).map_err(|error| in_file(fasta, error))?;
     let (mut normalizer, reported) =
-        read_table(vcf, &reference).map_err(|error| format!("{vcf}: {error}"))?;
+        read_table(vcf, &reference).map_err(|error| in_file(vcf, error))?;
 
     let mut out = BufWriter::new(io::stdout().lock());
     write!(out, "{}", normalizer.header_text()?)?;
@@ -41,7 +44,7 @@ fn run() -> Result<usize> {
     Ok(reported)
 }
 
-fn read_reference(path: &str) -> Result<Reference> {
+fn read_reference(path: &Path) -> Result<Reference> {
     let mut reference = Reference::new()?;
     let mut contig: Option<(String, Vec<u8>)> = None;
     for line in BufReader::new(File::open(path)?).lines() {
@@ -62,7 +65,7 @@ fn read_reference(path: &str) -> Result<Reference> {
     Ok(reference)
 }
 
-fn read_table(path: &str, reference: &Reference) -> Result<(Normalizer, usize)> {
+fn read_table(path: &Path, reference: &Reference) -> Result<(Normalizer, usize)> {
     let mut input = BufReader::new(File::open(path)?);
     let mut header = String::new();
     while input.fill_buf()?.starts_with(b"#") {
@@ -83,7 +86,7 @@ fn read_table(path: &str, reference: &Reference) -> Result<(Normalizer, usize)> 
         }
         match normalizer.add_row(&line, reference) {
             Err(stet::Error::Failed(problem)) => {
-                eprintln!("{path}:{line_number}: {problem}");
+                writeln!(io::stderr(), "{}:{line_number}: {problem}", path.display())?;
                 reported += 1;
             }
             other => other?,
