@@ -8,7 +8,7 @@ import ./src/reference { Reference }
 import ./src/row { Row }
 import ./src/rules/row as row_rules
 import ./src/rules/table as rules
-import ./src/site { Site, agrees, is_rewriting, standard_site }
+import ./src/site { Site, agrees, is_rewriting, mismatch_at, standard_site }
 
 // Takes the rows of one VCF table, in any order, and holds their records until they're taken.
 pub type Normalizer { header: Header, records: List<Record> = [] }
@@ -42,6 +42,16 @@ export fn Normalizer.add_row(edit self, line: Str, reference: Reference) fails R
       }
   }
 
+  // A mismatch in a row that can be read reaches the caller as one, with both sides' letters.
+  claim if row_rules.is_readable(line, @header)
+      and rules.contig_of(line, reference) is some(held)
+      and rules.site_in(line, 0) is some(site)
+      and mismatch_at(held, site) is some(found) {
+    fails :reference_mismatch(in_row, in_reference)
+      and in_row.bytes == site.reference
+      and in_reference.bytes == found
+  }
+
   row = Row.parse(line, @header)
   contig = reference.contig(row.contig) else fail :unknown_contig(row.contig)
   rank = @header.contig_ranks.get(row.contig) else @header.contig_ranks.size
@@ -59,6 +69,12 @@ fn records_of(row: Row, contig: [u8], contig_rank: Size) -> List<Record> fails R
         and record.contig == row.contig
         and record.contig_rank == contig_rank
     }
+  }
+
+  claim if row.sites.first() is some(site) and mismatch_at(contig, site) is some(found) {
+    fails :reference_mismatch(in_row, in_reference)
+      and in_row == site.reference.utf8_lossy()
+      and in_reference == found.utf8_lossy()
   }
 
   var records = List<Record>()

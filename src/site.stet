@@ -13,6 +13,13 @@ pub spec fn agrees(contig: [u8], site: Site) -> Bool {
     and contig[start..start + site.reference.size] == site.reference
 }
 
+// What the contig has in place of REF, if REF is inside it and is something else.
+pub spec fn mismatch_at(contig: [u8], site: Site) -> [u8]? {
+  start = site.position - 1
+  if not 0 <= start <= contig.size - site.reference.size or agrees(contig, site) { return none }
+  contig[start..start + site.reference.size]
+}
+
 pub spec fn sequence(contig: [u8], site: Site) -> [u8] {
   start = site.position - 1
   contig[..start] + site.alternative + contig[start + site.reference.size..]
