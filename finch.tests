@@ -7,6 +7,8 @@ const sites_header = """
 
   """
 
+const hen_columns = "#CHROM\tPOS\tID\tREF\tALT\tQUAL\tFILTER\tINFO\tFORMAT\then"
+
 fn genome() -> Reference {
   var reference = Reference.new()
   for name in ["Un2", "Un1", "1A", "Z"] { reference.add_contig(name, "GGGCacacAGGG") }
@@ -112,7 +114,7 @@ fn split_field(column: Str, key: Str, number: Str?, values: Str) -> List<Text> {
     header.add("##{column}=<ID={key},Number={given},Type=Integer>\n")
   }
 
-  header.add("#CHROM\tPOS\tID\tREF\tALT\tQUAL\tFILTER\tINFO\tFORMAT\then")
+  header.add(hen_columns)
 
   var normalizer = Normalizer.new(header)
   is_info = column == "INFO"
@@ -182,11 +184,9 @@ test "a Number that's fixed or P is copied, even for a reserved field" {
   expect split_field("FORMAT", each("EC", "AD", "XY"), each("2", "P"), "1,2") == ["1,2", "1,2"]
 }
 
-const birds_columns = "#CHROM\tPOS\tID\tREF\tALT\tQUAL\tFILTER\tINFO\tFORMAT\then"
-
 test "a bird's reads of C aren't given to T when they're listed by local alleles" {
   var normalizer =
-    Normalizer.new("##fileformat=VCFv4.2\n##FORMAT=<ID=LAD,Number=.,Type=Integer>\n{birds_columns}")
+    Normalizer.new("##fileformat=VCFv4.2\n##FORMAT=<ID=LAD,Number=.,Type=Integer>\n{hen_columns}")
 
   expect normalizer.add("Z 1 . G C,T . . . GT:LAA:LAD 0/1:1:9,7") fails :local_alleles
 }
@@ -224,7 +224,7 @@ test "however a bird's reads are listed, no record has another alternative's" {
     }
   }
 
-  var normalizer = Normalizer.new(header + birds_columns)
+  var normalizer = Normalizer.new(header + hen_columns)
   normalizer.add(
     "Z 1 . G {["A", "C", "T"][..count].join(",")} . . . {fields}"
   ) catch :local_alleles {

@@ -47,12 +47,10 @@ pub spec fn is_rewriting(contig: [u8], original: Site, site: Site) -> Bool {
 // checked and then left where it is.
 pub fn standard_site(contig: [u8], site: Site) -> Site fails RowProblem {
   claim succeeds == (agrees(contig, site) and site.alternative != site.reference)
-  claim if 1 <= site.position <= contig.size - site.reference.size + 1 {
-    found = contig[site.position - 1..site.position - 1 + site.reference.size]
-    found == site.reference
-      or (fails :reference_mismatch(in_row, in_reference)
-        and in_row == site.reference.utf8_lossy()
-        and in_reference == found.utf8_lossy())
+  claim if mismatch_at(contig, site) is some(found) {
+    fails :reference_mismatch(in_row, in_reference)
+      and in_row == site.reference.utf8_lossy()
+      and in_reference == found.utf8_lossy()
   }
 
   claim if succeeds { is_rewriting(contig, site, result) }
