@@ -7,6 +7,22 @@
 2. **What does a call of another alternative become when a row is split?** We write 0, so 1/2 becomes
    1/0 and 0/1. There 0 means "not this alternative", and doesn't show that the bird has the
    reference's letters. Writing `.` would make known calls look unknown, and disagree with AN.
+3. **Should a header be believed when it gives AD, AC or the like a fixed Number?** We believe it, so
+   with `Number=3`, or `Number=1,Type=String`, both records of a row get all of AD=0,8,5, and a reader
+   of the second takes 8 for its count. We could split or report such rows. Lists that only a tool's
+   own convention ties to alternatives, such as ANN with `Number=.`, are copied too.
+4. **What should happen to values that describe a variant's old letters or place?** Only END is
+   rewritten, even if it was wrong before. So ACA to ATA with CIGAR=1M1X1M becomes C to T with that
+   same CIGAR. We could drop or recalculate CIGAR, CIPOS and the like, and report a wrong END.
+5. **Does the reference have ambiguity codes other than N?** VCF has a caller write A where the
+   reference has R. We report that row as a mismatch, and may write an R into REF and ALT when a variant
+   shifts beside it. We could read each code as its first base.
+6. **Should a contig's declared length be checked?** It isn't, so with the wrong assembly, a row whose
+   REF matches by chance is accepted. We could report every row of a contig whose length differs.
+7. **Should a row that lists one alternative twice be reported?** With ALT T,T, a call of 1/2 gives two
+   records of T, with 1/0 and 0/1, though the bird has two copies.
+8. **Do the researchers' tables have rows that we report but could handle?** Those are rows with local
+   alleles (LAA), an ALT such as `C<ctg1>`, and a hen whose call is `./.` beside haploid likelihoods.
 
 ## Rules that must always hold
 1. A rewritten variant gives exactly the same sequence as the original, when applied to the reference.
@@ -24,6 +40,7 @@ Sites
 - Letters are A, C, G, T, N and IUPAC's other codes. They're read in either case and written in upper
   case. Each matches only itself, so a REF of N disagrees with a reference that has A.
 - `*`, `<DEL>` and the like, breakends and an ALT of `.` keep their POS and REF, which are still checked.
+  Their ALT is copied as it was written, in its own case.
 - A row is reported if an alternative equals REF, or if REF isn't inside its contig, as at POS 0.
 - An insertion or a deletion keeps the letter before it, or at the start of a contig the one after.
 - A change of several letters stays one variant, and isn't broken into single ones.
@@ -46,10 +63,10 @@ Fields
   of its call. With no call, or a lone `.`, their count gives the ploidy.
 
 Header and order
-- The header is written as it came, with LF line endings. A contig's declared length isn't checked.
+- The header is written as it came, with LF line endings.
 - A header is refused if it isn't VCF 4, has a CR inside a line, has a declaration that can't be read,
   declares a field in two ways, or uses VCF 4.5's Numbers LA, LR, LG or M.
 - The small caller stops at a second #CHROM line that differs from the first. Any other header line
-  among the rows is reported as a bad row.
+  among the rows is reported as a bad row. It also stops at text that isn't UTF-8.
 - Contigs come in the header's order, and then undeclared ones by name. Within one, records are sorted
   by POS, REF and ALT, and then keep the order that they came in. Duplicates are kept, and not merged.

@@ -62,8 +62,11 @@ start from the header as it was read, and hold for every call that returns. src/
 are good and what each record's text is, and proved.stet has what a reader then finds in that text.
 
 - **No row is lost.** A row is accepted exactly when it can be read, its fields fit their
-  declarations, its REF is at POS in its contig, and no alternative equals REF. It then adds one record
-  for each alternative. Any other row is refused and changes nothing, so none is corrected.
+  declarations, its REF is at POS in its contig, no alternative equals REF, and it doesn't have both
+  several alternatives and local alleles (LAA). It then adds one record for each alternative. Any other
+  row is refused and changes nothing, so none is corrected.
+- **A mismatch is reported.** If a row can be read, and its contig has other letters in REF's place,
+  `add_row` fails with `ReferenceMismatch`, which has both REF and those letters.
 - **The same sequence.** The POS, REF and ALT in a record's line agree with the contig, and give the
   same sequence as the row's did. The contig is the one that you added under that name, in upper case.
 - **One form.** A variant that's spelled out in letters comes out trimmed and left-aligned, and two
@@ -74,16 +77,16 @@ are good and what each record's text is, and proved.stet has what a reader then 
 - **Counts.** A field with Number=A, R or G has the values of the record's own alternative. For G,
   that's by VCF's ordering of genotypes, with any ploidy and any number of alternatives.
 - **The rest of the line.** Each bird stays in its column, and each of its fields under its key. INFO's
-  END moves with a variant that's spelled out, and everything else is copied.
+  END moves with a variant that's spelled out, unless it's missing or a list. Everything else is copied.
 - **Order.** Taking the records returns each one that's held, once. They're sorted by the contig's
   place in the header and its name, and then by POS, REF and ALT. Duplicates keep their order.
 
 ## What's only tested
 - **Reading the header:** which headers are accepted, each field's Number and Type, the order of
-  contigs, and the text that's written back. It's proved that no reserved field is left with an open
-  Number, but that it gets the right one is only tested. Generated declarations are read back.
-- **The reason for a refusal,** and its wording. The check against the contig is proved to name both
-  REF and the reference's letters, but that this report reaches you is only tested.
+  contigs, and the text that's written back. It's proved that the header that's read has no CR in it,
+  and leaves none of the reserved fields in NOTES.md with an open Number. That each gets the right one
+  is only tested. Generated declarations are read back.
+- **The reason for any other refusal,** and the wording of every report.
 - **That a call returns.** Indexes and sums that aren't proved are checked at run time. Damaged input
   and large input are tested not to cause a panic.
 - **The Rust caller,** including how it reads FASTA.
