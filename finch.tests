@@ -234,3 +234,41 @@ test "however a bird's reads are listed, no record has another alternative's" {
 
   expect normalizer.taken().map(record => reads_in(record)) == reads
 }
+
+// A table with these lines in its header, and these birds.
+fn table_with(lines: [Str], birds: Str) -> Normalizer {
+  var header = "##fileformat=VCFv4.3\n"
+  for line in lines { header.add("{line}\n") }
+  header.add("#CHROM POS ID REF ALT QUAL FILTER INFO FORMAT {birds}".replace(" ", "\t"))
+  Normalizer.new(header)
+}
+
+test "a list of reads isn't copied to each record because its Number is fixed" {
+  declared = each("Number=1,Type=String", "Number=3,Type=Integer")
+  var normalizer =
+    table_with(["##INFO=<ID=AC,Number=1,Type=String>", "##FORMAT=<ID=AD,{declared}>"], "fortis")
+
+  site = "1A 7 . ACA ATA,A . ."
+  expect normalizer.add("{site} . GT:AD 1/2:0,8,5") fails :bad_field("AD", "fortis", _)
+  expect normalizer.add("{site} AC=1,2 GT 1/2") fails :bad_field("AC", none, _)
+  expect normalizer.taken().is_empty()
+}
+
+test "a single value, and a fixed field that isn't reserved, are copied" {
+  var normalizer = table_with(
+    ["##FORMAT=<ID=AD,Number=1,Type=Integer>", "##FORMAT=<ID=SB,Number=4,Type=Integer>"],
+    "fortis",
+  )
+
+  normalizer.add("1A 7 . ACA ATA,A . . . GT:AD:SB 1/2:13:1,2,3,4")
+  expect normalizer.taken()
+    == ["1A 3 . GCA G . . . GT:AD:SB 0/1:13:1,2,3,4", "1A 8 . C T . . . GT:AD:SB 1/0:13:1,2,3,4"]
+}
+
+test "a row with one alternative or none keeps a reserved field whose Number is fixed" {
+  declared = each("Number=2,Type=Integer", "Number=1,Type=String")
+  row = each("1A 7 . A T . . . GT:AD 0/1:8,5", "1A 7 . A . . . . GT:AD 0/0:8,5")
+  var normalizer = table_with(["##FORMAT=<ID=AD,{declared}>"], "fortis")
+  normalizer.add(row)
+  expect normalizer.taken() == [row]
+}
