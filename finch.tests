@@ -168,6 +168,37 @@ test "Number=. gives the same records as the Number that VCF reserves for the ke
   }
 }
 
+test "however a field that VCF ties to alternatives is declared, no record gets the whole list" {
+  number = each("0", "1", "2", "3", "6", ".", "A", "R", "G", "P")
+  value_type = each("Integer", "String")
+  values = each("1,2", "9,1,2", "0,1,11,2,12,22")
+  call = each("1/2", "2", ".", "./.", "././.")
+  for (column, keys) in reserved_keys {
+    for reserved in keys.words() {
+      (key, standard) = reserved.cut('=')
+      if (standard else "") is not "A" | "R" | "G" { continue }
+
+      // Values that follow the alleles of a call are in their places in every record.
+      if column == "FORMAT" and number == "P" and call == "1/2" and values == "1,2" { continue }
+
+      var normalizer =
+        table_with(["##{column}=<ID={key},Number={number},Type={value_type}>"], "hen")
+      fields = if column == "INFO" {
+        "{key}={values} GT {call}"
+      } else {
+        ". GT:{key} {call}:{values}"
+      }
+
+      normalizer.add("Z 1 . G A,T . . {fields}") catch :bad_field(named, bird, _) {
+        expect named == key and bird == if column == "INFO" { none } else { "hen" }
+        continue
+      }
+
+      expect normalizer.taken().all(record => not record.contains(values))
+    }
+  }
+}
+
 test "a duplication doesn't get the length of the deletion in its row" {
   var normalizer = Normalizer.new(sites_header.replace("ID=AC,Number=A", "ID=SVLEN,Number=."))
   normalizer.add("Z 1 . G <DEL>,<DUP> . . SVLEN=-3,5")

@@ -1,5 +1,7 @@
 // Reads a VCF header: the fields and contigs that it declares, and the birds' names.
 
+import ./rules/values { never_shares_a_list }
+
 // How many values a field has, which its declaration gives as Number.
 pub type Number =
   | fixed(Size)
@@ -63,13 +65,13 @@ pub fn Header.parse(text: Str) -> Header fails HeaderProblem {
   // Some readers end a line at a CR, and would find a row after it that was never checked.
   claim if succeeds { not result.text.has('\r') }
 
-  // A reserved field is never copied to every record just because the header leaves it open.
+  // A reserved field is never copied to every record, whether the header leaves it open or not.
   claim if succeeds {
     (every key in ["AC", "AF", "AD", "ADF", "ADR", "CIGAR", "SVLEN"] {
-      has_number(result.info_fields, key)
+      has_number(result.info_fields, key) and never_shares_a_list(result.info_fields[key])
     })
       and every key in ["EC", "AD", "ADF", "ADR", "GL", "GP", "PL", "PP"] {
-        has_number(result.format_fields, key)
+        has_number(result.format_fields, key) and never_shares_a_list(result.format_fields[key])
       }
   }
 

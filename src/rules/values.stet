@@ -40,6 +40,17 @@ pub proof fn one_count_is_right(number: Number, a: Int, b: Int, alternatives: In
   claim a == b
 }
 
+// Whether a row with several alternatives can only have a list in this field if each value is tied
+// to an allele: by its place among the row's, or by its place in the bird's call.
+pub spec fn never_shares_a_list(declared: Declaration) -> Bool {
+  every text: [u8], alternatives: Int, ploidy: Int? {
+    if alternatives > 1 and text.has(',') and fits(text, declared, alternatives, ploidy) {
+      declared.number is :per_alternative | :per_allele | :per_genotype
+        or (declared.number is :per_called_allele and ploidy == text.parts(',').size)
+    }
+  }
+}
+
 pub spec fn is_of_type(item: [u8], value_type: ValueType) -> Bool {
   match value_type {
     :integer => is_integer(item)
