@@ -7,10 +7,6 @@
 2. **What does a call of another alternative become when a row is split?** We write 0, so 1/2 becomes
    1/0 and 0/1. There 0 means "not this alternative", and doesn't show that the bird has the
    reference's letters. Writing `.` would make known calls look unknown, and disagree with AN.
-3. **Should a header be believed when it gives AD, AC or the like a fixed Number?** We believe it, so
-   with `Number=3`, or `Number=1,Type=String`, both records of a row get all of AD=0,8,5, and a reader
-   of the second takes 8 for its count. We could split or report such rows. Lists that only a tool's
-   own convention ties to alternatives, such as ANN with `Number=.`, are copied too.
 4. **What should happen to values that describe a variant's old letters or place?** Only END is
    rewritten, even if it was wrong before. So ACA to ATA with CIGAR=1M1X1M becomes C to T with that
    same CIGAR. We could drop or recalculate CIGAR, CIPOS and the like, and report a wrong END.
@@ -34,6 +30,8 @@
 5. A row that disagrees with the reference is reported, and is never corrected.
 6. No row is lost silently. It gives one record for each alternative, or it's reported and gives none.
 7. Records come out sorted.
+8. No record shows one alternative's list of counts as another's, in any field that VCF reserves for
+   alternatives.
 
 ## Other rules
 Sites
@@ -49,9 +47,12 @@ Sites
 
 Fields
 - Values are picked and never recalculated, so AF isn't rescaled and PL's smallest needn't be 0.
-- ID, QUAL, FILTER, and fields whose Number is fixed, `.` or P are copied to each record.
-- If INFO's AC, AF, CIGAR, SVLEN, AD, ADF or ADR, or FORMAT's EC, AD, ADF, ADR, GL, GP, PL or PP, is
-  undeclared or has `Number=.`, it's given the Number that VCF reserves for it.
+- ID, QUAL, FILTER, and fields whose Number is fixed, `.` or P are copied to each record. That includes
+  lists that only a tool's own convention ties to alternatives, such as ANN with `Number=.`.
+- The reserved fields are INFO's AC, AF, CIGAR, SVLEN, AD, ADF and ADR, and FORMAT's EC, AD, ADF, ADR,
+  GL, GP, PL and PP. One that's undeclared or has `Number=.` is given the Number that VCF reserves for it.
+- A row with several alternatives is reported if a reserved field holds a comma and has a fixed Number,
+  even `Number=1,Type=String`, or has Number=P and no call that gives a ploidy.
 - Any other undeclared field is copied, unless it's a list in a row with several alternatives. That
   row is reported.
 - A row with several alternatives is reported if FORMAT has LAA, since values that are listed by a

@@ -179,7 +179,8 @@ test "however a field that VCF ties to alternatives is declared, no record gets 
       if (standard else "") is not "A" | "R" | "G" { continue }
 
       // Values that follow the alleles of a call are in their places in every record.
-      if column == "FORMAT" and number == "P" and call == "1/2" and values == "1,2" { continue }
+      fits_call = call.split('/').count() == values.split(',').count()
+      if column == "FORMAT" and number == "P" and fits_call { continue }
 
       var normalizer =
         table_with(["##{column}=<ID={key},Number={number},Type={value_type}>"], "hen")
@@ -207,12 +208,14 @@ test "a duplication doesn't get the length of the deletion in its row" {
 
 test "a field is only reserved in the column that VCF gives it" {
   (column, key) = each(("INFO", "EC"), ("INFO", "PL"), ("FORMAT", "AC"), ("FORMAT", "AF"))
-  expect split_field(column, key, ".", "1,2") == ["1,2", "1,2"]
+  expect split_field(column, key, each(".", "2"), "1,2") == ["1,2", "1,2"]
   expect split_field(column, key, none, "1,2") fails :bad_field(_, _, :undeclared)
 }
 
-test "a Number that's fixed or P is copied, even for a reserved field" {
-  expect split_field("FORMAT", each("EC", "AD", "XY"), each("2", "P"), "1,2") == ["1,2", "1,2"]
+test "a list is copied if it follows the bird's call, or is fixed and isn't reserved" {
+  expect split_field("FORMAT", each("EC", "AD", "XY"), "P", "1,2") == ["1,2", "1,2"]
+  expect split_field("FORMAT", "XY", "2", "1,2") == ["1,2", "1,2"]
+  expect split_field("FORMAT", each("EC", "AD"), "2", "1,2") fails :bad_field(_, _, :reserved_list)
 }
 
 test "a bird's reads of C aren't given to T when they're listed by local alleles" {
@@ -280,8 +283,8 @@ test "a list of reads isn't copied to each record because its Number is fixed" {
     table_with(["##INFO=<ID=AC,Number=1,Type=String>", "##FORMAT=<ID=AD,{declared}>"], "fortis")
 
   site = "1A 7 . ACA ATA,A . ."
-  expect normalizer.add("{site} . GT:AD 1/2:0,8,5") fails :bad_field("AD", "fortis", _)
-  expect normalizer.add("{site} AC=1,2 GT 1/2") fails :bad_field("AC", none, _)
+  expect normalizer.add("{site} . GT:AD 1/2:0,8,5") fails :bad_field("AD", "fortis", :reserved_list)
+  expect normalizer.add("{site} AC=1,2 GT 1/2") fails :bad_field("AC", none, :reserved_list)
   expect normalizer.taken().is_empty()
 }
 

@@ -13,7 +13,12 @@ pub type Number =
 
 pub type ValueType = integer | float | flag | character | string
 
-pub data Declaration { number: Number, value_type: ValueType }
+pub data Declaration {
+  number: Number,
+  value_type: ValueType,
+  // VCF reserves the field for values that go with alternatives, whatever its Number says here.
+  is_reserved: Bool = false,
+}
 
 pub data Header {
   // The header as it was given, with each line ended by LF.
@@ -97,11 +102,11 @@ pub fn Header.parse(text: Str) -> Header fails HeaderProblem {
     }
   }
 
-  assume_number(edit header.info_fields, ["AC", "AF", "CIGAR", "SVLEN"], :per_alternative)
-  assume_number(edit header.info_fields, ["AD", "ADF", "ADR"], :per_allele)
-  assume_number(edit header.format_fields, ["EC"], :per_alternative)
-  assume_number(edit header.format_fields, ["AD", "ADF", "ADR"], :per_allele)
-  assume_number(edit header.format_fields, ["GL", "GP", "PL", "PP"], :per_genotype)
+  reserve(edit header.info_fields, ["AC", "AF", "CIGAR", "SVLEN"], :per_alternative)
+  reserve(edit header.info_fields, ["AD", "ADF", "ADR"], :per_allele)
+  reserve(edit header.format_fields, ["EC"], :per_alternative)
+  reserve(edit header.format_fields, ["AD", "ADF", "ADR"], :per_allele)
+  reserve(edit header.format_fields, ["GL", "GP", "PL", "PP"], :per_genotype)
   header
 }
 
@@ -114,22 +119,28 @@ spec fn has_number(fields: Map<Text, Declaration>, key: Str) -> Bool {
   fields.get(key) is some(declaration) and declaration.number is not :varying
 }
 
-// Gives fields that VCF reserves their standard Number, where the header leaves it open. Files from
-// before VCF 4.2 had no R, and say Number=. for AD. Copying that to every record would give the
-// first alternative's reads to the others.
-fn assume_number(edit fields: Map<Text, Declaration>, keys: [Str], number: Number) {
+// Marks fields that VCF reserves, and gives them their standard Number where the header leaves it
+// open. Files from before VCF 4.2 had no R, and say Number=. for AD. Copying that to every record
+// would give the first alternative's reads to the others.
+fn reserve(edit fields: Map<Text, Declaration>, keys: [Str], number: Number) {
   claim every key: Text {
+    given = (old fields).get(key)
     fields.get(key)
-      == if keys.has(key) and not has_number(old fields, key) {
-        Declaration { number, value_type: (old fields).get(key)?.value_type else :string }
+      == if keys.has(key) {
+        Declaration {
+          number: if has_number(old fields, key) { (old fields)[key].number } else { number },
+          value_type: given?.value_type else :string,
+          is_reserved: true,
+        }
       } else {
-        (old fields).get(key)
+        given
       }
   }
 
   for key in keys {
     edit declaration = fields.get_or_insert(key, Declaration { number, value_type: :string })
     if declaration.number is :varying { declaration.number = number }
+    declaration.is_reserved = true
   }
 }
 

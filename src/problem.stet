@@ -24,6 +24,7 @@ pub table FieldFault | description: Str {
   wrong_type         | "has a value that isn't of its Type"
   undeclared         | "has several values and no declaration, so it can't be split"
   bad_call           | "isn't a call of this row's alleles"
+  reserved_list      | "is a list, and its Number doesn't say how to split it"
 }
 
 RowProblem is Shown {

@@ -47,12 +47,17 @@ pub fn Values.parse(
   if text == "." { return Values { items, layout: :common } }
 
   // A single string is often free text, with commas in it.
-  if declared == Declaration { number: :fixed(1), value_type: :string } and items.size > 0 {
-    return Values { items, layout: :common }
+  is_free_text = declared.number is :fixed(1) and declared.value_type is :string and items.size > 0
+  count = if is_free_text { 1 } else { items.size }
+  layout = layout_of(declared.number, count, alternatives, ploidy) else fail :wrong_count
+  if not items.all(item => item == "." or has_type(item, declared.value_type)) { fail :wrong_type }
+
+  // Whoever reads a reserved field takes its values for those of the record's own alleles.
+  if declared.is_reserved and items.size > 1 and alternatives > 1 and layout is :common {
+    follows_call = declared.number is :per_called_allele and ploidy is not none
+    if not follows_call { fail :reserved_list }
   }
 
-  layout = layout_of(declared.number, items.size, alternatives, ploidy) else fail :wrong_count
-  if not items.all(item => item == "." or has_type(item, declared.value_type)) { fail :wrong_type }
   Values { items, layout }
 }
 

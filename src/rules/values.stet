@@ -8,12 +8,28 @@ import ../header { Declaration, Number, ValueType }
 pub spec fn fits(text: [u8]?, declaration: Declaration?, alternatives: Int, ploidy: Int?) -> Bool {
   items: [[u8]] = if text is some(given) { given.parts(',') } else { [] }
   declared = declaration else return items.size <= 1 or alternatives <= 1
+  if declared.is_reserved
+      and items.size > 1
+      and alternatives > 1
+      and not is_tied(declared.number, ploidy) {
+    return false
+  }
+
   is_missing = items.size == 1 and items[0] == "."
   is_free_text = declared.number is :fixed(1) and declared.value_type is :string and items.size > 0
   is_missing
     or is_free_text
     or (is_right_count(declared.number, items.size, alternatives, ploidy)
       and every item in items { item == "." or is_of_type(item, declared.value_type) })
+}
+
+// Whether this Number says which allele each value goes with.
+pub spec fn is_tied(number: Number, ploidy: Int?) -> Bool {
+  match number {
+    :per_alternative | :per_allele | :per_genotype => true
+    :per_called_allele => ploidy is not none
+    :fixed(_) | :varying => false
+  }
 }
 
 pub spec fn is_right_count(number: Number, count: Int, alternatives: Int, ploidy: Int?) -> Bool {
