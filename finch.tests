@@ -306,3 +306,14 @@ test "a row with one alternative or none keeps a reserved field whose Number is 
   normalizer.add(row)
   expect normalizer.taken() == [row]
 }
+
+test "a hen whose unknown call is written ./. doesn't cost the cock his row" {
+  var normalizer = table_with([], "cock hen")
+  start = "1A 5 . A T,G . . . GT:PL 0/1:10,0,20,30,40,50"
+  normalizer.add("{start} ./.:0,1,2")
+  expect normalizer.taken()
+    == ["1A 5 . A G . . . GT:PL 0/0:10,30,50 ./.:0,2", "1A 5 . A T . . . GT:PL 0/1:10,0,20 ./.:0,1"]
+
+  hen = each("./1:0,1,2", "./.:0,1,2,3")
+  expect normalizer.add("{start} {hen}") fails :bad_field("PL", "hen", :wrong_count)
+}
