@@ -179,8 +179,7 @@ test "however a field that VCF ties to alternatives is declared, no record gets 
       if (standard else "") is not "A" | "R" | "G" { continue }
 
       // Values that follow the alleles of a call are in their places in every record.
-      fits_call = call.split('/').count() == values.split(',').count()
-      if column == "FORMAT" and number == "P" and fits_call { continue }
+      if column == "FORMAT" and number == "P" and call == "1/2" and values == "1,2" { continue }
 
       var normalizer =
         table_with(["##{column}=<ID={key},Number={number},Type={value_type}>"], "hen")

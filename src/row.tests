@@ -5,6 +5,7 @@ const header_text = """
   ##INFO=<ID=DB,Number=0,Type=Flag>
   ##FORMAT=<ID=AD,Number=R,Type=Integer>
   ##FORMAT=<ID=PL,Number=G,Type=Integer>
+  ##FORMAT=<ID=PSL,Number=P,Type=String>
   #CHROM\tPOS\tID\tREF\tALT\tQUAL\tFILTER\tINFO\tFORMAT\tcock\then
   """
 
@@ -63,3 +64,16 @@ test "a missing or extra bird is refused, since the others might be in the wrong
 }
 
 expect split("Z 5 v1\nv2 A C . . . GT 0 1") fails :line_break
+
+test "a call says how many values a bird has just when one of its alleles is known" {
+  alleles = List.filled_by(each(1..=3), _ => each(".", "0", "2"))
+  call = alleles.join(each("/", "|"))
+  (key, counts) = each(("PL", [3, 6, 10]), ("PSL", [1, 2, 3]))
+  ploidy = each(1..=3)
+  line = "Z 5 . A C,G . . . GT:{key} . {call}:{List.filled(counts[ploidy - 1], "7").join(",")}"
+  if ploidy == alleles.size or alleles.all(allele => allele == ".") {
+    expect split(line).size == 2
+  } else {
+    expect split(line) fails :bad_field(named, "hen", :wrong_count) and named == key
+  }
+}

@@ -22,6 +22,7 @@ data ModelRow {
   alleles: List<Text>,
   labels: List<Text>,
   calls: List<List<Int?>>,
+  ploidies: List<Int>,
 }
 
 // With just two letters, repeats are common.
@@ -57,12 +58,19 @@ fn draw_row(edit rng: random.Rng, id: Int, contig: Str) -> ModelRow {
     calls.push(call)
   }
 
+  // A call with no known allele may be written with any number of dots.
+  var ploidies = List<Int>()
+  for call in calls {
+    ploidies.push(if call.all(allele => allele is none) { 1 + rng.below(4) } else { call.size })
+  }
+
   ModelRow {
     id,
     position: start + 1,
     alleles,
     labels: alleles.map(allele => "{id}{allele}"),
     calls,
+    ploidies,
   }
 }
 
@@ -85,7 +93,7 @@ fn line_of(row: ModelRow) -> Text {
   for bird, call in row.calls {
     gt = call.map(allele => if allele is some(n) { "{n}" } else { Text(".") }).join("|")
     line.add("\t{gt}:{tagged("a{bird}", row.labels[1..])}:{tagged("r{bird}", row.labels)}")
-    line.add(":{tagged("g{bird}", genotypes(row.labels, call.size))}")
+    line.add(":{tagged("g{bird}", genotypes(row.labels, row.ploidies[bird]))}")
   }
 
   line
@@ -110,7 +118,7 @@ fn record_of(row: ModelRow, kept: Int, contig: Str) -> ModelRow {
   changed = "{contig[..start]}{row.alleles[kept]}{contig[start + row.alleles[0].size..]}"
   (position, alleles) = shortest_variant(contig, changed)
   calls = row.calls.map(call => call.map(allele => allele.map(n => Int(n == kept))))
-  ModelRow { id: row.id, position, alleles, labels: [row.labels[0], row.labels[kept]], calls }
+  ModelRow { ..row, position, alleles, labels: [row.labels[0], row.labels[kept]], calls }
 }
 
 test "a table comes out as the model says, and then doesn't change again" (seed: u32) {
