@@ -18,7 +18,7 @@
 7. **Should a row that lists one alternative twice be reported?** With ALT T,T, a call of 1/2 gives two
    records of T, with 1/0 and 0/1, though the bird has two copies.
 8. **Do the researchers' tables have rows that we report but could handle?** Those are rows with local
-   alleles (LAA), an ALT such as `C<ctg1>`, and a hen whose call is `./.` beside haploid likelihoods.
+   alleles (LAA), and an ALT such as `C<ctg1>`.
 
 ## Rules that must always hold
 1. A rewritten variant gives exactly the same sequence as the original, when applied to the reference.
@@ -61,7 +61,8 @@ Fields
   field, one String may have commas, and A, R and G aren't counted when ALT is `.`.
 - An Integer has to fit in 64 bits, and so does a Float, which may also be NaN, Inf or Infinity.
 - GT, if it's there, has to be first in FORMAT. A bird's Number=G and P values have to fit the ploidy
-  of its call. With no call, or a lone `.`, their count gives the ploidy.
+  of its call. With no call, or one whose alleles are all unknown, such as `.` or `./.`, their count
+  gives the ploidy. The call is still written as it came.
 
 Header and order
 - The header is written as it came, with LF line endings.

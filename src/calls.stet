@@ -28,7 +28,8 @@ pub fn parse_call(text: Str, alternatives: Size) -> List<CalledAllele>? {
   loop {
     invariant rules.is_call(text, alternatives) == rules.is_call(rest, alternatives)
     invariant rules.alleles_in(text).size == call.size + rules.alleles_in(rest).size
-    invariant if call.is_empty() { rest == text }
+    invariant (rules.ploidy_in(text) is none)
+      == (stated_ploidy(call) is none and rules.ploidy_in(rest) is none)
     invariant every alternative: Size {
       rules.call_text_for(text, alternative)
         == written_for(call, alternative) + rules.call_text_for(rest, alternative)
@@ -85,9 +86,9 @@ pub fn write_call(edit out: Text, call: [CalledAllele]) {
   }
 }
 
-// A lone dot says nothing about the bird, not even its ploidy.
+// A call with no known allele says nothing about ploidy. A hen's one Z is often written ./. too.
 pub fn stated_ploidy(call: [CalledAllele]) -> Size? {
-  if call is [only] and only.allele is none { none } else { call.size }
+  if call.all(called => called.allele is none) { none } else { call.size }
 }
 
 pub spec fn written(call: [CalledAllele]) -> [u8] {

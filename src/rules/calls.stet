@@ -12,10 +12,10 @@ pub spec fn is_allele(text: [u8], alternatives: Int) -> Bool {
       and value_of_digits(text, 10) <= alternatives)
 }
 
-// A lone dot says nothing about the bird, not even its ploidy.
+// A call whose alleles are all unknown says nothing about the bird, not even its ploidy.
 pub spec fn ploidy_in(text: [u8]) -> Int? {
   alleles = alleles_in(text)
-  if alleles.size == 1 and alleles[0] == "." { none } else { alleles.size }
+  if alleles.all(allele => allele == ".") { none } else { alleles.size }
 }
 
 // Each allele is renumbered, and whatever is between them stays.
