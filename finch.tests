@@ -316,3 +316,12 @@ test "a hen whose unknown call is written ./. doesn't cost the cock his row" {
   hen = each("./1:0,1,2", "./.:0,1,2,3")
   expect normalizer.add("{start} {hen}") fails :bad_field("PL", "hen", :wrong_count)
 }
+
+test "a second table's #CHROM line has a reason of its own, unless it's the same as the first" {
+  var normalizer = table_with([], "fortis scandens")
+  normalizer.add("1A 5 . A T . . . GT 0/0 1/1")
+  columns = "#CHROM POS ID REF ALT QUAL FILTER INFO FORMAT"
+  expect normalizer.add("{columns} {each("scandens fortis", "fortis")}") fails :other_table
+  expect normalizer.add("{columns} fortis scandens") fails :bad_column("POS")
+  expect normalizer.taken() == ["1A 5 . A T . . . GT 0/0 1/1"]
+}

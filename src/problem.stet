@@ -18,6 +18,9 @@ pub type RowProblem =
   | bad_field(key: Text, bird: Text?, fault: FieldFault)
   // The row has several alternatives, and its birds list their values by local alleles (LAA).
   | local_alleles
+  // The line is a #CHROM line that differs from the header's. Stop here, since the rows after it
+  // would be given to the wrong birds.
+  | other_table
 
 pub table FieldFault | description: Str {
   wrong_count        | "doesn't have as many values as its Number asks for"
@@ -42,6 +45,7 @@ RowProblem is Shown {
       :bad_field(key, none, fault) => "INFO's {key} {fault.description}"
       :bad_field(key, some(bird), fault) => "{bird}'s {key} {fault.description}"
       :local_alleles => "the row has local alleles (LAA), so it can't be split"
+      :other_table => "this #CHROM line starts a table with other columns"
     }
   }
 }

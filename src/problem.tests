@@ -14,4 +14,5 @@ test message {
   :bad_field("GT", "fortis", :bad_call)   => "fortis's GT isn't a call of this row's alleles"
   :bad_field("AD", "hen", :reserved_list) => "hen's AD is a list, and its Number doesn't say how to split it"
   :local_alleles                          => "the row has local alleles (LAA), so it can't be split"
+  :other_table                            => "this #CHROM line starts a table with other columns"
 }
