@@ -52,6 +52,9 @@ export fn Normalizer.add_row(edit self, line: Str, reference: Reference) fails R
       and in_reference.bytes == found
   }
 
+  // A job that stops for this reason never misses a change of birds, and never stops for a bad row.
+  claim (fails :other_table) == row_rules.starts_other_table(line, @header)
+
   row = Row.parse(line, @header)
   contig = reference.contig(row.contig) else fail :unknown_contig(row.contig)
   rank = @header.contig_ranks.get(row.contig) else @header.contig_ranks.size

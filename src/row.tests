@@ -77,3 +77,22 @@ test "a call says how many values a bird has just when one of its alleles is kno
     expect split(line) fails :bad_field(named, "hen", :wrong_count) and named == key
   }
 }
+
+test "a #CHROM line is another table's if it's cut short, or has any other birds" {
+  first = "#CHROM POS ID REF ALT QUAL FILTER INFO FORMAT cock hen"
+  kept = first.words().list()[..each(1..=9)]
+  birds = List.filled_by(each(0..=3), _ => each("cock", "hen", ""))
+  line = (kept + birds).join(" ")
+  ending = each("", "\n", "\r\n")
+  if line == first {
+    expect split(line + ending) fails :bad_column("POS")
+  } else {
+    expect split(line + ending) fails :other_table
+  }
+}
+
+test "a #CHROM line may have lost its tabs, but a longer word doesn't start one" {
+  header = Header.parse(header_text)
+  expect Row.parse("#CHROM POS ID REF ALT QUAL FILTER INFO", header) fails :other_table
+  expect Row.parse(each("#CHROMOSOME Z", "##source=b"), header) fails :wrong_column_count(11, 1)
+}

@@ -19,6 +19,14 @@ pub spec fn alternatives_in(alt: [u8]) -> Int {
   if alt == "." { 0 } else { alt.parts(',').size }
 }
 
+// A line whose first word is #CHROM, and that doesn't name just the header's columns, in order.
+pub spec fn starts_other_table(text: [u8], header: Header) -> Bool {
+  line = line_in(text)
+  line.starts_with("#CHROM")
+    and (line.size == 6 or line[6] is '\t' | ' ')
+    and columns_in(text) != header.columns
+}
+
 pub spec fn is_readable(text: [u8], header: Header) -> Bool {
   columns = columns_in(text)
   if line_in(text).has('\n') or line_in(text).has('\r') { return false }
