@@ -68,7 +68,8 @@ Header and order
 - The header is written as it came, with LF line endings.
 - A header is refused if it isn't VCF 4, has a CR inside a line, has a declaration that can't be read,
   declares a field in two ways, or uses VCF 4.5's Numbers LA, LR, LG or M.
-- The small caller stops at a second #CHROM line that differs from the first. Any other header line
-  among the rows is reported as a bad row. It also stops at text that isn't UTF-8.
+- A line whose first word is #CHROM, and that differs from the header's, is refused with a reason of
+  its own, whatever its number of columns. Any other header line among the rows is an ordinary bad row.
+- The small caller stops on that reason, and at text that isn't UTF-8.
 - Contigs come in the header's order, and then undeclared ones by name. Within one, records are sorted
   by POS, REF and ALT, and then keep the order that they came in. Duplicates are kept, and not merged.

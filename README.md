@@ -29,7 +29,7 @@ It exits with 1 if it reported a row, or with 2 if it couldn't do the job.
 Add `stet_finch = { path = "dist/rust" }` to your dependencies, with the path from your crate.
 
 ```rust
-use stet_finch::{stet, Normalizer, Reference};
+use stet_finch::{stet, Normalizer, Reference, RowProblem};
 
 fn main() -> Result<(), Box<dyn std::error::Error>> {
     let mut reference = Reference::new()?;
@@ -39,6 +39,8 @@ fn main() -> Result<(), Box<dyn std::error::Error>> {
     let mut normalizer = Normalizer::new(header)?;
     for row in ["1A\t7\t.\tACA\tATA,A\t.\t.\tAC=1,2", "1A\t4\t.\tT\tC\t.\t.\t."] {
         match normalizer.add_row(row, &reference) {
+            // The rows after another table's #CHROM line would go to the wrong birds, so stop.
+            Err(stop @ stet::Error::Failed(RowProblem::OtherTable)) => return Err(stop.into()),
             Err(stet::Error::Failed(problem)) => eprintln!("{problem}: {row}"),
             other => other?,
         }
@@ -67,6 +69,8 @@ are good and what each record's text is, and proved.stet has what a reader then 
   row is refused and changes nothing, so none is corrected.
 - **A mismatch is reported.** If a row can be read, and its contig has other letters in REF's place,
   `add_row` fails with `ReferenceMismatch`, which has both REF and those letters.
+- **Another table is noticed.** `add_row` fails with `OtherTable` exactly when it's given a #CHROM line
+  that differs from the header's. It's up to your job to stop there.
 - **The same sequence.** The POS, REF and ALT in a record's line agree with the contig, and give the
   same sequence as the row's did. The contig is the one that you added under that name, in upper case.
 - **One form.** A variant that's spelled out in letters comes out trimmed and left-aligned, and two

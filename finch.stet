@@ -27,7 +27,7 @@ export fn Normalizer.new(header: Str) -> Normalizer fails HeaderProblem {
 export fn Normalizer.header_text(self) -> Text { @header.text }
 
 // Adds a record for each of the row's alternatives. If the row has a problem, none is added, and
-// you can carry on with the next row.
+// you can carry on with the next row, unless the problem is that another table starts here.
 export fn Normalizer.add_row(edit self, line: Str, reference: Reference) fails RowProblem {
   spec columns = row_rules.columns_in(line)
   claim succeeds == rules.is_accepted(line, @header, reference)

@@ -32,6 +32,7 @@ data FormatField { key: Str, declaration: Declaration? }
 pub fn Row.parse(text: Str, header: Header) -> Row fails RowProblem {
   spec texts = rules.columns_in(text)
   claim succeeds == rules.is_readable(text, header)
+  claim (fails :other_table) == rules.starts_other_table(text, header)
   claim if succeeds {
     result.contig == texts[0] and rules.are_sites_of(result.sites, texts)
   }
@@ -45,9 +46,14 @@ pub fn Row.parse(text: Str, header: Header) -> Row fails RowProblem {
   }
 
   line = text.trim_suffix("\n").trim_suffix("\r")
-  if line.has('\n') or line.has('\r') { fail :line_break }
-
   columns = line.split('\t').list()
+
+  // This comes first, since a caller carries on after any other reason.
+  if columns[0].cut(' ').0 == "#CHROM" and columns.map(name => Text(name)) != header.columns {
+    fail :other_table
+  }
+
+  if line.has('\n') or line.has('\r') { fail :line_break }
   if columns.size != header.columns.size {
     fail :wrong_column_count(header.columns.size, columns.size)
   }
@@ -71,6 +77,7 @@ pub fn Row.parse(text: Str, header: Header) -> Row fails RowProblem {
 
 fn parse_sites(pos: Str, ref: Str, alt: Str) -> List<Site> fails RowProblem {
   claim succeeds == rules.can_read_sites(pos, ref, alt)
+  claim never fails :other_table
   claim if succeeds {
     result.size == alt.parts(',').size
       and every i, site in result { rules.site_of(pos, ref, alt.parts(',')[i]) == site }
@@ -103,6 +110,7 @@ fn is_symbolic(allele: Str) -> Bool {
 fn parse_info(text: Str, header: Header, alternatives: Size) -> List<(Str, Values)>
     fails RowProblem {
   claim succeeds == rules.is_info(text, header, alternatives)
+  claim never fails :other_table
   claim if succeeds {
     every alternative in 1..=max(alternatives, 1) {
       every site: Site {
@@ -155,6 +163,7 @@ fn parse_birds(columns: [Str], header: Header, alternatives: Size) -> List<List<
     fails RowProblem {
   proved require columns.size == header.columns.size
   claim succeeds == rules.are_birds(columns, header, alternatives)
+  claim never fails :other_table
   claim if succeeds {
     result.size == max(columns.size - 9, 0) and every i, bird in result {
       every alternative in 1..=max(alternatives, 1) {

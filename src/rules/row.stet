@@ -29,6 +29,7 @@ pub spec fn starts_other_table(text: [u8], header: Header) -> Bool {
 
 pub spec fn is_readable(text: [u8], header: Header) -> Bool {
   columns = columns_in(text)
+  if starts_other_table(text, header) { return false }
   if line_in(text).has('\n') or line_in(text).has('\r') { return false }
   if columns.size != header.columns.size or columns.size < 8 { return false }
 

@@ -8,7 +8,7 @@ use std::{
     path::{Path, PathBuf},
     process::ExitCode,
 };
-use stet_finch::{stet, Normalizer, Reference};
+use stet_finch::{stet, Normalizer, Reference, RowProblem};
 
 type Result<T> = std::result::Result<T, Box<dyn Error>>;
 
@@ -72,7 +72,6 @@ fn read_table(path: &Path, reference: &Reference) -> Result<(Normalizer, usize)>
         input.read_line(&mut header)?;
     }
     let mut normalizer = Normalizer::new(&header)?;
-    let columns = header.lines().last();
 
     let mut reported = 0;
     for (line_number, line) in (header.lines().count() + 1..).zip(input.lines()) {
@@ -80,11 +79,11 @@ fn read_table(path: &Path, reference: &Reference) -> Result<(Normalizer, usize)>
         if line.is_empty() {
             continue;
         }
-        // In tables that were joined, the next rows would get the first table's birds' names.
-        if line.starts_with("#CHROM\t") && Some(&line[..]) != columns {
-            return Err(format!("line {line_number} starts a table with other columns").into());
-        }
         match normalizer.add_row(&line, reference) {
+            // In tables that were joined, the next rows would get the first table's birds' names.
+            Err(stet::Error::Failed(RowProblem::OtherTable)) => {
+                return Err(format!("line {line_number} starts a table with other columns").into());
+            }
             Err(stet::Error::Failed(problem)) => {
                 writeln!(io::stderr(), "{}:{line_number}: {problem}", path.display())?;
                 reported += 1;
