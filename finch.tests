@@ -325,3 +325,18 @@ test "a second table's #CHROM line has a reason of its own, unless it's the same
   expect normalizer.add("{columns} fortis scandens") fails :bad_column("POS")
   expect normalizer.taken() == ["1A 5 . A T . . . GT 0/0 1/1"]
 }
+
+test "a bird's two copies of T aren't shared out between two records" {
+  var normalizer = table_with([], "fortis")
+  expect normalizer.add("1A 5 . A T,T . . . GT 1/2") fails :repeated_alternative("T")
+  expect normalizer.add("1A 5 . A T,G,t . . . GT 1/3") fails :repeated_alternative("T")
+  expect normalizer.taken().is_empty()
+}
+
+test "an alternative that isn't spelled out may repeat" {
+  alt = each("<DEL>", "*", "A[Z:5[")
+  var normalizer = table_with([], "fortis")
+  normalizer.add("1A 5 . A {alt},{alt} . . SVLEN=2,4 GT 1/2")
+  expect normalizer.taken()
+    == ["1A 5 . A {alt} . . SVLEN=2 GT 1/0", "1A 5 . A {alt} . . SVLEN=4 GT 0/1"]
+}

@@ -21,6 +21,8 @@ pub type RowProblem =
   // The line is a #CHROM line that differs from the header's. Stop here, since the rows after it
   // would be given to the wrong birds.
   | other_table
+  // ALT spells out these letters twice, so a bird's copies of them would be in different records.
+  | repeated_alternative(letters: Text)
 
 pub table FieldFault | description: Str {
   wrong_count        | "doesn't have as many values as its Number asks for"
@@ -46,6 +48,7 @@ RowProblem is Shown {
       :bad_field(key, some(bird), fault) => "{bird}'s {key} {fault.description}"
       :local_alleles => "the row has local alleles (LAA), so it can't be split"
       :other_table => "this #CHROM line starts a table with other columns"
+      :repeated_alternative(letters) => "ALT has {letters} more than once"
     }
   }
 }

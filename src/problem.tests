@@ -15,4 +15,5 @@ test message {
   :bad_field("AD", "hen", :reserved_list) => "hen's AD is a list, and its Number doesn't say how to split it"
   :local_alleles                          => "the row has local alleles (LAA), so it can't be split"
   :other_table                            => "this #CHROM line starts a table with other columns"
+  :repeated_alternative("T")              => "ALT has T more than once"
 }
