@@ -2,7 +2,7 @@
 // sorted. The caller reads and writes the files, and supplies the reference.
 
 import ./src/header { Header, HeaderProblem }
-import ./src/letters { are_codes }
+import ./src/letters { are_codes, is_spelled }
 import ./src/problem { RowProblem }
 import ./src/reference { Reference }
 import ./src/row { Row }
@@ -40,6 +40,13 @@ export fn Normalizer.add_row(edit self, line: Str, reference: Reference) fails R
           and record.line == row_rules.columns_for(columns, @header, i + 1, record.site).join("\t")
           and record.contig == columns[0]
       }
+  }
+
+  // No two of a row's records are the same change of letters, so each has all of a bird's copies.
+  claim every i in (old @records).size..@records.size {
+    every j in (old @records).size..i {
+      if is_spelled(@records[i].site.alternative) { @records[i].site != @records[j].site }
+    }
   }
 
   // A mismatch in a row that can be read reaches the caller as one, with both sides' letters.

@@ -48,6 +48,15 @@ fn draw_row(edit rng: random.Rng, id: Int, contig: Str) -> ModelRow {
     alleles.push_unique(draw_letters(edit rng, length))
   }
 
+  // Now and then, one alternative is written again in another's place.
+  if rng.below(8) == 0 {
+    again = alleles[1 + rng.below(wanted - 1)]
+    place = 1 + rng.below(wanted - 1)
+    if alleles[place] != again {
+      alleles[place] = if rng.below(2) == 0 { again } else { again.lower_ascii() }
+    }
+  }
+
   var calls = List<List<Int?>>()
   for _ in 0..3 {
     var call = List<Int?>()
@@ -130,11 +139,13 @@ test "a table comes out as the model says, and then doesn't change again" (seed:
 
   for id in 0..8 {
     row = draw_row(edit rng, id, contig)
-    if contig[row.position - 1..].starts_with(row.alleles[0]) {
+    if not contig[row.position - 1..].starts_with(row.alleles[0]) {
+      expect normalizer.add_row(line_of(row), genome) fails :reference_mismatch(_, _)
+    } else if Set.of(row.alleles.map(allele => allele.upper_ascii())).size < row.alleles.size {
+      expect normalizer.add_row(line_of(row), genome) fails :repeated_alternative(_)
+    } else {
       normalizer.add_row(line_of(row), genome)
       for kept in 1..row.alleles.size { model.push(record_of(row, kept, contig)) }
-    } else {
-      expect normalizer.add_row(line_of(row), genome) fails :reference_mismatch(_, _)
     }
   }
 
