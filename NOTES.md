@@ -15,8 +15,6 @@
    shifts beside it. We could read each code as its first base.
 6. **Should a contig's declared length be checked?** It isn't, so with the wrong assembly, a row whose
    REF matches by chance is accepted. We could report every row of a contig whose length differs.
-7. **Should a row that lists one alternative twice be reported?** With ALT T,T, a call of 1/2 gives two
-   records of T, with 1/0 and 0/1, though the bird has two copies.
 8. **Do the researchers' tables have rows that we report but could handle?** Those are rows with local
    alleles (LAA), and an ALT such as `C<ctg1>`.
 
@@ -40,6 +38,8 @@ Sites
 - `*`, `<DEL>` and the like, breakends and an ALT of `.` keep their POS and REF, which are still checked.
   Their ALT is copied as it was written, in its own case.
 - A row is reported if an alternative equals REF, or if REF isn't inside its contig, as at POS 0.
+- A row is reported if it spells out the same alternative twice, in either case, as in `T,G,t`. One
+  that isn't spelled out, such as `<DEL>`, may repeat.
 - An insertion or a deletion keeps the letter before it, or at the start of a contig the one after.
 - A change of several letters stays one variant, and isn't broken into single ones.
 - INFO's END becomes the last position of REF when the alternative is spelled out, whatever it was,

@@ -64,9 +64,9 @@ start from the header as it was read, and hold for every call that returns. src/
 are good and what each record's text is, and proved.stet has what a reader then finds in that text.
 
 - **No row is lost.** A row is accepted exactly when it can be read, its fields fit their
-  declarations, its REF is at POS in its contig, no alternative equals REF, and it doesn't have both
-  several alternatives and local alleles (LAA). It then adds one record for each alternative. Any other
-  row is refused and changes nothing, so none is corrected.
+  declarations, its REF is at POS in its contig, no alternative equals REF or is spelled out twice,
+  and it doesn't have both several alternatives and local alleles (LAA). It then adds one record for
+  each alternative. Any other row is refused and changes nothing, so none is corrected.
 - **A mismatch is reported.** If a row can be read, and its contig has other letters in REF's place,
   `add_row` fails with `ReferenceMismatch`, which has both REF and those letters.
 - **Another table is noticed.** `add_row` fails with `OtherTable` exactly when it's given a #CHROM line

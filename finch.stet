@@ -8,7 +8,9 @@ import ./src/reference { Reference }
 import ./src/row { Row }
 import ./src/rules/row as row_rules
 import ./src/rules/table as rules
-import ./src/site { Site, agrees, is_rewriting, mismatch_at, standard_site }
+import ./src/site {
+  Site, agrees, is_rewriting, mismatch_at, repeated_alternative, repeats_letters, standard_site,
+}
 
 // Takes the rows of one VCF table, in any order, and holds their records until they're taken.
 pub type Normalizer { header: Header, records: List<Record> = [] }
@@ -71,7 +73,8 @@ export fn Normalizer.add_row(edit self, line: Str, reference: Reference) fails R
 fn records_of(row: Row, contig: [u8], contig_rank: Size) -> List<Record> fails RowProblem {
   proved require are_codes(contig)
   claim succeeds
-    == every site in row.sites { agrees(contig, site) and site.alternative != site.reference }
+    == (not repeats_letters(row.sites)
+      and every site in row.sites { agrees(contig, site) and site.alternative != site.reference })
   claim if succeeds {
     result.size == row.sites.size and every i, record in result {
       is_rewriting(contig, row.sites[i], record.site)
@@ -96,6 +99,10 @@ fn records_of(row: Row, contig: [u8], contig_rank: Size) -> List<Record> fails R
       site,
       line: row.record_for(index + 1, site),
     })
+  }
+
+  if repeated_alternative(row.sites) is some(letters) {
+    fail :repeated_alternative(letters.utf8_lossy())
   }
 
   records

@@ -82,6 +82,25 @@ pub fn standard_site(contig: [u8], site: Site) -> Site fails RowProblem {
   }
 }
 
+pub spec fn repeats_letters(sites: [Site]) -> Bool {
+  any i, site in sites {
+    is_spelled(site.alternative) and any j in 0..i { sites[j].alternative == site.alternative }
+  }
+}
+
+// Returns the letters of an alternative that two of these sites spell out. Ones such as <DEL> may
+// repeat, since their other fields tell them apart.
+pub fn repeated_alternative(sites: [Site]) -> [u8]? {
+  claim (result is not none) == repeats_letters(sites)
+
+  var seen = Set<List<u8>>()
+  for site in sites {
+    if is_dna(site.alternative) and not seen.add(site.alternative) { return site.alternative[..] }
+  }
+
+  none
+}
+
 // Two rows that give the same sequence come out with the same POS, REF and ALT.
 pub proof fn same_difference_same_site(contig: [u8], a: Site, from_a: Site, b: Site, from_b: Site) {
   require is_spelled(a.alternative), is_rewriting(contig, a, from_a)

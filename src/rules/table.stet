@@ -1,16 +1,21 @@
 // Which rows a table takes, and where their records go on the reference.
 
 import ../header { Header }
+import ../letters { is_spelled }
 import ../reference { Reference }
 import ../site { Site, agrees, is_rewriting }
 import ./row { columns_in, is_readable, site_of }
 import ./values { is_text }
 
-// A row is taken if it can be read, agrees with the reference, and differs from it in each allele.
+// A row is taken if it can be read, agrees with the reference, differs from it in each allele, and
+// spells out none of them twice.
 pub spec fn is_accepted(text: [u8], header: Header, reference: Reference) -> Bool {
   contig = contig_of(text, reference) else return false
   is_readable(text, header) and every i in 0..alleles_in(text).size {
-    site_in(text, i) is some(site) and agrees(contig, site) and site.alternative != site.reference
+    site_in(text, i) is some(site)
+      and agrees(contig, site)
+      and site.alternative != site.reference
+      and (not is_spelled(site.alternative) or every j in 0..i { site_in(text, j) != site })
   }
 }
 
