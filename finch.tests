@@ -340,3 +340,20 @@ test "an alternative that isn't spelled out may repeat" {
   expect normalizer.taken()
     == ["1A 5 . A {alt} . . SVLEN=2 GT 1/0", "1A 5 . A {alt} . . SVLEN=4 GT 0/1"]
 }
+
+test "a REF that matches by chance isn't accepted on a contig of another length" {
+  var reference = Reference.new()
+  reference.add_contig("1A", "GGGCACACAGGG")
+  reference.add_contig("Z", "AAACGTTTTG")
+  var normalizer = table_with(["##contig=<ID=1A,length=500>", "##contig=<ID=Z,length=10>"], "hen")
+  expect normalizer.add("1A 5 . A T . . . GT 1") fails :wrong_contig_length(500, 12)
+  expect normalizer.add("1A 5 . G T . . . GT 1") fails :reference_mismatch("G", "A")
+  normalizer.add_row("Z\t4\t.\tC\tT\t.\t.\t.\tGT\t1", reference)
+  expect normalizer.taken() == ["Z 4 . C T . . . GT 1"]
+}
+
+test "a contig's rows are accepted if its length is right, or isn't declared" {
+  var normalizer = table_with([each("##contig=<ID=1A,length=12>", "##contig=<ID=1A>")], "hen")
+  normalizer.add("1A 5 . A T . . . GT 1")
+  expect normalizer.taken() == ["1A 5 . A T . . . GT 1"]
+}

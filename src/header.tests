@@ -33,6 +33,14 @@ test "contigs are ranked in the order that they're first declared" {
   expect header.contig_ranks.keys() == ["Z", "1A"] and header.contig_ranks.values() == [0, 1]
 }
 
+test "a contig's length has to be one whole number" {
+  length = each("abc", "", ".", "-12", "12.5", "1e3", "12bp", "99999999999999999999")
+  expect header_with("##contig=<ID=1A,length={length}>") fails :bad_line(2)
+
+  two_lines = "##contig=<ID=1A,length=12>\n##contig=<ID=1A,length=13>"
+  expect header_with(two_lines) fails :conflicting_declaration(3, "1A")
+}
+
 test "the text is kept, apart from its line endings" {
   header = Header.parse("##fileformat=VCFv4.2\r\n##place=Galápagos\r\n{columns}\tFORMAT\tfortis")
   expect header.text == "##fileformat=VCFv4.2\n##place=Galápagos\n{columns}\tFORMAT\tfortis\n"

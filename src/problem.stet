@@ -23,6 +23,8 @@ pub type RowProblem =
   | other_table
   // ALT spells out these letters twice, so a bird's copies of them would be in different records.
   | repeated_alternative(letters: Text)
+  // The header gives the row's contig another length, so the table may be of another assembly.
+  | wrong_contig_length(in_header: u64, in_reference: Size)
 
 pub table FieldFault | description: Str {
   wrong_count        | "doesn't have as many values as its Number asks for"
@@ -49,6 +51,9 @@ RowProblem is Shown {
       :local_alleles => "the row has local alleles (LAA), so it can't be split"
       :other_table => "this #CHROM line starts a table with other columns"
       :repeated_alternative(letters) => "ALT has {letters} more than once"
+      :wrong_contig_length(in_header, in_reference) => {
+        "the header gives the contig {in_header} letters, but the reference has {in_reference}"
+      }
     }
   }
 }

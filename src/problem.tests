@@ -16,4 +16,5 @@ test message {
   :local_alleles                          => "the row has local alleles (LAA), so it can't be split"
   :other_table                            => "this #CHROM line starts a table with other columns"
   :repeated_alternative("T")              => "ALT has T more than once"
+  :wrong_contig_length(500, 12)           => "the header gives the contig 500 letters, but the reference has 12"
 }
