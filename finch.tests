@@ -357,3 +357,32 @@ test "a contig's rows are accepted if its length is right, or isn't declared" {
   normalizer.add("1A 5 . A T . . . GT 1")
   expect normalizer.taken() == ["1A 5 . A T . . . GT 1"]
 }
+
+test "however a contig's lengths are declared, its rows only come out if all are the reference's" {
+  lengths = List.filled_by(each(0..=3), _ => each("", "0", "12", "012", "13"))
+  attributes = lengths.map(length => if length == "" { Text("md5=1") } else { "length={length}" })
+  var lines: List<Text> = if each(false, true) {
+    ["##contig=<{(attributes + ["ID=1A"]).join(",")}>"]
+  } else {
+    attributes.map(attribute => "##contig=<ID=1A,{attribute}>")
+  }
+
+  lines.push("##contig=<ID=Z,length=7>")
+  given = Set.of(lengths.filter_map(length => length.to_u64())).keys()
+  if given.size > 1 {
+    expect table_with(lines.map(line => line[..]), "hen") fails :conflicting_declaration(_, "1A")
+    return
+  }
+
+  var normalizer = table_with(lines.map(line => line[..]), "hen")
+  if given is [length] and length != 12 {
+    // The length explains a REF that's past the reference's end, so it's given for that too.
+    site = each("5 . A T", "5 . A <DEL>", "5 . A .", "5 . A A", "5 . A T,T", "13 . G T")
+    expect normalizer.add("1A {site} . . . GT 0") fails :wrong_contig_length(named, 12)
+      and named == length
+    expect normalizer.taken().is_empty()
+  } else {
+    normalizer.add("1A 5 . A T . . . GT 0")
+    expect normalizer.taken().size == 1
+  }
+}

@@ -134,13 +134,18 @@ test "a table comes out as the model says, and then doesn't change again" (seed:
   var rng = random.new(seed)
   size = 1 + rng.below(14)
   contig = draw_letters(edit rng, size)
-  var genome = Reference.new(), normalizer = Normalizer.new(header_text), model = List<ModelRow>()
+  length = if rng.below(8) == 0 { rng.below(16) } else { size }
+  declaration = if rng.below(2) == 0 and length == size { Text("") } else { ",length={length}" }
+  header = header_text.replace("#CHROM", "##contig=<ID=Z{declaration}>\n#CHROM")
+  var genome = Reference.new(), normalizer = Normalizer.new(header), model = List<ModelRow>()
   genome.add_contig("Z", contig)
 
   for id in 0..8 {
     row = draw_row(edit rng, id, contig)
     if not contig[row.position - 1..].starts_with(row.alleles[0]) {
       expect normalizer.add_row(line_of(row), genome) fails :reference_mismatch(_, _)
+    } else if length != size {
+      expect normalizer.add_row(line_of(row), genome) fails :wrong_contig_length(_, _)
     } else if Set.of(row.alleles.map(allele => allele.upper_ascii())).size < row.alleles.size {
       expect normalizer.add_row(line_of(row), genome) fails :repeated_alternative(_)
     } else {
