@@ -13,8 +13,6 @@
 5. **Does the reference have ambiguity codes other than N?** VCF has a caller write A where the
    reference has R. We report that row as a mismatch, and may write an R into REF and ALT when a variant
    shifts beside it. We could read each code as its first base.
-6. **Should a contig's declared length be checked?** It isn't, so with the wrong assembly, a row whose
-   REF matches by chance is accepted. We could report every row of a contig whose length differs.
 8. **Do the researchers' tables have rows that we report but could handle?** Those are rows with local
    alleles (LAA), and an ALT such as `C<ctg1>`.
 
@@ -30,6 +28,7 @@
 7. Records come out sorted.
 8. No record shows one alternative's list of counts as another's, in any field that VCF reserves for
    alternatives.
+9. No record comes from a contig whose declared length differs from the reference's.
 
 ## Other rules
 Sites
@@ -38,6 +37,9 @@ Sites
 - `*`, `<DEL>` and the like, breakends and an ALT of `.` keep their POS and REF, which are still checked.
   Their ALT is copied as it was written, in its own case.
 - A row is reported if an alternative equals REF, or if REF isn't inside its contig, as at POS 0.
+- If a ##contig line gives a length and the reference's contig has another, each of its rows is reported
+  with both, even one that's past the contig's end. A REF that disagrees is still reported as a mismatch,
+  and a row that can't be read keeps that reason. A contig with no declared length isn't checked.
 - A row is reported if it spells out the same alternative twice, in either case, as in `T,G,t`. One
   that isn't spelled out, such as `<DEL>`, may repeat.
 - An insertion or a deletion keeps the letter before it, or at the start of a contig the one after.
@@ -68,6 +70,8 @@ Header and order
 - The header is written as it came, with LF line endings.
 - A header is refused if it isn't VCF 4, has a CR inside a line, has a declaration that can't be read,
   declares a field in two ways, or uses VCF 4.5's Numbers LA, LR, LG or M.
+- It's also refused if it gives one contig two different lengths, or a length that isn't a whole number.
+  That means digits alone, with no sign or quotes, which fit in 64 bits.
 - A line whose first word is #CHROM, and that differs from the header's, is refused with a reason of
   its own, whatever its number of columns. Any other header line among the rows is an ordinary bad row.
 - The small caller stops on that reason, and at text that isn't UTF-8.

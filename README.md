@@ -14,6 +14,8 @@ On the reference `GGGCACACAGGG`, the first row becomes the other two:
     8    C    T      AC=1    1/0:0,8
 
 A row that disagrees with the reference, or with the header, is reported and gives no records.
+So is every row of a contig whose ##contig line gives another length than the reference has, since that
+suggests the wrong assembly. If you know that a length is untrue, you can remove it from the header.
 NOTES.md has the choices that were made where the spec is silent.
 
 ## Try it
@@ -64,11 +66,14 @@ start from the header as it was read, and hold for every call that returns. src/
 are good and what each record's text is, and proved.stet has what a reader then finds in that text.
 
 - **No row is lost.** A row is accepted exactly when it can be read, its fields fit their
-  declarations, its REF is at POS in its contig, no alternative equals REF or is spelled out twice,
-  and it doesn't have both several alternatives and local alleles (LAA). It then adds one record for
-  each alternative. Any other row is refused and changes nothing, so none is corrected.
+  declarations, its REF is at POS in its contig, that contig has any length that's declared for it, no
+  alternative equals REF or is spelled out twice, and it doesn't have both several alternatives and a
+  list that can't be split (LAA, or see Counts). It then adds one record for each alternative. Any
+  other row is refused and changes nothing, so none is corrected.
 - **A mismatch is reported.** If a row can be read, and its contig has other letters in REF's place,
   `add_row` fails with `ReferenceMismatch`, which has both REF and those letters.
+- **So is a wrong length.** No record comes from a contig whose declared length isn't the reference's.
+  A row there that can be read, and isn't a mismatch, fails with `WrongContigLength`, which has both.
 - **Another table is noticed.** `add_row` fails with `OtherTable` exactly when it's given a #CHROM line
   that differs from the header's. It's up to your job to stop there.
 - **The same sequence.** The POS, REF and ALT in a record's line agree with the contig, and give the
@@ -79,17 +84,19 @@ are good and what each record's text is, and proved.stet has what a reader then 
 - **Calls.** A bird's call keeps its ploidy, its phasing and its unknown alleles, and has a 1 just
   where it had the record's alternative.
 - **Counts.** A field with Number=A, R or G has the values of the record's own alternative. For G,
-  that's by VCF's ordering of genotypes, with any ploidy and any number of alternatives.
+  that's by VCF's ordering of genotypes, with any ploidy and any number of alternatives. However one of
+  NOTES.md's reserved fields is declared, its list is never copied whole to several records, unless it
+  has Number=P and a value for each allele of the bird's call.
 - **The rest of the line.** Each bird stays in its column, and each of its fields under its key. INFO's
   END moves with a variant that's spelled out, unless it's missing or a list. Everything else is copied.
 - **Order.** Taking the records returns each one that's held, once. They're sorted by the contig's
   place in the header and its name, and then by POS, REF and ALT. Duplicates keep their order.
 
 ## What's only tested
-- **Reading the header:** which headers are accepted, each field's Number and Type, the order of
-  contigs, and the text that's written back. It's proved that the header that's read has no CR in it,
-  and leaves none of the reserved fields in NOTES.md with an open Number. That each gets the right one
-  is only tested. Generated declarations are read back.
+- **Reading the header:** which headers are accepted, each field's Number and Type, the order and
+  lengths of contigs, and the text that's written back. It's proved that the header that's read has no
+  CR in it, and leaves none of the reserved fields in NOTES.md with an open Number. That each gets the
+  right one is only tested. Generated declarations are read back.
 - **The reason for any other refusal,** and the wording of every report.
 - **That a call returns.** Indexes and sums that aren't proved are checked at run time. Damaged input
   and large input are tested not to cause a panic.

@@ -9,7 +9,8 @@ import ./src/row { Row }
 import ./src/rules/row as row_rules
 import ./src/rules/table as rules
 import ./src/site {
-  Site, agrees, is_rewriting, mismatch_at, repeated_alternative, repeats_letters, standard_site,
+  Site, agrees, is_rewriting, mismatch_at, refuse_mismatch, repeated_alternative, repeats_letters,
+  standard_site,
 }
 
 // Takes the rows of one VCF table, in any order, and holds their records until they're taken.
@@ -61,11 +62,37 @@ export fn Normalizer.add_row(edit self, line: Str, reference: Reference) fails R
       and in_reference.bytes == found
   }
 
+  // No record comes from a contig whose declared length isn't the reference's.
+  claim every record in @records[(old @records).size..] {
+    if @header.contig_lengths.get(record.contig) is some(length) {
+      reference.contig(record.contig) is some(held) and held.size == length
+    }
+  }
+
+  // Any row of such a contig that can be read, and isn't a mismatch, is reported with both lengths.
+  claim if row_rules.is_readable(line, @header)
+      and rules.contig_of(line, reference) is some(held)
+      and rules.declared_length(line, @header) is some(length)
+      and length != held.size
+      and rules.site_in(line, 0) is some(site)
+      and mismatch_at(held, site) is none {
+    fails :wrong_contig_length(in_header, in_reference)
+      and in_header == length
+      and in_reference == held.size
+  }
+
   // A job that stops for this reason never misses a change of birds, and never stops for a bad row.
   claim (fails :other_table) == row_rules.starts_other_table(line, @header)
 
   row = Row.parse(line, @header)
   contig = reference.contig(row.contig) else fail :unknown_contig(row.contig)
+
+  // On another assembly, a REF can match by chance. One that doesn't is still called a mismatch.
+  if @header.contig_lengths.get(row.contig) is some(length) and length != contig.size {
+    refuse_mismatch(contig, row.sites[0])
+    fail :wrong_contig_length(in_header: length, in_reference: contig.size)
+  }
+
   rank = @header.contig_ranks.get(row.contig) else @header.contig_ranks.size
   @records.append(records_of(row, contig, rank))
 }

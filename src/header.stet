@@ -27,6 +27,8 @@ pub data Header {
   format_fields: Map<Text, Declaration> = Map(),
   // The place of each contig in the order that they were declared.
   contig_ranks: Map<Text, Size> = Map(),
+  // The length of each contig that's declared with one.
+  contig_lengths: Map<Text, u64> = Map(),
   // The names on the #CHROM line.
   columns: List<Text> = [],
 }
@@ -41,7 +43,7 @@ pub type HeaderProblem =
   | bad_line(line: Size)
   // A field's Number is one that rows can't be split by, such as VCF 4.5's LA.
   | unsupported_number(line: Size, number: Text)
-  // A field is declared again, with another Number or Type.
+  // A field is declared again, with another Number or Type, or a contig is with another length.
   | conflicting_declaration(line: Size, id: Text)
 
 HeaderProblem is Shown {
@@ -97,6 +99,7 @@ pub fn Header.parse(text: Str) -> Header fails HeaderProblem {
       attributes = parse_attributes(declaration) else fail :bad_line(line_number)
       name = value_of(attributes, "ID") else fail :bad_line(line_number)
       if not header.contig_ranks.has(name) { header.contig_ranks[name] = header.contig_ranks.size }
+      declare_length(edit header.contig_lengths, name, attributes, line_number)
     } else if not line.starts_with("##") {
       fail :bad_line(line_number)
     }
@@ -163,6 +166,16 @@ fn declare(edit fields: Map<Text, Declaration>, text: Str, line: Size) fails Hea
 
   if fields.get_or_insert(id, declaration) != declaration {
     fail :conflicting_declaration(line, id)
+  }
+}
+
+// A contig may be given a length any number of times, on one line or on several, but only the same.
+fn declare_length(edit lengths: Map<Text, u64>, name: Str, attributes: [(Str, Str)], line: Size)
+    fails HeaderProblem {
+  for (key, value) in attributes {
+    if key != "length" { continue }
+    length = value.to_u64() else fail :bad_line(line)
+    if lengths.get_or_insert(name, length) != length { fail :conflicting_declaration(line, name) }
   }
 }
 

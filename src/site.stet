@@ -58,28 +58,34 @@ pub fn standard_site(contig: [u8], site: Site) -> Site fails RowProblem {
     are_codes(result.alternative)
   }
 
-  if not 1 <= site.position <= contig.size - site.reference.size + 1 {
-    fail :outside_contig(contig_size: contig.size)
-  }
-
-  start = site.position - 1
-  end = start + site.reference.size
-  if contig[start..end] != site.reference {
-    fail :reference_mismatch(
-      in_row: site.reference.utf8_lossy(),
-      in_reference: contig[start..end].utf8_lossy(),
-    )
-  }
-
+  if not is_inside(contig, site) { fail :outside_contig(contig_size: contig.size) }
+  refuse_mismatch(contig, site)
   if site.alternative == site.reference { fail :same_as_reference }
   if not is_dna(site.alternative) { return site }
 
+  start = site.position - 1
+  end = start + site.reference.size
   standard = standardize(contig, Variant { start, end, letters: site.alternative })
   Site {
     position: standard.start + 1,
     reference: contig[standard.start..standard.end],
     alternative: standard.letters,
   }
+}
+
+// Fails if REF is inside the contig, and the contig has other letters there.
+pub fn refuse_mismatch(contig: [u8], site: Site) fails RowProblem {
+  if not is_inside(contig, site) { return }
+
+  start = site.position - 1
+  found = contig[start..start + site.reference.size]
+  if found != site.reference {
+    fail :reference_mismatch(in_row: site.reference.utf8_lossy(), in_reference: found.utf8_lossy())
+  }
+}
+
+fn is_inside(contig: [u8], site: Site) -> Bool {
+  1 <= site.position <= contig.size - site.reference.size + 1
 }
 
 pub spec fn repeats_letters(sites: [Site]) -> Bool {

@@ -8,9 +8,10 @@ import ./row { columns_in, is_readable, site_of }
 import ./values { is_text }
 
 // A row is taken if it can be read, agrees with the reference, differs from it in each allele, and
-// spells out none of them twice.
+// spells out none of them twice. If its contig is declared with a length, that has to agree too.
 pub spec fn is_accepted(text: [u8], header: Header, reference: Reference) -> Bool {
   contig = contig_of(text, reference) else return false
+  if declared_length(text, header) is some(length) and length != contig.size { return false }
   is_readable(text, header) and every i in 0..alleles_in(text).size {
     site_in(text, i) is some(site)
       and agrees(contig, site)
@@ -33,6 +34,11 @@ pub spec fn rank_of(contig: Str, header: Header) -> Int {
 pub spec fn contig_of(text: [u8], reference: Reference) -> [u8]? {
   name = columns_in(text)[0]
   if is_text(name) { reference.contig(name) } else { none }
+}
+
+pub spec fn declared_length(text: [u8], header: Header) -> u64? {
+  name = columns_in(text)[0]
+  if is_text(name) { header.contig_lengths.get(name) } else { none }
 }
 
 // What ALT lists, which is just a dot if the row has no alternative.
