@@ -147,3 +147,23 @@ fn a_files_name_neednt_be_utf8() {
     assert_eq!(output.status.code(), Some(0));
     assert_eq!(output.stdout, normalized().into_bytes());
 }
+
+/// A table so small that its record stays in the caller's buffer until the end.
+fn one_deletion(name: &str) -> String {
+    let columns = "#CHROM POS ID REF ALT QUAL FILTER INFO";
+    table(name, &[FORMAT, columns, "1A 7 . ACA A . . ."])
+}
+
+#[cfg(target_os = "linux")]
+#[test]
+fn records_that_cant_be_written_fail_the_job() {
+    let full_disk = fs::OpenOptions::new().write(true).open("/dev/full");
+    let output = caller()
+        .args(["sample/reference.fa", &one_deletion("unwritten.vcf")])
+        .stdout(full_disk.unwrap())
+        .output()
+        .unwrap();
+    let report = String::from_utf8(output.stderr).unwrap();
+    assert_eq!(output.status.code(), Some(2));
+    assert!(report.contains("No space left on device"), "{report}");
+}
