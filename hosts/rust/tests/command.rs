@@ -167,3 +167,17 @@ fn records_that_cant_be_written_fail_the_job() {
     assert_eq!(output.status.code(), Some(2));
     assert!(report.contains("No space left on device"), "{report}");
 }
+
+#[test]
+fn white_space_ends_a_contigs_name_and_isnt_among_its_letters() {
+    let vcf = one_deletion("spaced.vcf");
+    let fasta = format!("{}/spaced.fa", env!("CARGO_TARGET_TMPDIR"));
+    for (after_name, after_letters) in [("\t", " "), (" ", "\t"), ("\x0c", "  ")] {
+        let text = format!(">1A{after_name}first contig\nGGGCAC{after_letters}\nACAGGG\n");
+        fs::write(&fasta, text).unwrap();
+        let (code, output, reports) = run(&[&fasta, &vcf]);
+        let records: Vec<_> = output.lines().skip(2).collect();
+        assert_eq!((code, &reports[..]), (0, ""));
+        assert_eq!(records, ["1A\t3\t.\tGCA\tG\t.\t.\t."]);
+    }
+}
