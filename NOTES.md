@@ -1,20 +1,9 @@
 # Notes
 
 ## Open questions about the spec
-1. **Does a row that disagrees with the reference stay in the output?** The spec only says that it's
-   reported and not corrected. We leave it out, so that every record that's written has been checked.
-   The caller still has the row, and gets the reason.
-2. **What does a call of another alternative become when a row is split?** We write 0, so 1/2 becomes
-   1/0 and 0/1. There 0 means "not this alternative", and doesn't show that the bird has the
-   reference's letters. Writing `.` would make known calls look unknown, and disagree with AN.
-4. **What should happen to values that describe a variant's old letters or place?** Only END is
-   rewritten, even if it was wrong before. So ACA to ATA with CIGAR=1M1X1M becomes C to T with that
-   same CIGAR. We could drop or recalculate CIGAR, CIPOS and the like, and report a wrong END.
-5. **Does the reference have ambiguity codes other than N?** VCF has a caller write A where the
-   reference has R. We report that row as a mismatch, and may write an R into REF and ALT when a variant
-   shifts beside it. We could read each code as its first base.
-8. **Do the researchers' tables have rows that we report but could handle?** Those are rows with local
-   alleles (LAA), and an ALT such as `C<ctg1>`.
+1. **Should a reserved field such as AD be believed when it's declared Number=P?** We believe it when it
+   has a value for each allele of the bird's call, since those keep their places in every record. With
+   no call that gives a ploidy, we report its list as we do with a fixed Number. We could report both.
 
 ## Rules that must always hold
 1. A rewritten variant gives exactly the same sequence as the original, when applied to the reference.
@@ -23,8 +12,9 @@
 3. A value that's declared per alternative, allele or genotype stays with its own alternative, and
    with its own bird.
 4. An unknown call stays unknown, and a known one keeps its number of copies of each alternative.
-5. A row that disagrees with the reference is reported, and is never corrected.
-6. No row is lost silently. It gives one record for each alternative, or it's reported and gives none.
+5. A row that disagrees with the reference is reported and left out, and is never corrected.
+6. No row is lost silently. It gives one record for each alternative, or it's reported, gives none and
+   changes nothing.
 7. Records come out sorted.
 8. No record shows one alternative's list of counts as another's, in any field that VCF reserves for
    alternatives.
@@ -33,9 +23,10 @@
 ## Other rules
 Sites
 - Letters are A, C, G, T, N and IUPAC's other codes. They're read in either case and written in upper
-  case. Each matches only itself, so a REF of N disagrees with a reference that has A.
+  case. Each matches only itself, so a REF of N disagrees with a reference that has A, and a REF of A
+  with one that has R. A variant that shifts beside an R may get it in its REF and ALT.
 - `*`, `<DEL>` and the like, breakends and an ALT of `.` keep their POS and REF, which are still checked.
-  Their ALT is copied as it was written, in its own case.
+  Their ALT is copied as it was written, in its own case. Any other ALT, such as `C<ctg1>`, is reported.
 - A row is reported if an alternative equals REF, or if REF isn't inside its contig, as at POS 0.
 - If a ##contig line gives a length and the reference's contig has another, each of its rows is reported
   with both, even one that's past the contig's end. A REF that disagrees is still reported as a mismatch,
@@ -45,9 +36,10 @@ Sites
 - An insertion or a deletion keeps the letter before it, or at the start of a contig the one after.
 - A change of several letters stays one variant, and isn't broken into single ones.
 - INFO's END becomes the last position of REF when the alternative is spelled out, whatever it was,
-  unless the record's END is missing or is a list.
+  unless the record's END is missing or is a list. No other field is rewritten for a new site.
 
 Fields
+- In a split record, a call of another alternative becomes 0, so 1/2 gives 1/0 and 0/1.
 - Values are picked and never recalculated, so AF isn't rescaled and PL's smallest needn't be 0.
 - ID, QUAL, FILTER, and fields whose Number is fixed, `.` or P are copied to each record. That includes
   lists that only a tool's own convention ties to alternatives, such as ANN with `Number=.`.

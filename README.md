@@ -18,6 +18,12 @@ So is every row of a contig whose ##contig line gives another length than the re
 suggests the wrong assembly. If you know that a length is untrue, you can remove it from the header.
 NOTES.md has the choices that were made where the spec is silent.
 
+Two limits matter when you read the records:
+- **A 0 in a split record may stand for another alternative.** The bird above has no copy of the
+  reference's letters, though each of its calls has a 0.
+- **CIGAR, ANN and the like still describe the row as it came.** Only END is rewritten when a variant is
+  trimmed or moved.
+
 ## Try it
 Build the crate, and run the small caller in hosts/rust on the sample:
 
