@@ -99,6 +99,9 @@ pub spec fn repeats_letters(sites: [Site]) -> Bool {
 pub fn repeated_alternative(sites: [Site]) -> [u8]? {
   claim (result is not none) == repeats_letters(sites)
 
+  // Most rows have one alternative, and needn't pay for a set.
+  if sites.size == 1 { return none }
+
   var seen = Set<List<u8>>()
   for site in sites {
     if is_dna(site.alternative) and not seen.add(site.alternative) { return site.alternative[..] }
