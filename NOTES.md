@@ -1,9 +1,9 @@
 # Notes
 
 ## Open questions about the spec
-1. **Should a reserved field such as AD be believed when it's declared Number=P?** We believe it when it
-   has a value for each allele of the bird's call, since those keep their places in every record. With
-   no call that gives a ploidy, we report its list as we do with a fixed Number. We could report both.
+1. **When tables are combined, is a count with a sign, such as DP=-1, a whole number to be summed?** We
+   sum whatever reads as an Integer, so -1 and 10 give 9. If a lab writes -1 for "unknown", it would be
+   better to leave the key out.
 
 ## Rules that must always hold
 1. A rewritten variant gives exactly the same sequence as the original, when applied to the reference.
@@ -19,6 +19,10 @@
 8. No record shows one alternative's list of counts as another's, in any field that VCF reserves for
    alternatives.
 9. No record comes from a contig whose declared length differs from the reference's.
+10. When tables are combined, every accepted record is on exactly one line, with each bird's call and
+    values unchanged, under its own name and keys.
+11. No bird gets a call or a value that its own table didn't give it for that variant.
+12. Combining changes nothing for a job that rewrites one table: not its code, its answers or its speed.
 
 ## Other rules
 Sites
@@ -47,6 +51,8 @@ Fields
   GL, GP, PL and PP. One that's undeclared or has `Number=.` is given the Number that VCF reserves for it.
 - A row with several alternatives is reported if a reserved field holds a comma and has a fixed Number,
   even `Number=1,Type=String`, or has Number=P and no call that gives a ploidy.
+- A reserved field with Number=P is believed, and copied, when it has a value for each allele of the
+  bird's call, since those keep their places in every record.
 - Any other undeclared field is copied, unless it's a list in a row with several alternatives. That
   row is reported.
 - A row with several alternatives is reported if FORMAT has LAA, since values that are listed by a
@@ -59,7 +65,7 @@ Fields
   gives the ploidy. The call is still written as it came.
 
 Header and order
-- The header is written as it came, with LF line endings.
+- One table's header is written as it came, with LF line endings.
 - A header is refused if it isn't VCF 4, has a CR inside a line, has a declaration that can't be read,
   declares a field in two ways, or uses VCF 4.5's Numbers LA, LR, LG or M.
 - It's also refused if it gives one contig two different lengths, or a length that isn't a whole number.
@@ -68,4 +74,39 @@ Header and order
   its own, whatever its number of columns. Any other header line among the rows is an ordinary bad row.
 - The small caller stops on that reason, and at text that isn't UTF-8.
 - Contigs come in the header's order, and then undeclared ones by name. Within one, records are sorted
-  by POS, REF and ALT, and then keep the order that they came in. Duplicates are kept, and not merged.
+  by POS, REF and ALT, and then keep the order that they came in. One table's duplicates aren't merged.
+
+Combined headers
+- Birds come in table order, and then in their own.
+- The highest fileformat comes first, and is the only one. Versions are compared as numbers, so 4.10 is
+  above 4.3. The tables' other ## lines follow in order, without repeats.
+- A contig, or an INFO, FORMAT or FILTER ID, is declared once, in the place of its first line. That line
+  is used, unless a later one is the first to give the contig's length, or to say Float after Integer.
+  A ##FILTER line whose ID can't be read is kept like any other line.
+- Combining is refused if a header would be refused by itself or has no birds, a bird's name occurs
+  twice anywhere, a contig has two lengths, or a field's Numbers or Types otherwise differ. On a reserved
+  field, `Number=.` counts as its reserved Number. The refusal names the first table that shows a fault.
+
+Combined rows
+- A row is checked, split and shifted by the combined declarations and its own table's #CHROM line. So
+  one table's Type or length can get another's row reported.
+- A row is also reported if it repeats an INFO or FORMAT key. Any other reason comes first.
+- Records with the same contig, POS, REF and spelled-out ALT share a line. If a table has several of one
+  variant, its first goes on the first line, its second on a second, and so on. Taking the lines joins
+  only the records that are held.
+- `*`, `<DEL>` and the like, breakends and an ALT of `.` never share. Ties go by table, then by arrival.
+- FORMAT has the keys of the line's records: GT first if any has it, then by first appearance in table
+  order. Each bird has a value under every key, which is `.` where it has none, as it is throughout if
+  its table has no record there. A FORMAT of `.` adds no key, unless a bird has a value under it.
+- A line of one record keeps its first eight columns. With several, these are joined in table order:
+  - ID has each distinct name, or else `.`.
+  - QUAL is the highest finite number, as first written, or else `.`. They're compared as 64-bit Floats.
+  - FILTER has each distinct failed filter. With none, it's PASS if all passed, or else `.`.
+  - INFO's keys come by first appearance, and an empty INFO is `.`.
+  - AC, AN, NS, DP, AD, ADF and ADR are summed place by place, if every record gives equally many whole
+    numbers and the sums fit an Integer. Otherwise they're left out. A whole number is one that reads as
+    an Integer, so 5.0 isn't one.
+  - AF, if any record has it, becomes the summed AC over the summed AN, with six decimals and halves
+    rounded up. It's left out unless both are single numbers and AN is above 0.
+  - Any other key stays only if every record has it with the same text.
+- In ID, FILTER and INFO, a `.` or nothing between semicolons is no name or key.
