@@ -1,6 +1,9 @@
 // Rewrites VCF rows in one standard form: a record for each alternative, trimmed, shifted left and
 // sorted. The caller reads and writes the files, and supplies the reference.
 
+part src/combiner
+
+import ./src/combined_header { CombineProblem, combine_headers }
 import ./src/header { Header, HeaderProblem }
 import ./src/letters { are_codes, is_spelled }
 import ./src/problem { RowProblem }

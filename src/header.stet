@@ -191,7 +191,7 @@ fn parse_number(text: Str) -> Number? {
 }
 
 // Reads <ID=DP,Description="Depth, in reads">. Quoted values are returned with their quotes.
-fn parse_attributes(text: Str) -> List<(Str, Str)>? {
+pub fn parse_attributes(text: Str) -> List<(Str, Str)>? {
   inside = try (try text.trim().strip_prefix("<")).strip_suffix(">")
   var attributes = List<(Str, Str)>()
   for attribute in try split_outside_quotes(inside) {
@@ -203,7 +203,7 @@ fn parse_attributes(text: Str) -> List<(Str, Str)>? {
 }
 
 // Returns none if the attribute is missing, or is given twice with different values.
-fn value_of(attributes: [(Str, Str)], name: Str) -> Text? {
+pub fn value_of(attributes: [(Str, Str)], name: Str) -> Text? {
   (_, first) = try attributes.first_where(((key, _)) => key == name)
   if attributes.any(((key, value)) => key == name and value != first) { return none }
   first

@@ -1,0 +1,144 @@
+// Combines the headers of several tables into one, or says why they can't be.
+
+import ./header {
+  Declaration, Header, HeaderProblem, ValueType, first_bird_column, parse_attributes, value_of,
+}
+
+// Why tables can't be combined. The table is given by its index among the headers, from 0.
+pub data CombineProblem { table_index: Size, cause: CombineCause }
+
+pub type CombineCause =
+  // The header would be refused by itself too.
+  | bad_header(problem: HeaderProblem)
+  | no_birds
+  // The name occurs earlier, in this table or in another.
+  | repeated_bird(name: Text)
+  // An earlier table gives the contig another length.
+  | conflicting_length(contig: Text, length: u64, earlier: u64)
+  // An earlier table gives this INFO or FORMAT field another Number or Type.
+  | conflicting_field(column: Text, id: Text)
+
+CombineProblem is Shown {
+  fn text(self) -> Text { "the table at index {@table_index}: {@cause}" }
+}
+
+CombineCause is Shown {
+  fn text(self) -> Text {
+    match self {
+      :bad_header(problem) => "{problem}"
+      :no_birds => "the header has no birds"
+      :repeated_bird(name) => "there's already a bird named {name}"
+      :conflicting_length(contig, length, earlier) => {
+        "the contig {contig} has length {length}, but an earlier table gives it {earlier}"
+      }
+      :conflicting_field(column, id) => {
+        "{column}'s {id} has another Number or Type in an earlier table"
+      }
+    }
+  }
+}
+
+// What a ## line is about. The combined header has one line for each subject.
+type Subject =
+  | file_format
+  | contig(Text)
+  | field(column: Text, id: Text)
+  | filter(Text)
+  | other(Text)
+
+// Of the lines about one subject, the first with the highest preference is used.
+data MetaLine { text: Text, preference: Int = 0 }
+
+// What the tables so far have said.
+type Draft {
+  lines: Map<Subject, MetaLine> = Map(),
+  fields: Map<Subject, Declaration> = Map(),
+  contig_lengths: Map<Text, u64> = Map(),
+  birds: Set<Text> = Set(),
+}
+
+// Returns the combined header, and the one that each table's rows are read by, which has the
+// combined declarations and that table's own columns.
+pub fn combine_headers(texts: [Text]) -> (Text, List<Header>) fails CombineProblem {
+  require texts.size > 0
+
+  var draft = Draft {}, own_columns = List<List<Text>>()
+  for table_index, text in texts {
+    header = Header.parse(text) catch problem {
+      fail CombineProblem { table_index, cause: :bad_header(problem) }
+    }
+
+    draft.add(header) catch cause { fail CombineProblem { table_index, cause } }
+    own_columns.push(header.columns)
+  }
+
+  var text = ""
+  for _, line in draft.lines { text.add("{line.text}\n") }
+  text.add((own_columns[0][..first_bird_column] + draft.birds.keys()).join("\t") + "\n")
+
+  var combined = Header.parse(text) catch _ { panic("each line was read, and none conflicts") }
+  combined.text = ""  // The tables needn't each keep a copy.
+  (text, own_columns.map(columns => Header { ..combined, columns }))
+}
+
+fn Draft.add(edit self, header: Header) fails CombineCause {
+  if header.columns.size <= first_bird_column { fail :no_birds }
+  for name in header.columns[first_bird_column..] {
+    if not @birds.add(name) { fail :repeated_bird(name) }
+  }
+
+  for contig, length in header.contig_lengths {
+    earlier = @contig_lengths.get_or_insert(contig, length)
+    if earlier != length { fail :conflicting_length(contig, length, earlier) }
+  }
+
+  lines = header.text.lines()
+  for text in lines[..lines.size - 1] {
+    (subject, preference) = classify(text)
+
+    // These go by the lines, since a Header also has the reserved fields that weren't declared.
+    if subject is :field(column, id) {
+      declared = if column == "INFO" { header.info_fields[id] } else { header.format_fields[id] }
+      if not are_compatible(@fields.get_or_insert(subject, declared), declared) {
+        fail :conflicting_field(column, id)
+      }
+    }
+
+    edit kept = @lines.get_or_insert(subject, MetaLine { text, preference })
+    if preference > kept.preference { kept = MetaLine { text, preference } }
+  }
+}
+
+// A reserved field's Number=. has already been read as its reserved Number.
+fn are_compatible(a: Declaration, b: Declaration) -> Bool {
+  a.number == b.number
+    and (a.value_type == b.value_type or (is_numeric(a.value_type) and is_numeric(b.value_type)))
+}
+
+fn is_numeric(value_type: ValueType) -> Bool { value_type is :integer | :float }
+
+// Returns a ## line's subject and its preference.
+fn classify(line: Str) -> (Subject, Int) {
+  (name, some(value)) = line.cut('=') else return (:other(line), 0)
+  if name == "##fileformat" { return (:file_format, minor_version(value) else -1) }
+
+  attributes = parse_attributes(value) else return (:other(line), 0)
+  id = value_of(attributes, "ID") else return (:other(line), 0)
+  match name {
+    "##contig" => (:contig(id), Int(attributes.any(((key, _)) => key == "length")))
+    "##INFO" | "##FORMAT" => {
+      is_float = (value_of(attributes, "Type") else "").equals_no_case_ascii("Float")
+      (:field(column: name[2..], id), Int(is_float))
+    }
+    "##FILTER" => (:filter(id), 0)
+    else => (:other(line), 0)
+  }
+}
+
+const digits = ascii_set("0123456789")
+
+// Reads the 3 in VCFv4.3.
+fn minor_version(format: Str) -> Int? {
+  rest = try format.strip_prefix("VCFv4.")
+  rest[..rest.skip(0, digits)].to_int()
+}
