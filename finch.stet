@@ -3,9 +3,10 @@
 
 part src/combiner
 
+import ./src/birds { Share, write_birds }
 import ./src/combined_header { CombineProblem, combine_headers }
-import ./src/header { Header, HeaderProblem }
-import ./src/letters { are_codes, is_spelled }
+import ./src/header { Header, HeaderProblem, first_bird_column, format_column }
+import ./src/letters { are_codes, is_dna, is_spelled }
 import ./src/problem { RowProblem }
 import ./src/reference { Reference }
 import ./src/row { Row }

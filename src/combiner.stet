@@ -15,3 +15,79 @@ export fn Combiner.new(headers: [Text]) -> Combiner fails CombineProblem {
 
 // Returns the header to write before the lines. Each of its lines ends with a line feed.
 export fn Combiner.header_text(self) -> Text { @header_text }
+
+// Adds a row of one table, as `Normalizer.add_row` does. The tables' rows may come in any order.
+export fn Combiner.add_row(edit self, table_index: Size, line: Str, reference: Reference)
+    fails RowProblem {
+  require table_index < @tables.size, "there's no table at that index"
+
+  @tables[table_index].add_row(line, reference)
+}
+
+// Joins the records that have been added since the last call, and returns their lines, sorted and
+// with no line feed. A variant's records only share a line if they're taken together.
+export fn Combiner.take_lines(edit self) -> List<Text> {
+  bird_counts = @tables.map(own => Size(own.header.columns.size - first_bird_column))
+  var held = List<HeldRecord>()
+  for table_index, edit own in @tables {
+    for record in take own.records.take() { held.push(HeldRecord { table_index, record }) }
+  }
+
+  var lines = List<Text>()
+  for group in take group_by_line(sorted_by_table(held)) { lines.push(line_of(group, bird_counts)) }
+  lines
+}
+
+data HeldRecord { table_index: Size, record: Record }
+
+// Sorts as one table's records are sorted. Ties go by table, and then keep their order.
+fn sorted_by_table(take held: List<HeldRecord>) -> List<HeldRecord> {
+  held.sort_by(
+    item => (
+      item.record.contig_rank,
+      item.record.contig[..],
+      item.record.site.position,
+      item.record.site.reference[..],
+      item.record.site.alternative[..],
+      item.table_index,
+    )
+  )
+
+  held
+}
+
+// Deals each table's records of a variant onto that variant's lines, starting from the first.
+fn group_by_line(take held: List<HeldRecord>) -> List<List<HeldRecord>> {
+  var groups = List<List<HeldRecord>>(), first = 0, at = 0
+  for item in take held {
+    if groups.get(at)?.last() is some(previous) and can_share(previous.record, item.record) {
+      at = if previous.table_index == item.table_index { at + 1 } else { first }
+    } else {
+      first = groups.size
+      at = first
+    }
+
+    if at == groups.size { groups.push([item]) } else { groups[at].push(item) }
+  }
+
+  groups
+}
+
+// Two records such as <DEL> may be different changes, which only their other fields tell apart.
+fn can_share(a: Record, b: Record) -> Bool {
+  a.site == b.site and a.contig == b.contig and is_dna(a.site.alternative)
+}
+
+fn line_of(group: [HeldRecord], bird_counts: [Size]) -> Text {
+  var shares = bird_counts.map(count => Share.unknown(count)), leading = List<List<Str>>()
+  for item in group {
+    var columns = item.record.line.split('\t').list()
+    birds = columns.split_off(first_bird_column)
+    shares[item.table_index] = Share.of(columns[format_column], birds)
+    leading.push(columns)
+  }
+
+  var line = leading[0][..format_column].join("\t")
+  write_birds(edit line, shares)
+  line
+}

@@ -1,0 +1,117 @@
+// Combines table one, which has fortis, with table two, which has scandens and magnirostris.
+
+import ../finch { Combiner }
+import ../src/reference { Reference }
+
+const one = 0
+const two = 1
+
+fn genome() -> Reference {
+  var reference = Reference.new()
+  reference.add_contig("1A", "GGGCACACAGGG")
+  reference.add_contig("Z", "AAACGTTTTG")
+  reference
+}
+
+// These helpers take and return spaces in place of tabs.
+fn header_of(lines: [Str], birds: Str) -> Text {
+  var header = "##fileformat=VCFv4.3\n"
+  for line in lines { header.add("{line}\n") }
+  header + "#CHROM POS ID REF ALT QUAL FILTER INFO FORMAT {birds}\n".replace(" ", "\t")
+}
+
+fn labs(in_one: [Str] = [], in_two: [Str] = []) -> Combiner {
+  Combiner.new([header_of(in_one, "fortis"), header_of(in_two, "scandens magnirostris")])
+}
+
+fn Combiner.add(edit self, table_index: Size, row: Str) {
+  @add_row(table_index, row.replace(" ", "\t"), genome())
+}
+
+fn Combiner.taken(edit self) -> List<Text> { @take_lines().map(line => line.replace("\t", " ")) }
+
+fn combined(rows: [(Size, Str)]) -> List<Text> {
+  var combiner = labs()
+  for (table_index, row) in rows { combiner.add(table_index, row) }
+  combiner.taken()
+}
+
+expect labs().header_text() == header_of([], "fortis scandens magnirostris")
+expect combined([]).is_empty()
+
+test "one variant shares a line however it was written, and whichever row came first" {
+  var rows: List<(Size, Str)> = [
+    (one, "1A 7 . ACA ATA,A . . . GT:AD 1/2:0,8,5"),
+    (two, "1A 3 . GCA G . . . GT:PL:AD 1/1:90,9,0:0,7 ./."),
+  ]
+  if each(false, true) { rows.reverse() }
+  expect combined(rows) == [
+    "1A 3 . GCA G . . . GT:AD:PL 0/1:0,5:. 1/1:0,7:90,9,0 ./.:.:.",
+    "1A 8 . C T . . . GT:AD 1/0:0,8 .:. .:.",
+  ]
+}
+
+test "a table's second record of a variant goes on a second line" {
+  expect combined([
+    (one, "1A 7 . ACA A . . . GT 0/1"),
+    (one, "1A 3 . GCA G . . . GT 0/0"),
+    (two, "1A 5 . ACA A . . . GT 1/1 0|1"),
+  ]) == ["1A 3 . GCA G . . . GT 0/1 1/1 0|1", "1A 3 . GCA G . . . GT 0/0 . ."]
+}
+
+test "records that aren't spelled out never share, and go by table and then by arrival" {
+  alt = each("<DEL>", "*", ".", "A[Z:5[", "A.")
+  call = if alt == "." { "0" } else { "1" }
+  expect combined([
+    (two, "1A 5 . A {alt} . . END=7 GT 0/{call} 0/0"),
+    (one, "1A 5 . A {alt} . . END=9 GT {call}/{call}"),
+    (two, "1A 5 . A {alt} . . END=6 GT 0/0 0/0"),
+  ])
+    == [
+      "1A 5 . A {alt} . . END=9 GT {call}/{call} . .",
+      "1A 5 . A {alt} . . END=7 GT . 0/{call} 0/0",
+      "1A 5 . A {alt} . . END=6 GT . 0/0 0/0",
+    ]
+}
+
+test "GT comes first, even if only a later table has it" {
+  expect combined([(one, "Z 8 . TT T . . . AD 8,5"), (two, "Z 5 . GT G . . . GT:DP 1:7 0|1:9")])
+    == ["Z 5 . GT G . . . GT:AD:DP .:8,5:. 1:.:7 0|1:.:9"]
+}
+
+test "a line has no GT if none of its records has" {
+  expect combined([(two, "Z 1 . A T . . . DP:GQ 7 9:30")]) == ["Z 1 . A T . . . DP:GQ .:. 7:. 9:30"]
+}
+
+test "a FORMAT that's a dot is no key, unless a bird has a value under it" {
+  (site, called) = ("Z 1 . A T . . .", "Z 1 . A T . . . GT 0/1 1/1")
+  expect combined([(one, "{site} . .")]) == ["{site} . . . ."]
+  expect combined([(one, "{site} . ."), (two, called)]) == ["{site} GT . 0/1 1/1"]
+  expect combined([(one, "{site} . 7"), (two, called)]) == ["{site} GT:. .:7 0/1:. 1/1:."]
+}
+
+test "contigs come in the combined header's order, and the same site on two doesn't share" {
+  var combiner = labs(["##contig=<ID=Z>"], ["##contig=<ID=1A,length=12>", "##contig=<ID=Z>"])
+  combiner.add(one, "1A 4 . C T . . . GT 1")
+  combiner.add(two, "Z 4 . C T . . . GT 0 1")
+  expect combiner.taken() == ["Z 4 . C T . . . GT . 0 1", "1A 4 . C T . . . GT 1 . ."]
+}
+
+test "taking joins only what's held" {
+  var combiner = labs()
+  combiner.add(one, "Z 1 . A T . . . GT 1")
+  expect combiner.taken() == ["Z 1 . A T . . . GT 1 . ."]
+  combiner.add(two, "Z 1 . A T . . . GT 0 1")
+  expect combiner.taken() == ["Z 1 . A T . . . GT . 0 1"]
+  expect combiner.taken().is_empty()
+}
+
+test "a row is read by the combined declarations" {
+  var combiner = labs(
+    ["##INFO=<ID=MQ,Number=1,Type=Integer>"],
+    ["##INFO=<ID=MQ,Number=1,Type=Float>", "##FORMAT=<ID=XA,Number=A,Type=Integer>"],
+  )
+
+  combiner.add(one, "Z 1 . A C,G . . MQ=1.5 XA 3,4")
+  expect combiner.taken() == ["Z 1 . A C . . MQ=1.5 XA 3 . .", "Z 1 . A G . . MQ=1.5 XA 4 . ."]
+}
