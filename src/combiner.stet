@@ -87,7 +87,7 @@ fn line_of(group: [HeldRecord], bird_counts: [Size]) -> Text {
     leading.push(columns)
   }
 
-  var line = leading[0][..format_column].join("\t")
+  var line = summary_of(leading)
   write_birds(edit line, shares)
   line
 }
