@@ -51,6 +51,18 @@ test "one variant shares a line however it was written, and whichever row came f
   ]
 }
 
+test "the records of a line are summed up in its first eight columns" {
+  expect combined([
+    (two, "1A 5 rs2;rs1 A T 30 q10 DB;MQ=40;AN=4;AC=3;AF=0.75;AD=5,15 GT 0/1 1/1"),
+    (one, "1A 5 rs1 A T 9.5 PASS AC=1;AN=2;AF=0.5;DP=10;MQ=60;AD=6,4;DB GT 0/1"),
+  ]) == ["1A 5 rs1;rs2 A T 30 q10 AC=4;AN=6;AF=0.666667;AD=11,19;DB GT 0/1 0/1 1/1"]
+
+  expect combined([
+    (one, "1A 5 . A T . PASS AC=1;AF=0.5 GT 0/1"),
+    (two, "1A 5 . A T . . AC=.;AF=0.5 GT 0/1 1/1"),
+  ]) == ["1A 5 . A T . . . GT 0/1 0/1 1/1"]
+}
+
 test "a table's second record of a variant goes on a second line" {
   expect combined([
     (one, "1A 7 . ACA A . . . GT 0/1"),
