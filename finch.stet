@@ -7,7 +7,7 @@ import ./src/birds { Share, write_birds }
 import ./src/combined_header { CombineProblem, combine_headers }
 import ./src/header { Header, HeaderProblem, first_bird_column, format_column }
 import ./src/letters { are_codes, is_dna, is_spelled }
-import ./src/problem { RowProblem }
+import ./src/problem { CombinedRowProblem, RowProblem }
 import ./src/reference { Reference }
 import ./src/row { Row }
 import ./src/rules/row as row_rules
@@ -16,7 +16,7 @@ import ./src/site {
   Site, agrees, is_rewriting, mismatch_at, refuse_mismatch, repeated_alternative, repeats_letters,
   standard_site,
 }
-import ./src/summary { summary_of }
+import ./src/summary { entries_in, summary_of }
 
 // Takes the rows of one VCF table, in any order, and holds their records until they're taken.
 pub type Normalizer { header: Header, records: List<Record> = [] }

@@ -18,10 +18,40 @@ export fn Combiner.header_text(self) -> Text { @header_text }
 
 // Adds a row of one table, as `Normalizer.add_row` does. The tables' rows may come in any order.
 export fn Combiner.add_row(edit self, table_index: Size, line: Str, reference: Reference)
-    fails RowProblem {
+    fails CombinedRowProblem {
   require table_index < @tables.size, "there's no table at that index"
 
-  @tables[table_index].add_row(line, reference)
+  edit own = @tables[table_index]
+  held_before = own.records.size
+  own.add_row(line, reference) catch problem { fail :bad_row(problem) }
+
+  // This comes last, so that a row with another problem is reported as it would be in its own
+  // table.
+  refuse_repeated_key(line) catch problem {
+    own.records.truncate(held_before)
+    fail problem
+  }
+}
+
+// Takes a row that can be read, and has birds.
+fn refuse_repeated_key(line: Str) fails CombinedRowProblem {
+  columns = line.split_n('\t', first_bird_column + 1)
+  if first_repeat(entries_in(columns[7]).map(entry => entry.cut('=').0)) is some(key) {
+    fail :repeated_key("INFO", key)
+  }
+
+  if first_repeat(columns[format_column].split(':').list()) is some(key) {
+    fail :repeated_key("FORMAT", key)
+  }
+}
+
+fn first_repeat(keys: [Str]) -> Text? {
+  var seen = Set<Str>()
+  for key in keys {
+    if not seen.add(key) { return key }
+  }
+
+  none
 }
 
 // Joins the records that have been added since the last call, and returns their lines, sorted and

@@ -57,3 +57,20 @@ RowProblem is Shown {
     }
   }
 }
+
+// Why a row wasn't combined. It's a type of its own, so that a job that rewrites one table can
+// still match every RowProblem.
+pub type CombinedRowProblem =
+  // The row couldn't be rewritten. Stop if the problem is that another table starts here.
+  | bad_row(problem: RowProblem)
+  // INFO or FORMAT has the key twice, and a combined line has room for just one of its values.
+  | repeated_key(column: Text, key: Text)
+
+CombinedRowProblem is Shown {
+  fn text(self) -> Text {
+    match self {
+      :bad_row(problem) => "{problem}"
+      :repeated_key(column, key) => "{column} has {key} more than once"
+    }
+  }
+}

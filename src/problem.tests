@@ -18,3 +18,6 @@ test message {
   :repeated_alternative("T")              => "ALT has T more than once"
   :wrong_contig_length(500, 12)           => "the header gives the contig 500 letters, but the reference has 12"
 }
+
+expect "{CombinedRowProblem.bad_row(:line_break)}" == "the row has a line break in it"
+expect "{CombinedRowProblem.repeated_key("FORMAT", "AD")}" == "FORMAT has AD more than once"

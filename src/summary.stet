@@ -101,4 +101,6 @@ fn rounded_millionths(part: Int, whole: Int) -> i128 {
 }
 
 // What ID, FILTER or INFO lists between its semicolons.
-fn entries_in(column: Str) -> List<Str> { column.split(';').filter(entry => entry is not "" | ".") }
+pub fn entries_in(column: Str) -> List<Str> {
+  column.split(';').filter(entry => entry is not "" | ".")
+}

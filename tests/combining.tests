@@ -1,6 +1,6 @@
 // Combines table one, which has fortis, with table two, which has scandens and magnirostris.
 
-import ../finch { Combiner }
+import ../finch { Combiner, Normalizer }
 import ../src/reference { Reference }
 
 const one = 0
@@ -126,4 +126,56 @@ test "a row is read by the combined declarations" {
 
   combiner.add(one, "Z 1 . A C,G . . MQ=1.5 XA 3,4")
   expect combiner.taken() == ["Z 1 . A C . . MQ=1.5 XA 3 . .", "Z 1 . A G . . MQ=1.5 XA 4 . ."]
+}
+
+test "a row that's reported adds nothing to the line of its variant" {
+  var combiner = labs([], ["##INFO=<ID=DP,Number=1,Type=Integer>"])
+  expect combiner.add(one, "1A 5 . A T . . DP=abc GT 0/1") fails :bad_row(
+    :bad_field("DP", none, :wrong_type)
+  )
+  expect combiner.add(one, "1A 5 . A T . . . GT:AD:AD 0/1:1,2:3,4") fails :repeated_key(
+    "FORMAT",
+    "AD",
+  )
+  expect combiner.add(one, "1A 5 . G T . . . GT 0/1") fails :bad_row(:reference_mismatch("G", "A"))
+  combiner.add(two, "1A 5 . A T . . DP=8;AF=0.25 GT 0/1 0/0")
+  expect combiner.taken() == ["1A 5 . A T . . DP=8;AF=0.25 GT . 0/1 0/0"]
+}
+
+test "a repeated INFO key costs all of its row's records, and no others" {
+  info = each("X=1;X=1", "X=1;DB;X=2", "X;X", "X;X=1")
+  var combiner = labs()
+  combiner.add(one, "Z 1 . A T . . X=1;x=1;XX;;.;;. GT:X 1:1")
+  expect combiner.add(one, "Z 1 . A C,G . . {info} GT 1") fails :repeated_key("INFO", "X")
+  expect combiner.taken() == ["Z 1 . A T . . X=1;x=1;XX;;.;;. GT:X 1:1 .:. .:."]
+}
+
+test "any other reason comes before a repeated key" {
+  var combiner = labs()
+  expect combiner.add(one, "Z 1 . G T . . X;X GT 1") fails :bad_row(:reference_mismatch("G", "A"))
+  expect combiner.add(one, "Z 1 . A T . . . GT:GT 1:1") fails :bad_row(:bad_column("FORMAT"))
+  expect combiner.add(one, "#CHROM 1 . A T . . X;X GT 1") fails :bad_row(:other_table)
+}
+
+test "a row is read by its own table's #CHROM line" {
+  var combiner = labs()
+  expect combiner.add(one, "Z 1 . A T . . . GT 1 1") fails :bad_row(:wrong_column_count(10, 11))
+  expect combiner.add(two, "Z 1 . A T . . . GT 1 2") fails :bad_row(
+    :bad_field("GT", "magnirostris", :bad_call)
+  )
+  expect combiner.add(one, header_of([], "scandens magnirostris").lines()[1]) fails :bad_row(
+    :other_table
+  )
+}
+
+test "one table's wrong length keeps every table's rows off that contig" {
+  var combiner = labs([], ["##contig=<ID=Z,length=11>"])
+  expect combiner.add(one, "Z 1 . A T . . . GT 1") fails :bad_row(:wrong_contig_length(11, 10))
+}
+
+test "a table that's rewritten by itself may still repeat a key" {
+  row = "1A 5 . A T . . DP=1;DP=2 GT:AD:AD 0/1:1,2:3,4".replace(" ", "\t")
+  var normalizer = Normalizer.new(header_of([], "fortis"))
+  normalizer.add_row(row, genome())
+  expect normalizer.take_records() == [row]
 }
