@@ -1,14 +1,16 @@
 //! A small analysis job: reads a FASTA reference and a VCF table, and prints the table in its
-//! standard form. Exits with 1 if a row was reported and left out, or with 2 if the job failed.
+//! standard form. Given several tables, it combines them into one. Exits with 1 if a row was
+//! reported and left out, or with 2 if the job failed.
 use std::{
     env,
     error::Error,
+    fmt::Display,
     fs::File,
     io::{self, BufRead, BufReader, BufWriter, Write},
     path::{Path, PathBuf},
     process::ExitCode,
 };
-use stet_finch::{stet, Normalizer, Reference, RowProblem};
+use stet_finch::{stet, CombinedRowProblem, Combiner, Normalizer, Reference, RowProblem};
 
 type Result<T> = std::result::Result<T, Box<dyn Error>>;
 
@@ -27,21 +29,66 @@ fn main() -> ExitCode {
 /// Returns how many rows were reported.
 fn run() -> Result<usize> {
     let args: Vec<PathBuf> = env::args_os().skip(1).map(PathBuf::from).collect();
-    let [fasta, vcf] = &args[..] else {
-        return Err("usage: finch-norm REFERENCE.fa CALLS.vcf".into());
+    let [fasta, _, ..] = &args[..] else {
+        return Err("usage: finch-norm REFERENCE.fa CALLS.vcf [MORE.vcf ...]".into());
     };
-    let in_file = |path: &Path, error| format!("{}: {error}", path.display());
     let reference = read_reference(fasta).map_err(|error| in_file(fasta, error))?;
-    let (mut normalizer, reported) =
-        read_table(vcf, &reference).map_err(|error| in_file(vcf, error))?;
-
-    let mut out = BufWriter::new(io::stdout().lock());
-    write!(out, "{}", normalizer.header_text()?)?;
-    for record in normalizer.take_records()? {
-        writeln!(out, "{record}")?;
+    let mut tables = Vec::new();
+    for path in &args[1..] {
+        tables.push(Table::open(path).map_err(|error| in_file(path, error))?);
     }
-    out.flush()?;
+
+    match &mut tables[..] {
+        [table] => rewrite(table, &reference),
+        several => combine(several, &reference),
+    }
+}
+
+fn rewrite(table: &mut Table, reference: &Reference) -> Result<usize> {
+    let mut normalizer =
+        Normalizer::new(&table.header).map_err(|error| in_file(table.path, error))?;
+    let reported = table
+        .add_rows(RowProblem::OtherTable, |row| {
+            normalizer.add_row(row, reference)
+        })
+        .map_err(|error| in_file(table.path, error))?;
+    print_table(&normalizer.header_text()?, normalizer.take_records()?)?;
     Ok(reported)
+}
+
+fn combine(tables: &mut [Table], reference: &Reference) -> Result<usize> {
+    let headers: Vec<String> = tables.iter().map(|table| table.header.clone()).collect();
+    let mut combiner = match Combiner::new(&headers) {
+        Err(stet::Error::Failed(problem)) => {
+            return Err(in_file(tables[problem.table_index].path, problem.cause).into());
+        }
+        other => other?,
+    };
+
+    let mut reported = 0;
+    for (index, table) in tables.iter_mut().enumerate() {
+        let other_table = CombinedRowProblem::BadRow {
+            problem: RowProblem::OtherTable,
+        };
+        reported += table
+            .add_rows(other_table, |row| combiner.add_row(index, row, reference))
+            .map_err(|error| in_file(table.path, error))?;
+    }
+    print_table(&combiner.header_text()?, combiner.take_lines()?)?;
+    Ok(reported)
+}
+
+fn in_file(path: &Path, error: impl Display) -> String {
+    format!("{}: {error}", path.display())
+}
+
+fn print_table(header: &str, lines: Vec<String>) -> io::Result<()> {
+    let mut out = BufWriter::new(io::stdout().lock());
+    write!(out, "{header}")?;
+    for line in lines {
+        writeln!(out, "{line}")?;
+    }
+    out.flush()
 }
 
 fn read_reference(path: &Path) -> Result<Reference> {
@@ -65,31 +112,50 @@ fn read_reference(path: &Path) -> Result<Reference> {
     Ok(reference)
 }
 
-fn read_table(path: &Path, reference: &Reference) -> Result<(Normalizer, usize)> {
-    let mut input = BufReader::new(File::open(path)?);
-    let mut header = String::new();
-    while input.fill_buf()?.starts_with(b"#") {
-        input.read_line(&mut header)?;
-    }
-    let mut normalizer = Normalizer::new(&header)?;
+/// A VCF file that has been read as far as its first row.
+struct Table<'a> {
+    path: &'a Path,
+    header: String,
+    rows: BufReader<File>,
+}
 
-    let mut reported = 0;
-    for (line_number, line) in (header.lines().count() + 1..).zip(input.lines()) {
-        let line = line?;
-        if line.is_empty() {
-            continue;
+impl Table<'_> {
+    fn open(path: &Path) -> io::Result<Table<'_>> {
+        let mut rows = BufReader::new(File::open(path)?);
+        let mut header = String::new();
+        while rows.fill_buf()?.starts_with(b"#") {
+            rows.read_line(&mut header)?;
         }
-        match normalizer.add_row(&line, reference) {
-            // In tables that were joined, the next rows would get the first table's birds' names.
-            Err(stet::Error::Failed(RowProblem::OtherTable)) => {
-                return Err(format!("line {line_number} starts a table with other columns").into());
-            }
-            Err(stet::Error::Failed(problem)) => {
-                writeln!(io::stderr(), "{}:{line_number}: {problem}", path.display())?;
-                reported += 1;
-            }
-            other => other?,
-        }
+        Ok(Table { path, header, rows })
     }
-    Ok((normalizer, reported))
+
+    /// Gives each row to `add`, and returns how many were reported.
+    fn add_rows<Problem: Error + PartialEq + 'static>(
+        &mut self,
+        other_table: Problem,
+        mut add: impl FnMut(&str) -> std::result::Result<(), stet::Error<Problem>>,
+    ) -> Result<usize> {
+        let path = self.path.display();
+        let mut reported = 0;
+        for (line_number, line) in (self.header.lines().count() + 1..).zip((&mut self.rows).lines())
+        {
+            let line = line?;
+            if line.is_empty() {
+                continue;
+            }
+            match add(&line) {
+                // In tables that were joined, the next rows would get the first one's birds' names.
+                Err(stet::Error::Failed(problem)) if problem == other_table => {
+                    let stop = format!("line {line_number} starts a table with other columns");
+                    return Err(stop.into());
+                }
+                Err(stet::Error::Failed(problem)) => {
+                    writeln!(io::stderr(), "{path}:{line_number}: {problem}")?;
+                    reported += 1;
+                }
+                other => other?,
+            }
+        }
+        Ok(reported)
+    }
 }

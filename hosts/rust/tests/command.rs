@@ -181,3 +181,99 @@ fn white_space_ends_a_contigs_name_and_isnt_among_its_letters() {
         assert_eq!(records, ["1A\t3\t.\tGCA\tG\t.\t.\t."]);
     }
 }
+
+#[test]
+fn the_samples_two_tables_are_combined_into_one_in_standard_form() {
+    let combined = fs::read_to_string(format!("{ROOT}/sample/combined.vcf")).unwrap();
+    let report = "sample/calls.vcf:11: REF is G, but the reference has T\n";
+    let outcome = run(&[
+        "sample/reference.fa",
+        "sample/calls.vcf",
+        "sample/other_lab.vcf",
+    ]);
+    assert_eq!(outcome, (1, combined.clone(), report.into()));
+
+    let outcome = run(&["sample/reference.fa", "sample/combined.vcf"]);
+    assert_eq!(outcome, (0, combined, String::new()));
+}
+
+#[test]
+fn tables_that_cant_be_combined_stop_the_job_at_the_second_file() {
+    let length = |n| format!("##contig=<ID=1A,length={n}>");
+    let ad = |number| format!("##FORMAT=<ID=AD,Number={number},Type=Integer>");
+    let fortis = format!("{COLUMNS} fortis");
+    let row = "1A 5 . G T . . . GT 0/1";
+    let one = table("first.vcf", &[FORMAT, &length(12), &ad("1"), &fortis, row]);
+    for (line, birds, cause) in [
+        (
+            "##lab=2",
+            " scandens fortis",
+            "there's already a bird named fortis",
+        ),
+        (
+            "##lab=2",
+            " scandens scandens",
+            "there's already a bird named scandens",
+        ),
+        ("##lab=2", "", "the header has no birds"),
+        ("#lab=2", " scandens", "line 2 of the header can't be read"),
+        (
+            &length(13),
+            " scandens",
+            "the contig 1A has length 13, but an earlier table gives it 12",
+        ),
+        (
+            &ad("R"),
+            " scandens",
+            "FORMAT's AD has another Number or Type in an earlier table",
+        ),
+    ] {
+        let two = table("second.vcf", &[FORMAT, line, &format!("{COLUMNS}{birds}")]);
+        let report = format!("finch-norm: {two}: {cause}\n");
+        let outcome = run(&["sample/reference.fa", &one, &two]);
+        assert_eq!(outcome, (2, String::new(), report));
+    }
+}
+
+#[test]
+fn reports_name_the_file_and_line_and_the_other_rows_are_combined() {
+    let one = table(
+        "bad_rows.vcf",
+        &[
+            FORMAT,
+            &format!("{COLUMNS} fortis"),
+            "1A 5 . A T . . DP=abc GT 0/1",
+            "1A 5 . A T . . . GT:AD:AD 0/1:1,2:3,4",
+            "1A 5 . G T . . . GT 0/1",
+        ],
+    );
+    let depth = "##INFO=<ID=DP,Number=1,Type=Integer>";
+    let columns = format!("{COLUMNS} scandens magnirostris");
+    let row = "1A 5 . A T . . DP=8;AF=0.25 GT 0/1 0/0";
+    let two = table("good_row.vcf", &[FORMAT, depth, &columns, row]);
+    let reports = format!(
+        "{one}:3: INFO's DP has a value that isn't of its Type\n\
+         {one}:4: FORMAT has AD more than once\n\
+         {one}:5: REF is G, but the reference has A\n"
+    );
+
+    for (first, second, birds, calls) in [
+        (&one, &two, "fortis scandens magnirostris", ". 0/1 0/0"),
+        (&two, &one, "scandens magnirostris fortis", "0/1 0/0 ."),
+    ] {
+        let line = format!("1A 5 . A T . . DP=8;AF=0.25 GT {calls}");
+        let output = format!("{FORMAT}\n{depth}\n{COLUMNS} {birds}\n{line}\n").replace(' ', "\t");
+        let outcome = run(&["sample/reference.fa", first, second]);
+        assert_eq!(outcome, (1, output, reports.clone()));
+    }
+}
+
+#[test]
+fn another_table_inside_a_file_stops_the_combining() {
+    let [first, second] = ["fusca", "conirostris"].map(|bird| format!("{COLUMNS} {bird}"));
+    let row = "Z 1 . A T . . . GT 0/1";
+    let vcf = table("two_in_one.vcf", &[FORMAT, &first, row, &second, row]);
+    let report = format!("finch-norm: {vcf}: line 4 starts a table with other columns\n");
+    let outcome = run(&["sample/reference.fa", "sample/normalized.vcf", &vcf]);
+    assert_eq!(outcome, (2, String::new(), report));
+}

@@ -1,6 +1,6 @@
 //! Calls the library as an analysis job would.
 use std::thread;
-use stet_finch::{stet, Normalizer, Reference, RowProblem};
+use stet_finch::{stet, Combiner, Normalizer, Reference, RowProblem};
 
 const HEADER: &str = "##fileformat=VCFv4.3\n#CHROM\tPOS\tID\tREF\tALT\tQUAL\tFILTER\tINFO\n";
 
@@ -70,4 +70,17 @@ fn threads_share_one_reference() {
             });
         }
     });
+}
+
+#[test]
+fn a_table_that_doesnt_exist_is_rejected_and_costs_no_records() {
+    assert!(matches!(Combiner::new(&[]), Err(stet::Error::Call(_))));
+
+    let headers = ["fortis", "fusca"].map(|bird| format!("{}\tFORMAT\t{bird}", HEADER.trim_end()));
+    let mut combiner = Combiner::new(&headers).unwrap();
+    let row = row("Z", 4, "C", "T") + "\tGT\t0/1";
+    combiner.add_row(0, &row, &reference("Z")).unwrap();
+    let outcome = combiner.add_row(2, &row, &reference("Z"));
+    assert!(matches!(outcome, Err(stet::Error::Call(_))));
+    assert_eq!(combiner.take_lines().unwrap(), [row + "\t."]);
 }
