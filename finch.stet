@@ -16,7 +16,7 @@ import ./src/site {
   Site, agrees, is_rewriting, mismatch_at, refuse_mismatch, repeated_alternative, repeats_letters,
   standard_site,
 }
-import ./src/summary { entries_in, summary_of }
+import ./src/summary { is_placeholder, summary_of }
 
 // Takes the rows of one VCF table, in any order, and holds their records until they're taken.
 pub type Normalizer { header: Header, records: List<Record> = [] }

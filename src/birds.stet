@@ -35,11 +35,13 @@ fn keys_of(shares: [Share]) -> List<Str> {
     if share is :record(own, _) { keys.extend(own) }
   }
 
-  if keys.is_empty() { ["."] } else { keys.keys() }
+  if keys.is_empty() { ["."] } else { keys.into_list() }
 }
 
 // Returns the place of each of the line's keys among a record's own.
 fn places_of(keys: [Str], own_keys: [Str]) -> List<Int?> {
+  if keys == own_keys { return List.filled_by(keys.size, place => some(place)) }
+
   var places = Map<Str, Int>()
   for place, key in own_keys { _ = places.get_or_insert(key, place) }
   keys.map(key => places.get(key))

@@ -36,7 +36,9 @@ export fn Combiner.add_row(edit self, table_index: Size, line: Str, reference: R
 // Takes a row that can be read, and has birds.
 fn refuse_repeated_key(line: Str) fails CombinedRowProblem {
   columns = line.split_n('\t', first_bird_column + 1)
-  if first_repeat(entries_in(columns[7]).map(entry => entry.cut('=').0)) is some(key) {
+  var entries = columns[7].split(';').list()
+  entries.retain(entry => not is_placeholder(entry))
+  if first_repeat(entries.map(entry => entry.cut('=').0)) is some(key) {
     fail :repeated_key("INFO", key)
   }
 
@@ -46,6 +48,15 @@ fn refuse_repeated_key(line: Str) fails CombinedRowProblem {
 }
 
 fn first_repeat(keys: [Str]) -> Text? {
+  // Most rows have few keys, and needn't pay for a set.
+  if keys.size <= 16 {
+    for index, key in keys {
+      if keys[..index].has(key) { return key }
+    }
+
+    return none
+  }
+
   var seen = Set<Str>()
   for key in keys {
     if not seen.add(key) { return key }

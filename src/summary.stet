@@ -39,49 +39,83 @@ fn joined_filter(filters: [Str]) -> Text {
 
 fn distinct_names(columns: [Str]) -> List<Str> {
   var names = Set<Str>()
-  for column in columns { names.extend(entries_in(column)) }
-  names.keys()
-}
-
-fn joined_info(infos: [Str]) -> Text {
-  // No record repeats a key, so a key that has as many entries as there are records is in them all.
-  var by_key = Map<Str, List<Str>>()
-  for info in infos {
-    for entry in entries_in(info) { by_key.get_or_insert(entry.cut('=').0, []).push(entry) }
-  }
-
-  var joined = List<Text>()
-  for key, entries in by_key {
-    if key is "AC" | "AN" | "NS" | "DP" | "AD" | "ADF" | "ADR" {
-      sums = sums_of(entries, infos.size) else continue
-      joined.push("{key}={sums.map(sum => "{sum}").join(",")}")
-    } else if key == "AF" {
-      some([copies]) = sums_of(by_key.get("AC") else continue, infos.size) else continue
-      some([total]) = sums_of(by_key.get("AN") else continue, infos.size) else continue
-      if total > 0 { joined.push("AF={ratio_text(copies, total)}") }
-    } else if entries.size == infos.size and entries.all(entry => entry == entries[0]) {
-      joined.push(entries[0])
+  for column in columns {
+    for name in column.split(';') {
+      if not is_placeholder(name) { names.add(name) }
     }
   }
 
-  if joined.is_empty() { "." } else { joined.join(";") }
+  names.into_list()
 }
 
-// Adds up one key's entries place by place. Returns none unless every record gives equally many
-// Integers, and the sums are Integers too.
-fn sums_of(entries: [Str], record_count: Size) -> List<Int>? {
-  if entries.size != record_count { return none }
+// What a line's records have given for one INFO key. No record repeats a key.
+data Tally {
+  first_entry: Str,
+  record_count: Int = 0,
+  is_unanimous: Bool = true,
+  // These are only kept for a count, while every record gives equally many Integers.
+  sums: List<i128>? = none,
+}
 
-  var sums = List<i128>()
-  for index, entry in entries {
-    values = (try entry.cut('=').1).split(',').list()
-    if index == 0 { sums.grow_to(values.size, 0) }
-    if values.size != sums.size { return none }
-    for place, value in values { sums[place] += try value.to_int() }
+fn is_count(key: Str) -> Bool { key is "AC" | "AN" | "NS" | "DP" | "AD" | "ADF" | "ADR" }
+
+fn joined_info(infos: [Str]) -> Text {
+  var tallies = Map<Str, Tally>()
+  for info in infos {
+    for entry in info.split(';') {
+      if is_placeholder(entry) { continue }
+      (key, values) = entry.cut('=')
+      edit tally = tallies.get_or_insert(key, Tally { first_entry: entry })
+      if is_count(key) { tally.add_values(values else "") }
+      if entry != tally.first_entry { tally.is_unanimous = false }
+      tally.record_count += 1
+    }
   }
 
-  fitting = sums.filter_map(sum => Int.of(sum))
-  if fitting.size == sums.size { fitting } else { none }
+  var joined = ""
+  for key, tally in tallies {
+    if is_count(key) {
+      sums = tally.sums_over(infos.size) else continue
+      joined.add("{key}=")
+      for place, sum in sums {
+        if place > 0 { joined.push(',') }
+        joined.add_int(Int(sum))
+      }
+    } else if key == "AF" {
+      some([copies]) = (tallies.get("AC") else continue).sums_over(infos.size) else continue
+      some([total]) = (tallies.get("AN") else continue).sums_over(infos.size) else continue
+      if total <= 0 { continue }
+      joined.add("AF={ratio_text(Int(copies), Int(total))}")
+    } else {
+      if tally.record_count < infos.size or not tally.is_unanimous { continue }
+      joined.add(tally.first_entry)
+    }
+
+    joined.push(';')
+  }
+
+  joined.strip_suffix(";") else "."
+}
+
+fn Tally.add_values(edit self, values: Str) {
+  count = values.count(",") + 1
+  if @record_count == 0 { @sums = List.filled(count, i128(0)) }
+
+  var sums = @sums.take() else return, place = 0
+  if sums.size != count { return }
+  for value in values.split(',') {
+    sums[place] += value.to_int() else return
+    place += 1
+  }
+
+  @sums = sums
+}
+
+// Returns none unless every record is in the sums, and they fit an Integer.
+fn Tally.sums_over(self, record_count: Size) -> [i128]? {
+  sums = try @sums
+  if @record_count < record_count or sums.any(sum => Int.of(sum) is none) { return none }
+  sums[..]
 }
 
 const million = 1_000_000
@@ -100,7 +134,5 @@ fn rounded_millionths(part: Int, whole: Int) -> i128 {
   (i128(part) * 2 * million + whole).floor_div(i128(whole) * 2)
 }
 
-// What ID, FILTER or INFO lists between its semicolons.
-pub fn entries_in(column: Str) -> List<Str> {
-  column.split(';').filter(entry => entry is not "" | ".")
-}
+// Whether this is no name or key, where it stands between the semicolons of ID, FILTER or INFO.
+pub fn is_placeholder(entry: Str) -> Bool { entry is "" | "." }

@@ -150,6 +150,21 @@ test "a repeated INFO key costs all of its row's records, and no others" {
   expect combiner.taken() == ["Z 1 . A T . . X=1;x=1;XX;;.;;. GT:X 1:1 .:. .:."]
 }
 
+test "a repeat is found among any number of keys" {
+  keys = List.filled_by(each(1, 15, 16, 17, 100), i => "K{i}")
+  again = each(keys[0], keys[keys.size - 1])
+  var combiner = labs()
+  combiner.add(one, "Z 1 . A T . . {keys.join(";")} {keys.join(":")} 1")
+  expect combiner.add(one, "Z 1 . A T . . {keys.join(";")};{again} GT 1") fails :repeated_key(
+    "INFO",
+    key,
+  ) and key == again
+  expect combiner.add(one, "Z 1 . A T . . . {keys.join(":")}:{again} 1") fails :repeated_key(
+    "FORMAT",
+    key,
+  ) and key == again
+}
+
 test "any other reason comes before a repeated key" {
   var combiner = labs()
   expect combiner.add(one, "Z 1 . G T . . X;X GT 1") fails :bad_row(:reference_mismatch("G", "A"))
