@@ -1,5 +1,5 @@
 //! Runs large inputs through the library, and checks every record.
-use stet_finch::{Normalizer, Reference};
+use stet_finch::{Combiner, Normalizer, Reference};
 
 const HEADER: &str = "##fileformat=VCFv4.3\n#CHROM\tPOS\tID\tREF\tALT\tQUAL\tFILTER\tINFO";
 
@@ -56,4 +56,79 @@ fn a_long_insertion_shifts_through_a_repeat_as_long_as_a_chromosome() {
     normalizer.add_row(&row, &reference).unwrap();
     let records = normalizer.take_records().unwrap();
     assert!(records == [format!("2\t1\t.\tG\tG{inserted}\t.\t.\t.")]);
+}
+
+/// Returns a combiner for labs with this many birds each, and a reference whose letters are all A.
+fn labs(count: usize, birds: usize, letters: usize) -> (Combiner, Reference) {
+    let header = |lab| {
+        let names: String = (0..birds).map(|n| format!("\t{lab}-{n}")).collect();
+        format!("{HEADER}\tFORMAT{names}")
+    };
+    let combiner = Combiner::new(&(0..count).map(header).collect::<Vec<_>>()).unwrap();
+    let mut reference = Reference::new().unwrap();
+    reference.add_contig("1", &vec![b'A'; letters]).unwrap();
+    (combiner, reference)
+}
+
+#[test]
+fn many_labs_that_each_lack_some_variants() {
+    const LABS: usize = 30;
+    const BIRDS: usize = 10;
+    const SITES: usize = 10_000;
+
+    let has_site = |lab: usize, position: usize| (lab + position) % 3 > 0;
+    let (mut combiner, reference) = labs(LABS, BIRDS, SITES);
+    for position in (0..SITES).map(|index| index * 7919 % SITES + 1) {
+        for lab in (0..LABS).rev().filter(|&lab| has_site(lab, position)) {
+            let cells = format!("\t0/1:{lab}:{position}").repeat(BIRDS);
+            let row = format!("1\t{position}\t.\tA\tT\t.\t.\tAC=10\tGT:DP:GQ{cells}");
+            combiner.add_row(lab, &row, &reference).unwrap();
+        }
+    }
+
+    let lines = combiner.take_lines().unwrap();
+    assert_eq!(lines.len(), SITES);
+    for (position, line) in (1..).zip(lines) {
+        let cells: String = (0..LABS)
+            .map(|lab| match has_site(lab, position) {
+                true => format!("\t0/1:{lab}:{position}").repeat(BIRDS),
+                false => "\t.:.:.".repeat(BIRDS),
+            })
+            .collect();
+        let expected = format!("1\t{position}\t.\tA\tT\t.\t.\tAC=200\tGT:DP:GQ{cells}");
+        assert_eq!(line, expected);
+    }
+}
+
+#[test]
+fn one_variant_that_each_lab_repeats_many_times() {
+    const COPIES: usize = 200_000;
+
+    let (mut combiner, reference) = labs(2, 1, 1);
+    let start = "1\t1\t.\tA\tT\t.\t.\t.\tDP";
+    for n in 0..2 * COPIES {
+        let row = format!("{start}\t{n}");
+        combiner.add_row(n % 2, &row, &reference).unwrap();
+    }
+
+    let expected = (0..COPIES).map(|n| format!("{start}\t{}\t{}", 2 * n, 2 * n + 1));
+    assert!(combiner.take_lines().unwrap().into_iter().eq(expected));
+}
+
+#[test]
+fn rows_of_many_names_and_keys_in_opposite_orders() {
+    let (mut combiner, reference) = labs(2, 1, 1);
+    let start = |keys: &[String]| {
+        let (names, format) = (keys.join(";"), keys.join(":"));
+        format!("1\t1\t{names}\tA\tT\t.\t{names}\t{names}\t{format}")
+    };
+
+    let mut keys: Vec<_> = (0..200_000).map(|n| format!("K{n}")).collect();
+    let expected = format!("{0}\t{1}\t{1}", start(&keys), keys.join(":"));
+    for lab in 0..2 {
+        let row = format!("{}\t{}", start(&keys), keys.join(":"));
+        combiner.add_row(lab, &row, &reference).unwrap();
+        keys.reverse();
+    }
+    assert!(combiner.take_lines().unwrap() == [expected]);
 }
