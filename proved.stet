@@ -8,6 +8,7 @@ import ./src/genotypes {
 }
 import ./src/header { Declaration, Header }
 import ./src/letters { are_codes, is_spelled }
+import ./src/proofs/pieces { joined_lacks, joined_splits, pieces_lack }
 import ./src/reference { Reference }
 import ./src/rules/calls { call_text_for, first_allele }
 import ./src/rules/row {
