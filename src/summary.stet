@@ -1,18 +1,39 @@
 // The first eight columns of a combined line, which sum up its records.
 
+import ./proofs/pieces { joined_splits }
+
 // Takes the columns of one variant's records, in table order.
 pub fn summary_of(records: [List<Str>]) -> Text {
-  first = records[0]
-  if records.size == 1 { return first[..8].join("\t") }
+  proved require every columns in records { lack_tabs(columns) }
+  claim result.parts('\t').size == 8
+  claim every i, column in result.parts('\t') {
+    if records.size == 1 or i is 0 | 1 | 3 | 4 { column == records[0][i] }
+  }
+
+  var summary = copy records[0][..8]
+  if records.size == 1 {
+    proof joined_splits(summary, '\t')
+    return summary.join("\t")
+  }
 
   id = joined_id(records.map(columns => columns[2]))
-  quality = best_quality(records.map(columns => columns[5]))
   filter = joined_filter(records.map(columns => columns[6]))
   info = joined_info(records.map(columns => columns[7]))
-  "{first[0]}\t{first[1]}\t{id}\t{first[3]}\t{first[4]}\t{quality}\t{filter}\t{info}"
+  summary[2] = id
+  summary[5] = best_quality(records.map(columns => columns[5]))
+  summary[6] = filter
+  summary[7] = info
+  proof joined_splits(summary, '\t')
+  summary.join("\t")
+}
+
+pub spec fn lack_tabs(texts: [[u8]]) -> Bool {
+  every text in texts { not text.has('\t') }
 }
 
 fn joined_id(ids: [Str]) -> Text {
+  claim if lack_tabs(ids) { not result.has('\t') }
+
   names = distinct_names(ids)
   if names.is_empty() { "." } else { names.join(";") }
 }
@@ -20,6 +41,8 @@ fn joined_id(ids: [Str]) -> Text {
 // QUAL isn't checked when a row is read, so it may be anything. `to_float` only reads what's
 // finite.
 fn best_quality(qualities: [Str]) -> Str {
+  claim result == "." or qualities.has(result)
+
   var best: Str = ".", highest = -F64.infinity()
   for quality in qualities {
     if quality.to_float() is some(number) and number > highest {
@@ -32,15 +55,27 @@ fn best_quality(qualities: [Str]) -> Str {
 }
 
 fn joined_filter(filters: [Str]) -> Text {
+  claim if lack_tabs(filters) { not result.has('\t') }
+
   failed = distinct_names(filters).filter(name => name != "PASS")
   if not failed.is_empty() { return failed.join(";") }
   if filters.all(filter => filter.split(';').has("PASS")) { "PASS" } else { "." }
 }
 
 fn distinct_names(columns: [Str]) -> List<Str> {
+  claim if lack_tabs(columns) { lack_tabs(result) }
+
   var names = Set<Str>()
   for column in columns {
+    invariant if lack_tabs(columns) {
+      every kept in names { not kept.has('\t') }
+    }
+
     for name in column.split(';') {
+      invariant if lack_tabs(columns) {
+        every kept in names { not kept.has('\t') }
+      }
+
       if not is_placeholder(name) { names.add(name) }
     }
   }
@@ -59,12 +94,23 @@ data Tally {
 
 fn is_count(key: Str) -> Bool { key is "AC" | "AN" | "NS" | "DP" | "AD" | "ADF" | "ADR" }
 
+spec fn tallies_lack_tabs(tallies: Map<Str, Tally>) -> Bool {
+  every key, tally in tallies { not key.has('\t') and not tally.first_entry.has('\t') }
+}
+
 fn joined_info(infos: [Str]) -> Text {
+  claim if lack_tabs(infos) { not result.has('\t') }
+
   var tallies = Map<Str, Tally>()
   for info in infos {
+    invariant if lack_tabs(infos) { tallies_lack_tabs(tallies) }
+
     for entry in info.split(';') {
+      invariant if lack_tabs(infos) { tallies_lack_tabs(tallies) }
+
       if is_placeholder(entry) { continue }
       (key, values) = entry.cut('=')
+      prove if lack_tabs(infos) { not entry.has('\t') and not key.has('\t') }
       edit tally = tallies.get_or_insert(key, Tally { first_entry: entry })
       if is_count(key) { tally.add_values(values else "") }
       if entry != tally.first_entry { tally.is_unanimous = false }
@@ -74,6 +120,8 @@ fn joined_info(infos: [Str]) -> Text {
 
   var joined = ""
   for key, tally in tallies {
+    invariant if lack_tabs(infos) { not joined.has('\t') }
+
     if is_count(key) {
       sums = tally.sums_over(infos.size) else continue
       joined.add("{key}=")
@@ -98,6 +146,8 @@ fn joined_info(infos: [Str]) -> Text {
 }
 
 fn Tally.add_values(edit self, values: Str) {
+  claim @first_entry == old @first_entry
+
   count = values.count(",") + 1
   if @record_count == 0 { @sums = List.filled(count, i128(0)) }
 
@@ -122,6 +172,8 @@ const million = 1_000_000
 
 // Has six decimals. It's worked out in whole numbers, since a Float can't hold most halves exactly.
 fn ratio_text(part: Int, whole: Int) -> Text {
+  claim not result.has('\t')
+
   millionths = rounded_millionths(part, whole)
   sign = if millionths < 0 { "-" } else { "" }
   "{sign}{millionths.abs() / million}.{Int(millionths.abs() % million).zero_pad(6)}"
@@ -130,6 +182,7 @@ fn ratio_text(part: Int, whole: Int) -> Text {
 // Halves are rounded up.
 fn rounded_millionths(part: Int, whole: Int) -> i128 {
   require whole > 0
+  claim (2 * result - 1) * whole <= 2 * 1_000_000 * part < (2 * result + 1) * whole
 
   (i128(part) * 2 * million + whole).floor_div(i128(whole) * 2)
 }
