@@ -1,15 +1,17 @@
 // Rewrites VCF rows in one standard form: a record for each alternative, trimmed, shifted left and
 // sorted. The caller reads and writes the files, and supplies the reference.
 
-part src/combiner
+part src/combiner, src/proofs/combiner
 
-import ./src/birds { Share, write_birds }
+import ./proved { site_reads_back }
+import ./src/birds { Share, birds_before, shows_shares, write_birds }
 import ./src/combined_header { CombineProblem, combine_headers }
 import ./src/header { Header, HeaderProblem, first_bird_column, format_column }
 import ./src/letters { are_codes, is_dna, is_spelled }
 import ./src/problem { CombinedRowProblem, RowProblem }
 import ./src/reference { Reference }
 import ./src/row { Row }
+import ./src/rules/combined { are_distinct, info_keys, repeats_a_key, value_in }
 import ./src/rules/row as row_rules
 import ./src/rules/table as rules
 import ./src/site {

@@ -32,6 +32,7 @@ pub proof fn site_reads_back(
   spec line = columns_for(columns_in(text), header, index + 1, site).join("\t")
   claim columns_in(line) == columns_for(columns_in(text), header, index + 1, site)
   claim alleles_in(line).size == 1 and site_in(line, 0) == site
+  claim line.parts('\t').size == header.columns.size
 
   spec columns = columns_in(text)
   pieces_lack(line_in(text), '\t', '\t')
