@@ -3,6 +3,7 @@
 import ./header {
   Declaration, Header, HeaderProblem, ValueType, first_bird_column, parse_attributes, value_of,
 }
+import ./rules/combined { are_distinct }
 
 // Why tables can't be combined. The table is given by its index among the headers, from 0.
 pub data CombineProblem { table_index: Size, cause: CombineCause }
@@ -61,9 +62,20 @@ type Draft {
 // combined declarations and that table's own columns.
 pub fn combine_headers(texts: [Text]) -> (Text, List<Header>) fails CombineProblem {
   require texts.size > 0
+  claim if succeeds {
+    result.1.size == texts.size
+      and (every i, own in result.1 { own.columns == Header.parse(texts[i]).columns })
+      and names_birds(result.0, result.1.map(own => own.columns))
+  }
 
   var draft = Draft {}, own_columns = List<List<Text>>()
   for table_index, text in texts {
+    invariant own_columns.size == table_index and every i, columns in own_columns {
+      columns == Header.parse(texts[i]).columns and columns.size > 9
+    }
+
+    invariant draft.birds.keys() == birds_in(own_columns)
+
     header = Header.parse(text) catch problem {
       fail CombineProblem { table_index, cause: :bad_header(problem) }
     }
@@ -78,12 +90,33 @@ pub fn combine_headers(texts: [Text]) -> (Text, List<Header>) fails CombineProbl
 
   var combined = Header.parse(text) catch _ { panic("each line was read, and none conflicts") }
   combined.text = ""  // The tables needn't each keep a copy.
-  (text, own_columns.map(columns => Header { ..combined, columns }))
+  headers = own_columns.map(columns => Header { ..combined, columns })
+  prove headers.map(own => own.columns) == own_columns
+  (text, headers)
+}
+
+// The header ends with the tables' birds, in table order, and no two have the same name.
+pub spec fn names_birds(header: [u8], own_columns: [List<Text>]) -> Bool {
+  first = own_columns.first() else return false
+  (every columns in own_columns { columns.size > 9 })
+    and header.ends_with((first[..9] + birds_in(own_columns)).join("\t") + "\n")
+    and are_distinct(birds_in(own_columns))
+}
+
+spec fn birds_in(own_columns: [List<Text>]) -> [Text] {
+  last = own_columns.last() else return []
+  birds_in(own_columns[..own_columns.size - 1]) + last[min(9, last.size)..]
 }
 
 fn Draft.add(edit self, header: Header) fails CombineCause {
+  claim if succeeds {
+    header.columns.size > 9 and @birds.keys() == (old @birds).keys() + header.columns[9..]
+  }
+
   if header.columns.size <= first_bird_column { fail :no_birds }
-  for name in header.columns[first_bird_column..] {
+  for index, name in header.columns[first_bird_column..] {
+    invariant @birds.keys() == (old @birds).keys() + header.columns[9..9 + index]
+
     if not @birds.add(name) { fail :repeated_bird(name) }
   }
 

@@ -9,10 +9,23 @@ pub type Combiner { header_text: Text, tables: List<Normalizer> }
 // Takes each table's whole header. From then on, a table is known by its index here, from 0.
 export fn Combiner.new(headers: [Text]) -> Combiner fails CombineProblem {
   require headers.size > 0, "there are no tables to combine"
+  claim if succeeds {
+    identical(result.tables.map(own => own.header), combine_headers(headers).1)
+      and names_birds(result.header_text, result.tables.map(own => own.header.columns))
+      and every own in result.tables { own.records.is_empty() }
+  }
 
   (header_text, own_headers) = combine_headers(headers)
+  spec given = own_headers
   var tables = List<Normalizer>()
-  for header in take own_headers { tables.push(Normalizer { header }) }
+  for index, header in take own_headers {
+    invariant tables.size == index
+      and every i, own in tables { own.records.is_empty() and identical(own.header, given[i]) }
+
+    tables.push(Normalizer { header })
+  }
+
+  prove tables.map(own => own.header.columns) == given.map(header => header.columns)
   Combiner { header_text, tables }
 }
 
