@@ -2,7 +2,7 @@
 
 part proofs/birds
 
-import ./proofs/pieces { joined_lacks, joined_splits, pieces_lack }
+import ./proofs/pieces { joined_lacks }
 import ./rules/combined { are_distinct, value_under }
 
 // What one table has for a line, which is a record or just some birds that it says nothing about.
@@ -34,12 +34,10 @@ pub fn write_birds(edit out: Text, shares: [Share]) {
     and out.parts('\t')[..start] == (old out).parts('\t')
     and shows_shares(out.parts('\t')[start..], shares)
 
-  spec before = out
   keys = keys_of(shares)
   out.push('\t')
   out.add(keys.join(":"))
   proof joined_lacks(keys, ':', '\t')
-  proof parts_join(before, '\t', keys.join(":"))
 
   spec leading = out.parts('\t')
   for index, share in shares {
@@ -48,7 +46,6 @@ pub fn write_birds(edit out: Text, shares: [Share]) {
     write_share(edit out, share, keys)
   }
 
-  prove out.parts('\t')[start..] == [keys.join(":")] + all_columns(shares, shares.size, keys)
   proof shares_read_back(shares, keys)
 }
 

@@ -114,9 +114,7 @@ fn Draft.add(edit self, header: Header) fails CombineCause {
   }
 
   if header.columns.size <= first_bird_column { fail :no_birds }
-  for index, name in header.columns[first_bird_column..] {
-    invariant @birds.keys() == (old @birds).keys() + header.columns[9..9 + index]
-
+  for name in header.columns[first_bird_column..] {
     if not @birds.add(name) { fail :repeated_bird(name) }
   }
 

@@ -1,7 +1,5 @@
 // The first eight columns of a combined line, which sum up its records.
 
-import ./proofs/pieces { joined_splits }
-
 // Takes the columns of one variant's records, in table order.
 pub fn summary_of(records: [List<Str>]) -> Text {
   proved require every columns in records { lack_tabs(columns) }
@@ -11,10 +9,7 @@ pub fn summary_of(records: [List<Str>]) -> Text {
   }
 
   var summary = copy records[0][..8]
-  if records.size == 1 {
-    proof joined_splits(summary, '\t')
-    return summary.join("\t")
-  }
+  if records.size == 1 { return summary.join("\t") }
 
   id = joined_id(records.map(columns => columns[2]))
   filter = joined_filter(records.map(columns => columns[6]))
@@ -23,7 +18,6 @@ pub fn summary_of(records: [List<Str>]) -> Text {
   summary[5] = best_quality(records.map(columns => columns[5]))
   summary[6] = filter
   summary[7] = info
-  proof joined_splits(summary, '\t')
   summary.join("\t")
 }
 
@@ -72,10 +66,6 @@ fn distinct_names(columns: [Str]) -> List<Str> {
     }
 
     for name in column.split(';') {
-      invariant if lack_tabs(columns) {
-        every kept in names { not kept.has('\t') }
-      }
-
       if not is_placeholder(name) { names.add(name) }
     }
   }
@@ -106,8 +96,6 @@ fn joined_info(infos: [Str]) -> Text {
     invariant if lack_tabs(infos) { tallies_lack_tabs(tallies) }
 
     for entry in info.split(';') {
-      invariant if lack_tabs(infos) { tallies_lack_tabs(tallies) }
-
       if is_placeholder(entry) { continue }
       (key, values) = entry.cut('=')
       prove if lack_tabs(infos) { not entry.has('\t') and not key.has('\t') }

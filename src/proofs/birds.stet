@@ -69,11 +69,6 @@ proof fn column_is_in_place(shares: [Share], count: Int, keys: [[u8]], index: In
 proof fn value_lacks_separators(share: Share, bird: Int, key: [u8]) {
   require share.is_in_pieces()
   claim is_key(share.value(bird, key))
-
-  if share is :record(_, birds) {
-    pieces_lack(birds.get(bird) else ".", ':', ':')
-    pieces_lack(birds.get(bird) else ".", ':', '\t')
-  }
 }
 
 proof fn column_reads_back(share: Share, bird: Int, keys: [[u8]]) {
@@ -85,16 +80,11 @@ proof fn column_reads_back(share: Share, bird: Int, keys: [[u8]]) {
   prove every i, value in values { is_key(value) } by {
     value_lacks_separators(share, bird, keys[i])
   }
-
-  joined_lacks(values, ':', '\t')
-  joined_splits(values, ':')
 }
 
 proof fn value_reads_back(share: Share, bird: Int, keys: [[u8]], key: [u8]) {
   require share.is_in_pieces(), keys.size > 0, keys.has(key) or not share.has_key(key)
   claim value_under(key, keys, share.column(bird, keys)) == share.value(bird, key)
-
-  column_reads_back(share, bird, keys)
 }
 
 spec fn are_keys_for(keys: [[u8]], shares: [Share]) -> Bool {
@@ -124,7 +114,6 @@ proof fn shares_read_back(shares: [Share], keys: [[u8]]) {
   require are_keys_for(keys, shares), every share in shares { share.is_in_pieces() }
   claim shows_shares([keys.join(":")] + all_columns(shares, shares.size, keys), shares)
 
-  joined_splits(keys, ':')
   prove every i, share in shares {
     every bird in 0..share.bird_count() {
       all_columns(shares, shares.size, keys).get(birds_before(shares, i) + bird) is some(column)
@@ -132,7 +121,6 @@ proof fn shares_read_back(shares: [Share], keys: [[u8]]) {
     }
   } by {
     column_is_in_place(shares, shares.size, keys, i, bird)
-    column_reads_back(share, bird, keys)
     prove every key: [u8] {
       value_under(key, keys, share.column(bird, keys)) == share.value(bird, key)
     } by {

@@ -115,9 +115,5 @@ proof fn line_reads_back(line: [u8], shares: [Share], group: [HeldRecord], bird_
     }
   } by {
     birds_are_counted(shares, bird_counts, table_index)
-    prove value_in(line, birds_before(shares, table_index) + bird, key)
-      == shares[table_index].value(bird, key)
   }
-
-  birds_are_counted(shares, bird_counts, shares.size)
 }
