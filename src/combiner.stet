@@ -52,6 +52,7 @@ export fn Combiner.add_row(edit self, table_index: Size, line: Str, reference: R
       and records[..before.records.size] == before.records
       and every i, record in records[before.records.size..] {
         rules.is_standard_site(record.site, line, i, reference)
+          and record.contig == row_rules.columns_in(line)[0]
           and record.line
             == row_rules.columns_for(row_rules.columns_in(line), before.header, i + 1, record.site)
               .join("\t")
