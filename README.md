@@ -3,7 +3,7 @@
 A library for Rust programs that rewrites VCF rows in one standard form. It splits each row into a
 record for each alternative, trims shared letters, shifts insertions and deletions to the left, and
 sorts the records. Each bird's call and counts follow their alternative. Your program keeps the
-files and supplies the reference.
+files and supplies the reference. It can also combine the tables of several labs into one.
 
 On the reference `GGGCACACAGGG`, the first row becomes the other two:
 
@@ -66,6 +66,61 @@ Records stay in memory until you take them. With a 1.1 GB reference, the caller 
 5.5 GB for a 1.6 GB table of 300,000 rows and 200 birds. If a larger table is grouped by contig, call
 `take_records` after each contig, since no record moves to another. Threads can share a `Reference`.
 
+## Combine several tables
+Given several tables, the small caller combines them. This prints what's in sample/combined.vcf:
+
+    cargo run --quiet --release --manifest-path hosts/rust/Cargo.toml -- sample/reference.fa sample/calls.vcf sample/other_lab.vcf
+
+Each table's rows are rewritten as above, and records of the same variant then share a line, which has
+every table's birds. If the headers can't be combined, as when two name the same bird, the caller names
+the file and the cause, prints no table and exits with 2. NOTES.md has the rules for each column.
+
+In your own job, give a `Combiner` all the headers, and then each row with its table's index:
+
+```rust
+use stet_finch::{stet, CombinedRowProblem, Combiner, Reference, RowProblem};
+
+fn main() -> Result<(), Box<dyn std::error::Error>> {
+    let mut reference = Reference::new()?;
+    reference.add_contig("1A", b"GGGCACACAGGG")?;
+
+    let start = "##fileformat=VCFv4.3\n#CHROM\tPOS\tID\tREF\tALT\tQUAL\tFILTER\tINFO\tFORMAT";
+    let mut combiner = Combiner::new(&[format!("{start}\tfortis"), format!("{start}\tscandens")])?;
+    for (table, row) in [
+        (1, "1A\t3\t.\tGCA\tG\t.\t.\tAC=2\tGT:DP\t1/1:7"),
+        (0, "1A\t7\t.\tACA\tA\t.\t.\tAC=1\tGT\t0/1"),
+    ] {
+        match combiner.add_row(table, row, &reference) {
+            // As with one table, the rows after this would go to the wrong birds.
+            Err(stop @ stet::Error::Failed(CombinedRowProblem::BadRow {
+                problem: RowProblem::OtherTable,
+            })) => return Err(stop.into()),
+            Err(stet::Error::Failed(problem)) => eprintln!("table {table}: {problem}: {row}"),
+            other => other?,
+        }
+    }
+
+    print!("{}", combiner.header_text()?);
+    for line in combiner.take_lines()? {
+        println!("{line}"); // 1A 3 . GCA G . . AC=3 GT:DP 0/1:. 1/1:7
+    }
+    Ok(())
+}
+```
+
+Three limits matter when you read the lines:
+- **A shared line loses the INFO that its records don't agree on.** AC, AN, NS, DP, AD, ADF and ADR are
+  summed if every record has them, and AF is worked out from the sums. Any other key, such as MQ, stays
+  only if every record has it with the same text.
+- **A bird whose table has no record of a variant is unknown there,** and not 0/0, since its lab may not
+  have looked. So AN and AF only count the tables that have the variant.
+- **`take_lines` joins only what's held.** To work contig by contig, add every table's rows of a contig
+  before you take them.
+
+Three tables of 200,000 rows and 200 birds each (2.4 GB) took 38 seconds and 7 GB to combine, and 35
+seconds to rewrite separately. With one bird in each table, combining takes nearly twice as long as that
+would, since joining INFO is then much of the work.
+
 ## What's proved
 The proofs run from the text that `add_row` is given to the lines that `take_records` returns. They
 start from the header as it was read, and hold for every call that returns. src/rules/ says which rows
@@ -98,11 +153,29 @@ are good and what each record's text is, and proved.stet has what a reader then 
 - **Order.** Taking the records returns each one that's held, once. They're sorted by the contig's
   place in the header and its name, and then by POS, REF and ALT. Duplicates keep their order.
 
+For a `Combiner`, they also start from the headers as they were read and combined.
+
+- **Rows.** A row is accepted exactly when the rules above accept it and it repeats no INFO or FORMAT
+  key. It then adds the same records, to its own table. Any other row changes nothing, and `OtherTable`
+  is given exactly for a #CHROM line that differs from that table's.
+- **Each record is on exactly one line.** The records of a line have the same contig, POS, REF and ALT,
+  and come from different tables. One that isn't spelled out has its line to itself. Lines are sorted.
+- **Each bird has just its own values.** Under any key, a line has the value that the bird's own table's
+  record on that line has, or `.` if it has none. The header ends with the tables' birds in the same
+  order as their columns, and no name is there twice.
+- **The first eight columns.** A line has its records' CHROM, POS, REF and ALT, and a line of one record
+  has all eight of that record's. AF's quotient is rounded to the nearest millionth, with halves going up.
+
 ## What's only tested
 - **Reading the header:** which headers are accepted, each field's Number and Type, the order and
   lengths of contigs, and the text that's written back. It's proved that the header that's read has no
   CR in it, and leaves none of the reserved fields in NOTES.md with an open Number. That each gets the
   right one is only tested. Generated declarations are read back.
+- **Combining the headers:** which are refused, the ## lines that are kept, and that every table is read
+  by the combined declarations, with their order of contigs.
+- **The rest of a combined line:** that records which can share a line do, which of a table's duplicates
+  goes on which line, the order of ties, FORMAT's order, and a shared line's ID, QUAL, FILTER and INFO.
+  Generated tables are compared with a slow model of these.
 - **The reason for any other refusal,** and the wording of every report.
 - **That a call returns.** Indexes and sums that aren't proved are checked at run time. Damaged input
   and large input are tested not to cause a panic.
