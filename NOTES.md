@@ -1,9 +1,10 @@
 # Notes
 
 ## Open questions about the spec
-1. **When tables are combined, is a count with a sign, such as DP=-1, a whole number to be summed?** We
-   sum whatever reads as an Integer, so -1 and 10 give 9. If a lab writes -1 for "unknown", it would be
-   better to leave the key out.
+1. **When a call is put in order, should its Number=P values move with their alleles?** We move them, so
+   `1/0:8,5` becomes `0/1:5,8`. The ticket on ordering calls says that nothing else in a record changes,
+   but that would give the alternative's 8 to the reference, against rules 3 and 8. The other way to keep
+   those rules is to leave such a call as `1/0`, where a count of `0/1` birds would miss it.
 
 ## Rules that must always hold
 1. A rewritten variant gives exactly the same sequence as the original, when applied to the reference.
@@ -23,6 +24,10 @@
     values unchanged, under its own name and keys.
 11. No bird gets a call or a value that its own table didn't give it for that variant.
 12. Combining changes nothing for a job that rewrites one table: not its code, its answers or its speed.
+13. An unphased call comes out in one order: unknown alleles, then each 0, then each 1.
+14. A call keeps its ploidy and its numbers of 0s, 1s and unknown alleles when it's put in order, and a
+    phased call is never reordered.
+15. Rewriting a table that's already been rewritten changes nothing.
 
 ## Other rules
 Sites
@@ -43,16 +48,21 @@ Sites
   unless the record's END is missing or is a list. No other field is rewritten for a new site.
 
 Fields
-- In a split record, a call of another alternative becomes 0, so 1/2 gives 1/0 and 0/1.
+- In a split record, a call of another alternative becomes 0, so 1|2 gives 1|0 and 0|1.
+- An unphased call is then put in order, in every record, so 1/2 gives 0/1 twice. A call with a `|`
+  anywhere is phased. A `/` before the first allele stays there.
+- A bird's Number=P values move with their alleles when its call is put in order. Those of alleles that
+  are written alike keep their order.
 - Values are picked and never recalculated, so AF isn't rescaled and PL's smallest needn't be 0.
-- ID, QUAL, FILTER, and fields whose Number is fixed, `.` or P are copied to each record. That includes
-  lists that only a tool's own convention ties to alternatives, such as ANN with `Number=.`.
+- ID, QUAL, FILTER, and fields whose Number is fixed or `.` are copied to each record. That includes
+  lists that only a convention ties to alternatives or to a call's order, such as ANN with `Number=.`
+  and HQ with `Number=2`. So is a Number=P field that has no call to follow.
 - The reserved fields are INFO's AC, AF, CIGAR, SVLEN, AD, ADF and ADR, and FORMAT's EC, AD, ADF, ADR,
   GL, GP, PL and PP. One that's undeclared or has `Number=.` is given the Number that VCF reserves for it.
 - A row with several alternatives is reported if a reserved field holds a comma and has a fixed Number,
   even `Number=1,Type=String`, or has Number=P and no call that gives a ploidy.
-- A reserved field with Number=P is believed, and copied, when it has a value for each allele of the
-  bird's call, since those keep their places in every record.
+- A reserved field with Number=P is believed when it has a value for each allele of the bird's call,
+  since every record has all of those.
 - Any other undeclared field is copied, unless it's a list in a row with several alternatives. That
   row is reported.
 - A row with several alternatives is reported if FORMAT has LAA, since values that are listed by a
@@ -104,8 +114,8 @@ Combined rows
   - FILTER has each distinct failed filter. With none, it's PASS if all passed, or else `.`.
   - INFO's keys come by first appearance, and an empty INFO is `.`.
   - AC, AN, NS, DP, AD, ADF and ADR are summed place by place, if every record gives equally many whole
-    numbers and the sums fit an Integer. Otherwise they're left out. A whole number is one that reads as
-    an Integer, so 5.0 isn't one.
+    numbers, none is below 0, and the sums fit an Integer. Otherwise they're left out. A whole number is
+    one that reads as an Integer, so 5.0 isn't one, and -0 is 0.
   - AF, if any record has it, becomes the summed AC over the summed AN, with six decimals and halves
     rounded up. It's left out unless both are single numbers and AN is above 0.
   - Any other key stays only if every record has it with the same text.
