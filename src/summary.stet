@@ -78,7 +78,7 @@ data Tally {
   first_entry: Str,
   record_count: Int = 0,
   is_unanimous: Bool = true,
-  // These are only kept for a count, while every record gives equally many Integers.
+  // These are only kept for a count, while every record gives equally many Integers, none below 0.
   sums: List<i128>? = none,
 }
 
@@ -142,7 +142,9 @@ fn Tally.add_values(edit self, values: Str) {
   var sums = @sums.take() else return, place = 0
   if sums.size != count { return }
   for value in values.split(',') {
-    sums[place] += value.to_int() else return
+    number = value.to_int() else return
+    if number < 0 { return }  // Some labs write -1 for unknown.
+    sums[place] += number
     place += 1
   }
 

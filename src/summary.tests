@@ -32,7 +32,7 @@ test filter_of {
 
 test "each count is summed, if every record gives equally many whole numbers" {
   key = each("AC", "AN", "NS", "DP", "AD", "ADF", "ADR")
-  expect info_of("{key}=1,20 {key}=03,+4 {key}=0,-1") == "{key}=4,23"
+  expect info_of("{key}=1,20 {key}=03,+4 {key}=0,-0") == "{key}=4,24"
   expect info_of("{key}=1,2 {key}=1,2") == "{key}=2,4"
 
   other = each("=1", "=1,2,3", "=1,.", "=.", "=1,2.0", "=", "", "X=1,2")
@@ -40,10 +40,17 @@ test "each count is summed, if every record gives equally many whole numbers" {
   expect info_of("{key}=. {key}=.") == "."
 }
 
+test "a count below 0 isn't summed, whichever record and place it's in" {
+  key = each("AC", "AN", "NS", "DP", "AD", "ADF", "ADR")
+  var infos = List.filled(3, "{key}=5,7;MQ=-1")
+  infos[each(0..3)] = "{key}={each("-1,7", "5,-1", "-2,-30")};MQ=-1"
+  expect info_of(infos.join(" ")) == "MQ=-1"
+}
+
 test "a sum is kept just if it fits in 64 bits" {
   most = Int.max_value()
   expect info_of("DP={most - 1} DP=1") == "DP={most}"
-  expect info_of("DP={most} DP=1 DP=-1") == "DP={most}"
+  expect info_of("DP={most} DP=1 DP=-1") == "."
   expect info_of("AD=1,{most} AD=1,1") == "."
   expect info_of("DP={Int.min_value()} DP=-1") == "."
 }
@@ -53,7 +60,7 @@ test info_of {
   "AF=1;AC=2;AN=2 AC=2;AN=2"        => "AF=1.000000;AC=4;AN=4"
   "AC=1;AN=2 AC=1;AN=2"             => "AC=2;AN=4"
   "AC=0;AN=0;AF=0 AC=0;AN=0;AF=0"   => "AC=0;AN=0"
-  "AC=0;AN=-2;AF=0 AC=0;AN=1"       => "AC=0;AN=-1"
+  "AC=0;AN=-2;AF=0 AC=0;AN=1"       => "AC=0"
   "AC=1,1;AN=2;AF=0.5 AC=1,1;AN=2"  => "AC=2,2;AN=4"
   "AC=1;AN=2,2;AF=0.5 AC=1;AN=2,2"  => "AC=2;AN=4,4"
   "AC=1;AN=2;AF=0.5 AC=1;AF=0.5"    => "AC=2"

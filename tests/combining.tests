@@ -63,6 +63,18 @@ test "the records of a line are summed up in its first eight columns" {
   ]) == ["1A 5 . A T . . . GT 0/1 0/1 1/1"]
 }
 
+test "a shared line leaves out a count that a lab gave as -1, and a line of one record keeps it" {
+  (info, joined) = each(
+    ("DP=-1;AC=1;AN=2;AF=0.5", "AC=4;AN=6;AF=0.666667"),
+    ("DP=0;AC=-1;AN=2;AF=0.5", "DP=10;AN=6"),
+  )
+
+  row = "1A 5 . A T . . {info} GT 0/1"
+  expect combined([(one, row), (two, "1A 5 . A T . . DP=10;AC=3;AN=4 GT 0/1 1/1")])
+    == ["1A 5 . A T . . {joined} GT 0/1 0/1 1/1"]
+  expect combined([(one, row)]) == ["{row} . ."]
+}
+
 test "a table's second record of a variant goes on a second line" {
   expect combined([
     (one, "1A 7 . ACA A . . . GT 0/1"),

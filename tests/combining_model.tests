@@ -31,7 +31,7 @@ fn listed(items: [Text], separator: Str) -> Text {
 
 fn draw_numbers(edit rng: random.Rng, count: Int) -> Text {
   var numbers = List<Text>()
-  for _ in 0..count { numbers.push(pick(edit rng, "0 1 2 3 5 7 64 125 .")) }
+  for _ in 0..count { numbers.push(pick(edit rng, "0 1 2 3 5 7 64 125 . -1")) }
   numbers.join(",")
 }
 
@@ -111,7 +111,7 @@ fn summed(line: [ModelRecord], key: Str) -> List<Int>? {
   var lists = List<List<Int>>()
   for record in line {
     values = (try entry_of(record, key))[key.size + 1..].split(',').map(value => value.to_int())
-    if values.any(value => value is none) { return none }
+    if values.any(value => not (value is some(number) and number >= 0)) { return none }
     lists.push(values.filter_map(value => value))
   }
 
