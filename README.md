@@ -11,7 +11,7 @@ On the reference `GGGCACACAGGG`, the first row becomes the other two:
     7    ACA  ATA,A  AC=1,2  1/2:0,8,5
 
     3    GCA  G      AC=2    0/1:0,5
-    8    C    T      AC=1    1/0:0,8
+    8    C    T      AC=1    0/1:0,8
 
 A row that disagrees with the reference, or with the header, is reported and gives no records.
 So is every row of a contig whose ##contig line gives another length than the reference has, since that

@@ -178,7 +178,7 @@ test "however a field that VCF ties to alternatives is declared, no record gets 
       (key, standard) = reserved.cut('=')
       if (standard else "") is not "A" | "R" | "G" { continue }
 
-      // Values that follow the alleles of a call are in their places in every record.
+      // Values that follow the alleles of a call go with them into every record.
       if column == "FORMAT" and number == "P" and call == "1/2" and values == "1,2" { continue }
 
       var normalizer =
@@ -211,8 +211,8 @@ test "a field is only reserved in the column that VCF gives it" {
   expect split_field(column, key, none, "1,2") fails :bad_field(_, _, :undeclared)
 }
 
-test "a list is copied if it follows the bird's call, or is fixed and isn't reserved" {
-  expect split_field("FORMAT", each("EC", "AD", "XY"), "P", "1,2") == ["1,2", "1,2"]
+test "a list stays whole if it follows the bird's call, or is fixed and isn't reserved" {
+  expect split_field("FORMAT", each("EC", "AD", "XY"), "P", "1,2") == ["2,1", "1,2"]
   expect split_field("FORMAT", "XY", "2", "1,2") == ["1,2", "1,2"]
   expect split_field("FORMAT", each("EC", "AD"), "2", "1,2") fails :bad_field(_, _, :reserved_list)
 }
@@ -295,7 +295,7 @@ test "a single value, and a fixed field that isn't reserved, are copied" {
 
   normalizer.add("1A 7 . ACA ATA,A . . . GT:AD:SB 1/2:13:1,2,3,4")
   expect normalizer.taken()
-    == ["1A 3 . GCA G . . . GT:AD:SB 0/1:13:1,2,3,4", "1A 8 . C T . . . GT:AD:SB 1/0:13:1,2,3,4"]
+    == ["1A 3 . GCA G . . . GT:AD:SB 0/1:13:1,2,3,4", "1A 8 . C T . . . GT:AD:SB 0/1:13:1,2,3,4"]
 }
 
 test "a row with one alternative or none keeps a reserved field whose Number is fixed" {
@@ -338,7 +338,7 @@ test "an alternative that isn't spelled out may repeat" {
   var normalizer = table_with([], "fortis")
   normalizer.add("1A 5 . A {alt},{alt} . . SVLEN=2,4 GT 1/2")
   expect normalizer.taken()
-    == ["1A 5 . A {alt} . . SVLEN=2 GT 1/0", "1A 5 . A {alt} . . SVLEN=4 GT 0/1"]
+    == ["1A 5 . A {alt} . . SVLEN=2 GT 0/1", "1A 5 . A {alt} . . SVLEN=4 GT 0/1"]
 }
 
 test "a REF that matches by chance isn't accepted on a contig of another length" {

@@ -12,8 +12,8 @@ import ./src/proofs/pieces { joined_lacks, joined_splits, pieces_lack }
 import ./src/reference { Reference }
 import ./src/rules/calls { call_text_for, first_allele }
 import ./src/rules/row {
-  alternatives_in, bird_for, column_for, columns_for, columns_in, declaration_of, entry_for,
-  field_for, info_for, is_readable, line_in, upper_case,
+  alternatives_in, bird_for, call_of_bird, column_for, columns_for, columns_in, declaration_of,
+  entry_for, field_for, info_for, is_readable, line_in, upper_case,
 }
 import ./src/rules/values { fits, values_for }
 import ./src/rules/table { alleles_in, contig_of, is_accepted, is_standard_site, site_in }
@@ -95,24 +95,25 @@ pub proof fn fields_read_back(
   alternative: Int,
 ) {
   spec before = text.parts(':')
+  spec call = call_of_bird(text, keys)
   spec after = bird_for(text, keys, header, alternatives, alternative).parts(':')
 
   require before.size <= keys.size
 
   claim after.size == before.size and every i, field in after {
-    field == field_for(before[i], keys[i], header, alternatives, alternative)
+    field == field_for(before[i], keys[i], call, header, alternatives, alternative)
   }
 
   prove every i, field in before {
-    not field_for(field, keys[i], header, alternatives, alternative).has(':')
+    not field_for(field, keys[i], call, header, alternatives, alternative).has(':')
   } by {
-    field_lacks(field, keys[i], header, alternatives, alternative, ':')
+    field_lacks(field, keys[i], call, header, alternatives, alternative, ':')
   }
 
   // No field has a colon in it, so splitting undoes joining.
   joined_splits(
     range_list(0, before.size)
-      .map(i => field_for(before[i], keys[i], header, alternatives, alternative)),
+      .map(i => field_for(before[i], keys[i], call, header, alternatives, alternative)),
     ':',
   )
 }

@@ -8,5 +8,5 @@
 #CHROM	POS	ID	REF	ALT	QUAL	FILTER	INFO	FORMAT	fortis	scandens
 1A	3	.	GCA	G	61	PASS	AC=2	GT:AD:PL	0/1:0,5:400,260,240	./1:1,3:.
 1A	5	.	A	G	52	PASS	AC=1	GT	0|1	./.
-1A	8	.	C	T	61	PASS	AC=1	GT:AD:PL	1/0:0,8:400,150,130	./0:1,0:.
+1A	8	.	C	T	61	PASS	AC=1	GT:AD:PL	0/1:0,8:400,150,130	./0:1,0:.
 Z	5	.	GT	G	48	PASS	AC=1	GT:AD:PL	0/0:12,0:0,36,410	1:0,6:220,0

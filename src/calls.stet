@@ -14,6 +14,7 @@ pub table Separator | text: Str {
 }
 
 const separators = ascii_set("/|")
+const allele_order: [Size?; 3] = [none, 0, 1]
 
 // Returns none if the text isn't a call, or names an alternative that the row doesn't have.
 pub fn parse_call(text: Str, alternatives: Size) -> List<CalledAllele>? {
@@ -59,22 +60,52 @@ pub fn parse_call(text: Str, alternatives: Size) -> List<CalledAllele>? {
 }
 
 // Returns the call for the record that has just this alternative, where it's allele 1. Any other
-// alternative becomes 0.
+// alternative becomes 0. The alleles are put in the record's order, and the separators stay.
 pub fn call_for(call: [CalledAllele], alternative: Size) -> List<CalledAllele> {
   claim written(result) == written_for(call, alternative)
   claim result.size == call.size
   claim every i, after in result {
-    before = call[i]
-    after.separator == before.separator
+    before = call[order_for(call, alternative)[i]]
+    after.separator == call[i].separator
       and (after.allele is none) == (before.allele is none)
       and (after.allele == 1) == (before.allele == alternative)
       and (after.allele else 0) <= 1
   }
 
-  call.map(called => CalledAllele {
-    ..called,
-    allele: called.allele.map(allele => if allele == alternative { Size(1) } else { 0 }),
-  })
+  var own = call.map(called => CalledAllele { ..called, allele: called.allele_for(alternative) })
+  if is_phased(call) { return own }
+
+  // Counting is much faster than going through `places_for`, and gives the same alleles.
+  first_zero = own.count(called => called.allele is none)
+  first_one = first_zero + own.count(called => called.allele == 0)
+  for place, edit called in own {
+    called.allele = if place < first_zero { none } else if place < first_one { 0 } else { 1 }
+  }
+
+  own
+}
+
+// Returns the place in the row's call that each allele of the record's call comes from. A phased
+// call keeps its order. Any other has its unknown alleles first, then each 0, and then each 1.
+pub fn places_for(call: [CalledAllele], alternative: Size) -> List<Size> {
+  claim result == order_for(call, alternative)
+
+  if is_phased(call) { return List.filled_by(call.size, place => Size(place)) }
+
+  var places = List<Size>()
+  for allele in allele_order {
+    for place, called in call {
+      if called.allele_for(alternative) == allele { places.push(place) }
+    }
+  }
+
+  places
+}
+
+fn is_phased(call: [CalledAllele]) -> Bool { call.any(called => called.separator is :phased) }
+
+fn CalledAllele.allele_for(self, alternative: Size) -> Size? {
+  @allele.map(allele => if allele == alternative { Size(1) } else { 0 })
 }
 
 pub fn write_call(edit out: Text, call: [CalledAllele]) {
@@ -98,12 +129,23 @@ pub spec fn written(call: [CalledAllele]) -> [u8] {
 }
 
 pub spec fn written_for(call: [CalledAllele], alternative: Int) -> [u8] {
-  last = call.last() else return []
-  allele: u8 = if last.allele is some(number) {
-    if number == alternative { '1' } else { '0' }
-  } else {
-    '.'
-  }
+  marks = marks_for(call, alternative)
+  rules.spelled(separators_of(call), order_for(call, alternative).map(place => marks[place]))
+}
 
-  written_for(call[..call.size - 1], alternative) + last.separator.text.bytes + [allele]
+pub spec fn order_for(call: [CalledAllele], alternative: Int) -> [Int] {
+  rules.order_of(marks_for(call, alternative), call.any(called => called.separator is :phased))
+}
+
+spec fn separators_of(call: [CalledAllele]) -> [[u8]] {
+  call.map(called => called.separator.text.bytes)
+}
+
+spec fn marks_for(call: [CalledAllele], alternative: Int) -> [u8] {
+  call.map(called => mark_for(called, alternative))
+}
+
+spec fn mark_for(called: CalledAllele, alternative: Int) -> u8 {
+  number = called.allele else return '.'
+  if number == alternative { '1' } else { '0' }
 }

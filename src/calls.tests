@@ -12,12 +12,32 @@ fn split(text: Str, alternatives: Size) -> Text {
 test split {
   "0/0", 2     => "0/0 0/0"
   "0/2", 2     => "0/0 0/1"
-  "1/2", 2     => "1/0 0/1"
+  "1/2", 2     => "0/1 0/1"
   "2|1", 2     => "0|1 1|0"
   "2", 2       => "0 1"
   "3/1|3/0", 3 => "0/1|0/0 0/0|0/0 1/0|1/0"
   "|2|0", 2    => "|0|0 |1|0"
   "10", 10     => "0 0 0 0 0 0 0 0 0 1"
+}
+
+// Writes `first` before the first allele, and a | before any other whose place is `bar`.
+fn call_text(alleles: [Str], first: Str, bar: Int) -> Text {
+  var text = ""
+  for place, allele in alleles {
+    text.add(if place == 0 { first } else if place == bar { "|" } else { "/" })
+    text.add(allele)
+  }
+
+  text
+}
+
+test "every short call keeps its alleles and separators, and is sorted just if it has no |" {
+  alleles = List.filled_by(each(1..=4), _ => each(".", "0", "1"))
+  first = each("", "/", "|")
+  bar = each(0..alleles.size)
+  text = call_text(alleles, first, bar)
+  expect split(text, 1)
+    == if text.has('|') { text } else { call_text(alleles.sorted(), first, bar) }
 }
 
 test "an unknown allele stays unknown in every record" {

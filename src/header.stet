@@ -8,7 +8,7 @@ pub type Number =
   | per_alternative
   | per_allele  // The reference's value comes first.
   | per_genotype
-  | per_called_allele  // Splitting keeps a call's alleles in their places, so these are copied.
+  | per_called_allele  // Each value goes with the allele in the same place of the bird's call.
   | varying
 
 pub type ValueType = integer | float | flag | character | string

@@ -2,7 +2,7 @@
 
 part proofs/row
 
-import ./calls { CalledAllele, call_for, parse_call, stated_ploidy, write_call }
+import ./calls { CalledAllele, call_for, parse_call, places_for, stated_ploidy, write_call }
 import ./header { Declaration, Header, first_bird_column, format_column }
 import ./letters { are_codes, is_dna, is_spelled }
 import ./problem { RowProblem }
@@ -25,7 +25,11 @@ pub type Row {
     is_utf8(site.alternative) and (are_codes(site.alternative) or not is_spelled(site.alternative))
   }
 
-type BirdField = call(List<CalledAllele>) | values(Values)
+type BirdField =
+  | call(List<CalledAllele>)
+  | values(Values)
+  // A Number=P field's values, one for each allele of the bird's call, which they move with.
+  | called_values(List<Str>)
 
 data FormatField { key: Str, declaration: Declaration? }
 
@@ -232,8 +236,14 @@ fn parse_bird(
 
     invariant every i, field in fields {
       every alternative in 1..=max(alternatives, 1) {
-        field.written_for(alternative)
-          == rules.field_for(texts[i], keys[i], header, alternatives, alternative)
+        field.written_for(call_in(fields), alternative) == rules.field_for(
+          texts[i],
+          keys[i],
+          rules.call_of_bird(text, keys),
+          header,
+          alternatives,
+          alternative,
+        )
       }
     }
 
@@ -247,7 +257,13 @@ fn parse_bird(
         fail :bad_field(field.key, name, fault)
       }
 
-      fields.push(:values(values))
+      if field.declaration?.number is some(:per_called_allele)
+          and fields.first() is some(:call(call))
+          and values.items.size == call.size {
+        fields.push(:called_values(take values.items))
+      } else {
+        fields.push(:values(values))
+      }
     }
   }
 
@@ -312,6 +328,19 @@ fn write_bird(edit out: Text, bird: [BirdField], alternative: Size) {
     match field {
       :call(call) => write_call(edit out, call_for(call, alternative))
       :values(values) => values.write(edit out, alternative)
+      :called_values(items) => {
+        :call(call) = bird[0] else panic("these values come after a call")
+        write_at(edit out, items, places_for(call, alternative))
+      }
     }
+  }
+}
+
+fn write_at(edit out: Text, items: [Str], places: [Size]) {
+  claim out == old out + written_at(items, places)
+
+  for index, place in places {
+    if index > 0 { out.push(',') }
+    out.add(items[place])
   }
 }

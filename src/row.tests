@@ -21,7 +21,7 @@ test "each bird keeps its own call and counts, at its own ploidy" {
     "Z 5 v1 A C,G 50 PASS AC=1,2;DB;AN=3 GT:AD:PL 1/2:1,8,9:90,80,70,60,0,50 2:0,1,7:99,88,0"
   )
     == [
-      "Z 5 v1 A C 50 PASS AC=1;DB;AN=3 GT:AD:PL 1/0:1,8:90,80,70 0:0,1:99,88",
+      "Z 5 v1 A C 50 PASS AC=1;DB;AN=3 GT:AD:PL 0/1:1,8:90,80,70 0:0,1:99,88",
       "Z 5 v1 A G 50 PASS AC=2;DB;AN=3 GT:AD:PL 0/1:1,9:90,60,50 1:0,7:99,0",
     ]
 }

@@ -47,8 +47,22 @@ test "one variant shares a line however it was written, and whichever row came f
   if each(false, true) { rows.reverse() }
   expect combined(rows) == [
     "1A 3 . GCA G . . . GT:AD:PL 0/1:0,5:. 1/1:0,7:90,9,0 ./.:.:.",
-    "1A 8 . C T . . . GT:AD 1/0:0,8 .:. .:.",
+    "1A 8 . C T . . . GT:AD 0/1:0,8 .:. .:.",
   ]
+}
+
+test "every table's unphased calls are put in order" {
+  expect combined([
+    (one, "1A 7 . ACA ATA,A . . . GT:AD 1/2:0,8,5"),
+    (two, "1A 8 . C T . . . GT 1/0 1|0"),
+  ]) == ["1A 3 . GCA G . . . GT:AD 0/1:0,5 .:. .:.", "1A 8 . C T . . . GT:AD 0/1:0,8 0/1:. 1|0:."]
+}
+
+test "values move with their alleles if any table declares them with Number=P" {
+  var combiner = labs([], ["##FORMAT=<ID=XP,Number=P,Type=Integer>"])
+  combiner.add(one, "1A 8 . C T . . . GT:XP 1/0:8,5")
+  combiner.add(two, "1A 8 . C T . . . GT:XP 1/0 1|0:7,4")
+  expect combiner.taken() == ["1A 8 . C T . . . GT:XP 0/1:5,8 0/1:. 1|0:7,4"]
 }
 
 test "the records of a line are summed up in its first eight columns" {

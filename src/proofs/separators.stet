@@ -65,24 +65,26 @@ proof fn bird_lacks(
   claim not bird_for(text, keys, header, alternatives, alternative).has(byte)
 
   spec fields = text.parts(':')
+  spec call = call_of_bird(text, keys)
   spec count = min(fields.size, keys.size)
   prove every i in 0..count {
-    not field_for(fields[i], keys[i], header, alternatives, alternative).has(byte)
+    not field_for(fields[i], keys[i], call, header, alternatives, alternative).has(byte)
   } by {
-    field_lacks(fields[i], keys[i], header, alternatives, alternative, byte)
+    field_lacks(fields[i], keys[i], call, header, alternatives, alternative, byte)
   }
 }
 
 proof fn field_lacks(
   text: [u8],
   key: [u8],
+  call: [u8]?,
   header: Header,
   alternatives: Int,
   alternative: Int,
   byte: u8,
 ) {
   require byte is '\t' | '\n' | '\r' | ':', not text.has(byte)
-  claim not field_for(text, key, header, alternatives, alternative).has(byte)
+  claim not field_for(text, key, call, header, alternatives, alternative).has(byte)
 
   values_lack(text, declaration_of(header.format_fields, key), alternatives, alternative, byte)
 }

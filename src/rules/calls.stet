@@ -18,13 +18,41 @@ pub spec fn ploidy_in(text: [u8]) -> Int? {
   if alleles.all(allele => allele == ".") { none } else { alleles.size }
 }
 
-// Each allele is renumbered, and whatever is between them stays.
+// Each allele is renumbered and takes its place in the record's order. What's between them stays.
 pub spec fn call_text_for(text: [u8], alternative: Int) -> [u8] {
-  decreases text.size
+  marks = marks_for(text, alternative)
+  spelled(separators_in(text), order_for(text, alternative).map(place => marks[place]))
+}
 
-  (start, end) = first_allele(text)
-  rest = if end < text.size { call_text_for(text[end..], alternative) } else { [] }
-  text[..start] + [allele_for(text[start..end], alternative)] + rest
+// A list with a value for each allele of the call goes into the same order as they do.
+pub spec fn called_values_for(text: [u8], call: [u8], alternative: Int) -> [u8] {
+  order_for(call, alternative).map(place => text.parts(',').get(place) else "").join(",")
+}
+
+// The place in the row's call that each allele of the record's call comes from.
+pub spec fn order_for(text: [u8], alternative: Int) -> [Int] {
+  order_of(marks_for(text, alternative), text.has('|'))
+}
+
+pub spec fn order_of(marks: [u8], is_phased: Bool) -> [Int] {
+  if is_phased { return range_list(0, marks.size) }
+  places_of(marks, '.') + places_of(marks, '0') + places_of(marks, '1')
+}
+
+pub spec fn places_of(marks: [u8], mark: u8) -> [Int] {
+  range_list(0, marks.size).filter(place => marks[place] == mark)
+}
+
+// A mark is the dot, 0 or 1 that an allele is written as in a record.
+pub spec fn marks_for(text: [u8], alternative: Int) -> [u8] {
+  alleles_in(text).map(allele => allele_for(allele, alternative))
+}
+
+pub spec fn spelled(separators: [[u8]], marks: [u8]) -> [u8] {
+  decreases marks.size
+
+  if separators.is_empty() or marks.is_empty() { return [] }
+  separators[0] + [marks[0]] + spelled(separators[1..], marks[1..])
 }
 
 pub spec fn allele_for(text: [u8], alternative: Int) -> u8 {
@@ -37,6 +65,14 @@ pub spec fn alleles_in(text: [u8]) -> [[u8]] {
 
   (start, end) = first_allele(text)
   [text[start..end]] + if end < text.size { alleles_in(text[end..]) } else { [] }
+}
+
+// What's before each allele, which for the first may be nothing.
+pub spec fn separators_in(text: [u8]) -> [[u8]] {
+  decreases text.size
+
+  (start, end) = first_allele(text)
+  [text[..start]] + if end < text.size { separators_in(text[end..]) } else { [] }
 }
 
 // Returns where the first allele starts and ends. A separator may come before it.

@@ -3,7 +3,7 @@
 import ../header { Declaration, Header }
 import ../letters { is_spelled }
 import ../site { Site }
-import ./calls { call_text_for, is_call, ploidy_in }
+import ./calls { alleles_in, call_text_for, called_values_for, is_call, ploidy_in }
 import ./values { fits, is_integer, is_text, values_for }
 
 // A row may end with a line ending, which isn't part of it.
@@ -115,6 +115,10 @@ pub spec fn ploidy_of_bird(text: [u8], keys: [[u8]]) -> Int? {
   if keys.size > 0 and keys[0] == "GT" { ploidy_in(text.parts(':')[0]) } else { none }
 }
 
+pub spec fn call_of_bird(text: [u8], keys: [[u8]]) -> [u8]? {
+  if keys.size > 0 and keys[0] == "GT" { text.parts(':')[0] } else { none }
+}
+
 // The columns of the record for one alternative, which counts from 1, at its rewritten site.
 pub spec fn columns_for(columns: [[u8]], header: Header, alternative: Int, site: Site) -> [[u8]] {
   range_list(0, columns.size).map(i => column_for(columns, i, header, alternative, site))
@@ -174,20 +178,30 @@ pub spec fn bird_for(
   alternative: Int,
 ) -> [u8] {
   fields = text.parts(':')
+  call = call_of_bird(text, keys)
   range_list(0, min(fields.size, keys.size))
-    .map(i => field_for(fields[i], keys[i], header, alternatives, alternative))
+    .map(i => field_for(fields[i], keys[i], call, header, alternatives, alternative))
     .join(":")
 }
 
+// `call` is the bird's, as the row has it.
 pub spec fn field_for(
   text: [u8],
   key: [u8],
+  call: [u8]?,
   header: Header,
   alternatives: Int,
   alternative: Int,
 ) -> [u8] {
   if key == "GT" { return call_text_for(text, alternative) }
-  values_for(text, declaration_of(header.format_fields, key), alternatives, alternative)
+  declaration = declaration_of(header.format_fields, key)
+  if declaration?.number is some(:per_called_allele)
+      and call is some(given)
+      and text.parts(',').size == alleles_in(given).size {
+    return called_values_for(text, given, alternative)
+  }
+
+  values_for(text, declaration, alternatives, alternative)
 }
 
 pub spec fn declaration_of(fields: Map<Text, Declaration>, key: [u8]) -> Declaration? {

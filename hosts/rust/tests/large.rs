@@ -19,7 +19,7 @@ fn a_shuffled_table_of_many_birds() {
         |cell: &dyn Fn(usize) -> String| (0..BIRDS).map(cell).collect::<Vec<_>>().join("\t");
     let names = birds(&|n| format!("bird{n}"));
     let both = birds(&|n| format!("1/2:0,{n},7:90,80,70,60,0,{n}"));
-    let deletion = birds(&|n| format!("1/0:0,{n}:90,80,70"));
+    let deletion = birds(&|n| format!("0/1:0,{n}:90,80,70"));
     let substitution = birds(&|n| format!("0/1:0,7:90,60,{n}"));
     let row = |position: usize, alleles: &str, cells: &str| {
         format!("1\t{position}\t.\t{alleles}\t.\t.\t.\tGT:AD:PL\t{cells}")
