@@ -60,7 +60,10 @@ fn draw_row(edit rng: random.Rng, id: Int, birds: Int) -> Text {
   row.add("\t{pick(edit rng, ". PASS PASS PASS q10 s50;q10")}")
   row.add("\t{listed(info, ";")}\t{keys.join(":")}")
   for bird in 0..birds {
-    call = pick(edit rng, if alt == "." { "0/0 ./." } else { "0/1 1|1 ./1 ./. 1 0/{alleles - 1}" })
+    call = pick(
+      edit rng,
+      if alt == "." { "0/0 ./. 0/." } else { "0/1 1/0 1|1 1|0 ./1 1/. ./. 1 0/{alleles - 1}" },
+    )
     given = keys[..1 + rng.below(keys.size)]
     row.add("\t" + given.map(key => if key == "GT" { call } else { "{id}{key}{bird}" }).join(":"))
   }

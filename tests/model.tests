@@ -12,6 +12,7 @@ const header_text = """
   ##FORMAT=<ID=PA,Number=A,Type=String>
   ##FORMAT=<ID=PR,Number=R,Type=String>
   ##FORMAT=<ID=PG,Number=G,Type=String>
+  ##FORMAT=<ID=PC,Number=P,Type=String>
   #CHROM\tPOS\tID\tREF\tALT\tQUAL\tFILTER\tINFO\tFORMAT\tb0\tb1\tb2
   """
 
@@ -21,9 +22,12 @@ data ModelRow {
   position: Int,
   alleles: List<Text>,
   labels: List<Text>,
-  calls: List<List<Int?>>,
+  calls: List<ModelCall>,
   ploidies: List<Int>,
 }
+
+// Each allele has a separator before it, and is paired with its own value of a Number=P field.
+data ModelCall { separators: List<Text>, alleles: List<(Int?, Text)> }
 
 // With just two letters, repeats are common.
 fn draw_letters(edit rng: random.Rng, size: Int) -> Text {
@@ -33,6 +37,25 @@ fn draw_letters(edit rng: random.Rng, size: Int) -> Text {
   }
 
   letters
+}
+
+fn draw_call(edit rng: random.Rng, allele_count: Int) -> ModelCall {
+  var call = ModelCall { separators: [], alleles: [] }
+  for place in 0..=rng.below(4) {
+    separator = if place == 0 and rng.below(4) > 0 {
+      ""
+    } else if rng.below(4) > 0 {
+      "/"
+    } else {
+      "|"
+    }
+
+    allele: Int? = if rng.below(5) == 0 { none } else { rng.below(allele_count) }
+    call.separators.push(separator)
+    call.alleles.push((allele, "p{place}"))
+  }
+
+  call
 }
 
 fn draw_row(edit rng: random.Rng, id: Int, contig: Str) -> ModelRow {
@@ -57,20 +80,14 @@ fn draw_row(edit rng: random.Rng, id: Int, contig: Str) -> ModelRow {
     }
   }
 
-  var calls = List<List<Int?>>()
-  for _ in 0..3 {
-    var call = List<Int?>()
-    for _ in 0..=rng.below(4) {
-      call.push(if rng.below(5) == 0 { none } else { rng.below(wanted) })
-    }
-
-    calls.push(call)
-  }
+  var calls = List<ModelCall>()
+  for _ in 0..3 { calls.push(draw_call(edit rng, wanted)) }
 
   // A call with no known allele may be written with any number of dots.
   var ploidies = List<Int>()
   for call in calls {
-    ploidies.push(if call.all(allele => allele is none) { 1 + rng.below(4) } else { call.size })
+    is_unknown = call.alleles.all(((allele, _)) => allele is none)
+    ploidies.push(if is_unknown { 1 + rng.below(4) } else { call.alleles.size })
   }
 
   ModelRow {
@@ -98,11 +115,16 @@ fn tagged(owner: Str, labels: [Text]) -> Text { labels.map(label => "{owner}{lab
 
 fn line_of(row: ModelRow) -> Text {
   var line = "Z\t{row.position}\t{row.id}\t{row.alleles[0]}\t{row.alleles[1..].join(",")}\t.\t.\t"
-  line.add("PA={tagged("a", row.labels[1..])};PR={tagged("r", row.labels)}\tGT:PA:PR:PG")
+  line.add("PA={tagged("a", row.labels[1..])};PR={tagged("r", row.labels)}\tGT:PA:PR:PG:PC")
   for bird, call in row.calls {
-    gt = call.map(allele => if allele is some(n) { "{n}" } else { Text(".") }).join("|")
+    var gt = ""
+    for place, (allele, _) in call.alleles {
+      gt.add(call.separators[place] + if allele is some(n) { "{n}" } else { Text(".") })
+    }
+
     line.add("\t{gt}:{tagged("a{bird}", row.labels[1..])}:{tagged("r{bird}", row.labels)}")
     line.add(":{tagged("g{bird}", genotypes(row.labels, row.ploidies[bird]))}")
+    line.add(":{tagged("b{bird}", call.alleles.map(((_, value)) => value))}")
   }
 
   line
@@ -122,11 +144,17 @@ fn shortest_variant(contig: Str, changed: Str) -> (Int, List<Text>) {
   panic("replacing the whole contig always works")
 }
 
+fn call_of(call: ModelCall, kept: Int) -> ModelCall {
+  var alleles = call.alleles.map(((allele, value)) => (allele.map(n => Int(n == kept)), value))
+  if not call.separators.has("|") { alleles.sort_by(((allele, _)) => allele else -1) }
+  ModelCall { ..call, alleles }
+}
+
 fn record_of(row: ModelRow, kept: Int, contig: Str) -> ModelRow {
   start = row.position - 1
   changed = "{contig[..start]}{row.alleles[kept]}{contig[start + row.alleles[0].size..]}"
   (position, alleles) = shortest_variant(contig, changed)
-  calls = row.calls.map(call => call.map(allele => allele.map(n => Int(n == kept))))
+  calls = row.calls.map(call => call_of(call, kept))
   ModelRow { ..row, position, alleles, labels: [row.labels[0], row.labels[kept]], calls }
 }
 

@@ -58,6 +58,28 @@ fn a_long_insertion_shifts_through_a_repeat_as_long_as_a_chromosome() {
     assert!(records == [format!("2\t1\t.\tG\tG{inserted}\t.\t.\t.")]);
 }
 
+#[test]
+fn a_call_of_a_million_alleles_is_put_in_order_with_its_values() {
+    const PLOIDY: usize = 1_000_000;
+
+    let row = |places: &[usize]| {
+        let call: Vec<_> = places.iter().map(|n| ["1", "0", "."][n % 3]).collect();
+        let values: Vec<_> = places.iter().map(|n| n.to_string()).collect();
+        let (call, values) = (call.join("/"), values.join(","));
+        format!("1\t1\t.\tA\tT\t.\t.\t.\tGT:XP\t{call}:{values}")
+    };
+
+    let mut reference = Reference::new().unwrap();
+    reference.add_contig("1", b"A").unwrap();
+    let header = HEADER.replace("#CHROM", "##FORMAT=<ID=XP,Number=P,Type=Integer>\n#CHROM");
+    let mut normalizer = Normalizer::new(&format!("{header}\tFORMAT\tpool")).unwrap();
+    let mut places: Vec<_> = (0..PLOIDY).collect();
+    normalizer.add_row(&row(&places), &reference).unwrap();
+
+    places.sort_by_key(|n| 2 - n % 3);
+    assert!(normalizer.take_records().unwrap() == [row(&places)]);
+}
+
 /// Returns a combiner for labs with this many birds each, and a reference whose letters are all A.
 fn labs(count: usize, birds: usize, letters: usize) -> (Combiner, Reference) {
     let header = |lab| {
