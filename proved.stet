@@ -8,9 +8,13 @@ import ./src/genotypes {
 }
 import ./src/header { Declaration, Header }
 import ./src/letters { are_codes, is_spelled }
+import ./src/proofs/marks { order_is_whole, separators_fit, spelled_lacks }
 import ./src/proofs/pieces { joined_lacks, joined_splits, pieces_lack }
 import ./src/reference { Reference }
-import ./src/rules/calls { call_text_for, first_allele }
+import ./src/rules/calls {
+  allele_for, call_keeps_its_meaning, call_text_for, called_values_for, marks_for, order_for,
+  ploidy_in, separators_in,
+}
 import ./src/rules/row {
   alternatives_in, bird_for, call_of_bird, column_for, columns_for, columns_in, declaration_of,
   entry_for, field_for, info_for, is_readable, line_in, upper_case,

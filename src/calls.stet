@@ -1,5 +1,6 @@
 // A bird's call, which is its GT field, such as 0/1, 2|1 or ./. for one that's unknown.
 
+import ./proofs/marks { order_is_whole, order_sorts, separators_fit, spelled_ends }
 import ./rules/calls as rules
 
 // One of the bird's copies of the contig. The allele is 0 for the reference, or the number of an
@@ -14,7 +15,6 @@ pub table Separator | text: Str {
 }
 
 const separators = ascii_set("/|")
-const allele_order: [Size?; 3] = [none, 0, 1]
 
 // Returns none if the text isn't a call, or names an alternative that the row doesn't have.
 pub fn parse_call(text: Str, alternatives: Size) -> List<CalledAllele>? {
@@ -22,18 +22,23 @@ pub fn parse_call(text: Str, alternatives: Size) -> List<CalledAllele>? {
   claim if result is some(call) {
     stated_ploidy(call) == rules.ploidy_in(text) and every alternative: Size {
       written_for(call, alternative) == rules.call_text_for(text, alternative)
+        and order_for(call, alternative) == rules.order_for(text, alternative)
     }
   }
 
+  claim if result is some(call) { call.size == rules.alleles_in(text).size }
+
+  proof separators_fit(text)
   var call = List<CalledAllele>(), rest = text
   loop {
     invariant rules.is_call(text, alternatives) == rules.is_call(rest, alternatives)
     invariant rules.alleles_in(text).size == call.size + rules.alleles_in(rest).size
     invariant (rules.ploidy_in(text) is none)
       == (stated_ploidy(call) is none and rules.ploidy_in(rest) is none)
+    invariant rules.separators_in(text) == separators_of(call) + rules.separators_in(rest)
     invariant every alternative: Size {
-      rules.call_text_for(text, alternative)
-        == written_for(call, alternative) + rules.call_text_for(rest, alternative)
+      rules.marks_for(text, alternative)
+        == marks_for(call, alternative) + rules.marks_for(rest, alternative)
     }
 
     separator: Separator = if rest.starts_with("/") {
@@ -55,7 +60,11 @@ pub fn parse_call(text: Str, alternatives: Size) -> List<CalledAllele>? {
     }
 
     rest = rest[end..]
-    if rest.is_empty() { return call }
+    if rest.is_empty() {
+      prove separators_of(call) == rules.separators_in(text)
+      prove is_phased(call) == text.has('|')
+      return call
+    }
   }
 }
 
@@ -72,16 +81,28 @@ pub fn call_for(call: [CalledAllele], alternative: Size) -> List<CalledAllele> {
       and (after.allele else 0) <= 1
   }
 
+  spec marks = marks_for(call, alternative)
+  spec ordered = order_for(call, alternative).map(place => marks[place])
+  proof order_is_whole(marks, is_phased(call))
+  proof order_sorts(marks)
+
   var own = call.map(called => CalledAllele { ..called, allele: called.allele_for(alternative) })
-  if is_phased(call) { return own }
+  if is_phased(call) {
+    prove marks_for(own, 1) == ordered and separators_of(own) == separators_of(call)
+    proof written_is_spelled(own)
+    return own
+  }
 
   // Counting is much faster than going through `places_for`, and gives the same alleles.
   first_zero = own.count(called => called.allele is none)
   first_one = first_zero + own.count(called => called.allele == 0)
+  prove first_zero == marks.count_of('.') and first_one == first_zero + marks.count_of('0')
   for place, edit called in own {
     called.allele = if place < first_zero { none } else if place < first_one { 0 } else { 1 }
   }
 
+  prove marks_for(own, 1) == ordered and separators_of(own) == separators_of(call)
+  proof written_is_spelled(own)
   own
 }
 
@@ -93,13 +114,25 @@ pub fn places_for(call: [CalledAllele], alternative: Size) -> List<Size> {
   if is_phased(call) { return List.filled_by(call.size, place => Size(place)) }
 
   var places = List<Size>()
-  for allele in allele_order {
-    for place, called in call {
-      if called.allele_for(alternative) == allele { places.push(place) }
-    }
-  }
-
+  add_places(edit places, call, alternative, none)
+  add_places(edit places, call, alternative, 0)
+  add_places(edit places, call, alternative, 1)
   places
+}
+
+// Adds the places of the alleles that become `allele` in this alternative's record.
+fn add_places(edit places: List<Size>, call: [CalledAllele], alternative: Size, allele: Size?) {
+  proved require (allele else 0) <= 1
+
+  spec marks = marks_for(call, alternative)
+  spec mark = mark_for(allele, 1)
+  claim places == old places + rules.places_of(marks, mark)
+
+  for place, called in call {
+    invariant places == old places + range_list(0, place).filter(other => marks[other] == mark)
+
+    if called.allele_for(alternative) == allele { places.push(place) }
+  }
 }
 
 fn is_phased(call: [CalledAllele]) -> Bool { call.any(called => called.separator is :phased) }
@@ -142,10 +175,24 @@ spec fn separators_of(call: [CalledAllele]) -> [[u8]] {
 }
 
 spec fn marks_for(call: [CalledAllele], alternative: Int) -> [u8] {
-  call.map(called => mark_for(called, alternative))
+  call.map(called => mark_for(called.allele, alternative))
 }
 
-spec fn mark_for(called: CalledAllele, alternative: Int) -> u8 {
-  number = called.allele else return '.'
+spec fn mark_for(allele: Size?, alternative: Int) -> u8 {
+  number = allele else return '.'
   if number == alternative { '1' } else { '0' }
+}
+
+proof fn written_is_spelled(call: [CalledAllele]) {
+  require every called in call { (called.allele else 0) <= 1 }
+  claim written(call) == rules.spelled(separators_of(call), marks_for(call, 1))
+  decreases call.size
+
+  if call.size > 0 {
+    last = call.size - 1
+    written_is_spelled(call[..last])
+    spelled_ends(separators_of(call), marks_for(call, 1))
+    prove separators_of(call)[..last] == separators_of(call[..last])
+    prove marks_for(call, 1)[..last] == marks_for(call[..last], 1)
+  }
 }

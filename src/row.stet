@@ -6,6 +6,7 @@ import ./calls { CalledAllele, call_for, parse_call, places_for, stated_ploidy, 
 import ./header { Declaration, Header, first_bird_column, format_column }
 import ./letters { are_codes, is_dna, is_spelled }
 import ./problem { RowProblem }
+import ./rules/calls as call_rules
 import ./rules/row as rules
 import ./site { Site }
 import ./values { Values }
@@ -232,6 +233,13 @@ fn parse_bird(
     invariant ploidy == if fields.size > 0 { rules.ploidy_of_bird(text, keys) } else { none }
     invariant every i in 0..fields.size {
       rules.is_field(texts[i], keys[i], header, alternatives, rules.ploidy_of_bird(text, keys))
+    }
+
+    invariant (fields.first() is some(:call(_))) == (fields.size > 0 and keys[0] == "GT")
+    invariant if fields.first() is some(:call(call)) {
+      call.size == call_rules.alleles_in(texts[0]).size and every alternative: Size {
+        calls.order_for(call, alternative) == call_rules.order_for(texts[0], alternative)
+      }
     }
 
     invariant every i, field in fields {

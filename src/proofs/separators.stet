@@ -87,6 +87,25 @@ proof fn field_lacks(
   claim not field_for(text, key, call, header, alternatives, alternative).has(byte)
 
   values_lack(text, declaration_of(header.format_fields, key), alternatives, alternative, byte)
+  call_lacks(text, alternative, byte)
+  if call is some(given) { called_values_lack(text, given, alternative, byte) }
+}
+
+proof fn call_lacks(text: [u8], alternative: Int, byte: u8) {
+  require byte is '\t' | '\n' | '\r' | ':'
+  claim not call_text_for(text, alternative).has(byte)
+
+  spec marks = marks_for(text, alternative)
+  order_is_whole(marks, text.has('|'))
+  separators_fit(text)
+  spelled_lacks(separators_in(text), order_for(text, alternative).map(place => marks[place]), byte)
+}
+
+proof fn called_values_lack(text: [u8], call: [u8], alternative: Int, byte: u8) {
+  require byte != ',', not text.has(byte)
+  claim not called_values_for(text, call, alternative).has(byte)
+
+  pieces_lack(text, ',', byte)
 }
 
 proof fn values_lack(

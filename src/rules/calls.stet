@@ -1,5 +1,7 @@
 // What a call such as 0/1 means, and what it becomes in each record, in terms of its text alone.
 
+import ../proofs/marks { order_is_whole, order_sorts, separators_fit, spelled_reads_back }
+
 // A call names only the reference and the row's alternatives, or has a dot for what's unknown.
 pub spec fn is_call(text: [u8], alternatives: Int) -> Bool {
   every allele in alleles_in(text) { is_allele(allele, alternatives) }
@@ -84,22 +86,33 @@ pub spec fn first_allele(text: [u8]) -> (Int, Int) {
 
 pub spec fn is_separator(byte: u8) -> Bool { byte == '/' or byte == '|' }
 
-// Whoever reads a record's call finds the bird's ploidy, no allele made up or forgotten, and the
-// alternative on just the copies that had it.
+// Whoever reads a record's call finds the bird's ploidy and phasing, no allele made up or
+// forgotten, and the alternative on just the copies that had it.
 pub proof fn call_keeps_its_meaning(text: [u8], alternative: Int) {
   spec before = alleles_in(text)
   spec after = alleles_in(call_text_for(text, alternative))
+  spec order = order_for(text, alternative)
   claim after.size == before.size
-  claim every i, allele in before {
-    if allele == "." {
+  claim separators_in(call_text_for(text, alternative)) == separators_in(text)
+  claim order.size == before.size and every place in 0..before.size { order.count_of(place) == 1 }
+  claim every i, place in order {
+    if before[place] == "." {
       after[i] == "."
     } else {
-      after[i] == if value_of_digits(allele, 10) == alternative { "1" } else { "0" }
+      after[i] == if value_of_digits(before[place], 10) == alternative { "1" } else { "0" }
     }
   }
 
-  decreases text.size
+  // A phased call is never reordered. Any other is sorted, and a dot is less than a 0.
+  claim if text.has('|') {
+    order == range_list(0, before.size)
+  } else {
+    every i in 1..after.size { after[i - 1] <= after[i] }
+  }
 
-  end = first_allele(text).1
-  if end < text.size { call_keeps_its_meaning(text[end..], alternative) }
+  spec marks = marks_for(text, alternative)
+  order_is_whole(marks, text.has('|'))
+  order_sorts(marks)
+  separators_fit(text)
+  spelled_reads_back(separators_in(text), order.map(place => marks[place]))
 }
