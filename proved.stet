@@ -17,7 +17,7 @@ import ./src/rules/calls {
 }
 import ./src/rules/row {
   alternatives_in, bird_for, call_of_bird, column_for, columns_for, columns_in, declaration_of,
-  entry_for, field_for, info_for, is_readable, line_in, upper_case,
+  entry_for, field_for, info_for, is_field, is_readable, line_in, upper_case,
 }
 import ./src/rules/values { fits, values_for }
 import ./src/rules/table { alleles_in, contig_of, is_accepted, is_standard_site, site_in }
@@ -182,4 +182,35 @@ pub proof fn values_read_back(
     spec places = range_list(0, found + 1).map(copies => place_of(alternative, found, copies))
     joined_splits(places.map(place => before.get(place) else ""), ',')
   }
+}
+
+// In a record, each value of a Number=P field is in the same place as the allele that it came with.
+// `call_keeps_its_meaning` shows that `order` has each of the call's places once.
+pub proof fn called_values_read_back(
+  text: [u8],
+  key: [u8],
+  call: [u8],
+  header: Header,
+  alternatives: Int,
+  alternative: Int,
+) {
+  require key != "GT", text != ".", ploidy_in(call) is not none
+  require declaration_of(header.format_fields, key)?.number is some(:per_called_allele)
+  require is_field(text, key, header, alternatives, ploidy_in(call))
+
+  spec before = text.parts(',')
+  spec after = field_for(text, key, call, header, alternatives, alternative).parts(',')
+  spec alleles_before = calls.alleles_in(call)
+  spec alleles_after = calls.alleles_in(call_text_for(call, alternative))
+  spec order = order_for(call, alternative)
+  claim after.size == before.size and order.size == before.size and every i, place in order {
+    after[i] == before[place]
+      and alleles_after[i] == [allele_for(alleles_before[place], alternative)]
+  }
+
+  call_keeps_its_meaning(call, alternative)
+  order_is_whole(marks_for(call, alternative), call.has('|'))
+  parts_rejoin(text, before, ",")
+  pieces_lack(text, ',', ',')
+  joined_splits(order.map(place => before.get(place) else ""), ',')
 }

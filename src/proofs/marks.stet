@@ -59,6 +59,20 @@ pub proof fn order_sorts(marks: [u8]) {
   places_are_right(marks, '1')
 }
 
+pub proof fn order_keeps_counts(marks: [u8], is_phased: Bool) {
+  require are_marks(marks)
+
+  spec ordered = order_of(marks, is_phased).map(place => marks[place])
+  claim ordered.count_of('.') == marks.count_of('.')
+    and ordered.count_of('0') == marks.count_of('0')
+    and ordered.count_of('1') == marks.count_of('1')
+
+  places_are_right(marks, '.')
+  places_are_right(marks, '0')
+  places_are_right(marks, '1')
+  prove if is_phased { ordered == marks }
+}
+
 pub proof fn separators_fit(text: [u8]) {
   claim separators_in(text).size == alleles_in(text).size and are_separators(separators_in(text))
   claim separators_in(text).has("|") == text.has('|')

@@ -1,6 +1,8 @@
 // What a call such as 0/1 means, and what it becomes in each record, in terms of its text alone.
 
-import ../proofs/marks { order_is_whole, order_sorts, separators_fit, spelled_reads_back }
+import ../proofs/marks {
+  order_is_whole, order_keeps_counts, order_sorts, separators_fit, spelled_reads_back,
+}
 
 // A call names only the reference and the row's alternatives, or has a dot for what's unknown.
 pub spec fn is_call(text: [u8], alternatives: Int) -> Bool {
@@ -115,4 +117,50 @@ pub proof fn call_keeps_its_meaning(text: [u8], alternative: Int) {
   order_sorts(marks)
   separators_fit(text)
   spelled_reads_back(separators_in(text), order.map(place => marks[place]))
+}
+
+// A researcher who counts a bird's alleles gets the row's numbers, whatever their order.
+pub proof fn call_keeps_its_counts(text: [u8], alternative: Int) {
+  spec before = marks_for(text, alternative)
+  spec after = marks_for(call_text_for(text, alternative), 1)
+  claim after.size == before.size
+    and after.count_of('.') == before.count_of('.')
+    and after.count_of('0') == before.count_of('0')
+    and after.count_of('1') == before.count_of('1')
+
+  marks_read_back(text, alternative)
+  order_keeps_counts(before, text.has('|'))
+  order_is_whole(before, text.has('|'))
+}
+
+// A record has one alternative, so it's allele 1 when the record is rewritten.
+pub proof fn call_is_settled(text: [u8], alternative: Int) {
+  spec once = call_text_for(text, alternative)
+  claim call_text_for(once, 1) == once
+
+  spec marks = marks_for(once, 1)
+  marks_read_back(text, alternative)
+  call_keeps_its_counts(text, alternative)
+  separators_fit(text)
+  separators_fit(once)
+  order_is_whole(marks, once.has('|'))
+  order_sorts(marks)
+  order_sorts(marks_for(text, alternative))
+  order_is_whole(marks_for(text, alternative), text.has('|'))
+  prove once.has('|') == text.has('|')
+  prove order_for(once, 1).map(place => marks[place]) == marks
+  prove call_text_for(once, 1) == spelled(separators_in(once), marks)
+  prove once == spelled(separators_in(text), marks)
+}
+
+proof fn marks_read_back(text: [u8], alternative: Int) {
+  spec marks = marks_for(text, alternative)
+  spec ordered = order_for(text, alternative).map(place => marks[place])
+  claim marks_for(call_text_for(text, alternative), 1) == ordered
+  claim separators_in(call_text_for(text, alternative)) == separators_in(text)
+
+  order_is_whole(marks, text.has('|'))
+  separators_fit(text)
+  spelled_reads_back(separators_in(text), ordered)
+  prove every mark in ordered { allele_for([mark], 1) == mark }
 }
