@@ -210,7 +210,4 @@ pub proof fn called_values_read_back(
 
   call_keeps_its_meaning(call, alternative)
   order_is_whole(marks_for(call, alternative), call.has('|'))
-  parts_rejoin(text, before, ",")
-  pieces_lack(text, ',', ',')
-  joined_splits(order.map(place => before.get(place) else ""), ',')
 }

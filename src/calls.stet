@@ -193,6 +193,5 @@ proof fn written_is_spelled(call: [CalledAllele]) {
     written_is_spelled(call[..last])
     spelled_ends(separators_of(call), marks_for(call, 1))
     prove separators_of(call)[..last] == separators_of(call[..last])
-    prove marks_for(call, 1)[..last] == marks_for(call[..last], 1)
   }
 }

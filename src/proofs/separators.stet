@@ -96,7 +96,6 @@ proof fn call_lacks(text: [u8], alternative: Int, byte: u8) {
   claim not call_text_for(text, alternative).has(byte)
 
   spec marks = marks_for(text, alternative)
-  order_is_whole(marks, text.has('|'))
   separators_fit(text)
   spelled_lacks(separators_in(text), order_for(text, alternative).map(place => marks[place]), byte)
 }

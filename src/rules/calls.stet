@@ -147,10 +147,7 @@ pub proof fn call_is_settled(text: [u8], alternative: Int) {
   order_sorts(marks)
   order_sorts(marks_for(text, alternative))
   order_is_whole(marks_for(text, alternative), text.has('|'))
-  prove once.has('|') == text.has('|')
   prove order_for(once, 1).map(place => marks[place]) == marks
-  prove call_text_for(once, 1) == spelled(separators_in(once), marks)
-  prove once == spelled(separators_in(text), marks)
 }
 
 proof fn marks_read_back(text: [u8], alternative: Int) {
