@@ -114,6 +114,7 @@ pub fn places_for(call: [CalledAllele], alternative: Size) -> List<Size> {
   if is_phased(call) { return List.filled_by(call.size, place => Size(place)) }
 
   var places = List<Size>()
+  places.reserve(call.size)
   add_places(edit places, call, alternative, none)
   add_places(edit places, call, alternative, 0)
   add_places(edit places, call, alternative, 1)
