@@ -1,9 +1,10 @@
 # Finch Variant Records
 
 A library for Rust programs that rewrites VCF rows in one standard form. It splits each row into a
-record for each alternative, trims shared letters, shifts insertions and deletions to the left, and
-sorts the records. Each bird's call and counts follow their alternative. Your program keeps the
-files and supplies the reference. It can also combine the tables of several labs into one.
+record for each alternative, trims shared letters, shifts insertions and deletions to the left, puts
+unphased calls in order, and sorts the records. Each bird's call and counts follow their alternative.
+Your program keeps the files and supplies the reference. It can also combine the tables of several
+labs into one.
 
 On the reference `GGGCACACAGGG`, the first row becomes the other two:
 
@@ -12,6 +13,10 @@ On the reference `GGGCACACAGGG`, the first row becomes the other two:
 
     3    GCA  G      AC=2    0/1:0,5
     8    C    T      AC=1    0/1:0,8
+
+An unphased call has its unknown alleles first, then each 0 and then each 1, so `1/0` is written `0/1`
+and `1/.` is `./1`. A call with a `|` anywhere is phased, and keeps its order. Values that are declared
+with Number=P, one for each allele of the call, move with their alleles: `1/0:8,5` becomes `0/1:5,8`.
 
 A row that disagrees with the reference, or with the header, is reported and gives no records.
 So is every row of a contig whose ##contig line gives another length than the reference has, since that
@@ -22,7 +27,7 @@ Two limits matter when you read the records:
 - **A 0 in a split record may stand for another alternative.** The bird above has no copy of the
   reference's letters, though each of its calls has a 0.
 - **CIGAR, ANN and the like still describe the row as it came.** Only END is rewritten when a variant is
-  trimmed or moved.
+  trimmed or moved. A list that follows a call's order without Number=P, such as HQ, isn't reordered.
 
 ## Try it
 Build the crate, and run the small caller in hosts/rust on the sample:
@@ -142,8 +147,10 @@ are good and what each record's text is, and proved.stet has what a reader then 
 - **One form.** A variant that's spelled out in letters comes out trimmed and left-aligned, and two
   that give the same sequence come out alike. Any other, such as `<DEL>`, stays where it is. The
   letters are just IUPAC's fifteen, in either case.
-- **Calls.** A bird's call keeps its ploidy, its phasing and its unknown alleles, and has a 1 just
-  where it had the record's alternative.
+- **Calls.** A bird's call keeps its ploidy, its phasing and its unknown alleles, and has a 1 for each
+  copy of the record's alternative and a 0 for any other. A phased call is never reordered. Any other
+  comes out in order, and rewriting a call again doesn't change it. If a call has a known allele, each
+  of the bird's Number=P values is in the same place as the allele that it came with.
 - **Counts.** A field with Number=A, R or G has the values of the record's own alternative. For G,
   that's by VCF's ordering of genotypes, with any ploidy and any number of alternatives. However one of
   NOTES.md's reserved fields is declared, its list is never copied whole to several records, unless it
@@ -176,6 +183,8 @@ For a `Combiner`, they also start from the headers as they were read and combine
 - **The rest of a combined line:** that records which can share a line do, which of a table's duplicates
   goes on which line, the order of ties, FORMAT's order, and a shared line's ID, QUAL, FILTER and INFO.
   Generated tables are compared with a slow model of these.
+- **That rewriting a whole table again changes nothing.** Generated tables, single and combined, are
+  rewritten twice.
 - **The reason for any other refusal,** and the wording of every report.
 - **That a call returns.** Indexes and sums that aren't proved are checked at run time. Damaged input
   and large input are tested not to cause a panic.
