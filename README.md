@@ -128,20 +128,24 @@ would, since joining INFO is then much of the work.
 
 ## What's proved
 The proofs run from the text that `add_row` is given to the lines that `take_records` returns. They
-start from the header as it was read, and hold for every call that returns. src/rules/ says which rows
-are good and what each record's text is, and proved.stet has what a reader then finds in that text.
+assume that the header was read correctly, and that the function returns, which are both only tested.
+src/rules/ says which rows are good and what each record's text is, and proved.stet has what a reader
+then finds in that text.
 
-- **No row is lost.** A row is accepted exactly when it can be read, its fields fit their
-  declarations, its REF is at POS in its contig, that contig has any length that's declared for it, no
-  alternative equals REF or is spelled out twice, and it doesn't have both several alternatives and a
-  list that can't be split (LAA, or see Counts). It then adds one record for each alternative. Any
-  other row is refused and changes nothing, so none is corrected.
+- **No row is lost.** A row adds one record for each alternative, or else it's refused and changes
+  nothing, so none is corrected. It's accepted exactly when all of these hold:
+  - It can be read, and its fields fit their declarations.
+  - Its contig has REF at POS, and has the length that the header gives it, if any.
+  - No alternative equals REF, or is spelled out twice.
+  - If it has several alternatives, it has no list that can't be split: LAA, an undeclared list, or a
+    reserved one whose Number doesn't tie its values to alleles.
 - **A mismatch is reported.** If a row can be read, and its contig has other letters in REF's place,
   `add_row` fails with `ReferenceMismatch`, which has both REF and those letters.
 - **So is a wrong length.** No record comes from a contig whose declared length isn't the reference's.
   A row there that can be read, and isn't a mismatch, fails with `WrongContigLength`, which has both.
-- **Another table is noticed.** `add_row` fails with `OtherTable` exactly when it's given a #CHROM line
-  that differs from the header's. It's up to your job to stop there.
+- **A change of birds is noticed.** `add_row` fails with `OtherTable` exactly when it's given a #CHROM
+  line that differs from the header's. It's up to your job to stop there. If a second table has the
+  same #CHROM line, its rows are read by the first one's header.
 - **The same sequence.** The POS, REF and ALT in a record's line agree with the contig, and give the
   same sequence as the row's did. The contig is the one that you added under that name, in upper case.
 - **One form.** A variant that's spelled out in letters comes out trimmed and left-aligned, and two
@@ -152,26 +156,30 @@ are good and what each record's text is, and proved.stet has what a reader then 
   comes out in order, and rewriting a call again doesn't change it. If a call has a known allele, each
   of the bird's Number=P values is in the same place as the allele that it came with.
 - **Counts.** A field with Number=A, R or G has the values of the record's own alternative. For G,
-  that's by VCF's ordering of genotypes, with any ploidy and any number of alternatives. However one of
-  NOTES.md's reserved fields is declared, its list is never copied whole to several records, unless it
-  has Number=P and a value for each allele of the bird's call.
-- **The rest of the line.** Each bird stays in its column, and each of its fields under its key. INFO's
-  END moves with a variant that's spelled out, unless it's missing or a list. Everything else is copied.
+  that's by VCF's ordering of genotypes, with any ploidy and any number of alternatives. A list in a
+  reserved field, such as AC, AD or PL (NOTES.md names them all), is never copied whole to several
+  records, unless it has Number=P and a value for each allele of the bird's call. But a single value
+  with Number=1 goes to every record, even in a reserved field.
+- **The rest of the line.** Each bird stays in its column, and each of its fields under its key. If the
+  variant is spelled out, INFO's END becomes REF's last position, whatever it was, unless it's missing
+  or a list. Everything else is copied.
 - **Order.** Taking the records returns each one that's held, once. They're sorted by the contig's
   place in the header and its name, and then by POS, REF and ALT. Duplicates keep their order.
 
-For a `Combiner`, they also start from the headers as they were read and combined.
+For a `Combiner`, the proofs also assume that the headers were combined correctly. Rows are read by the
+combined declarations, so one lab's header can change how another's rows are read, or get them refused.
 
 - **Rows.** A row is accepted exactly when the rules above accept it and it repeats no INFO or FORMAT
-  key. It then adds the same records, to its own table. Any other row changes nothing, and `OtherTable`
-  is given exactly for a #CHROM line that differs from that table's.
+  key. Its records follow those rules, and go to its own table. Any other row changes nothing, and
+  `OtherTable` is given exactly for a #CHROM line that differs from that table's.
 - **Each record is on exactly one line.** The records of a line have the same contig, POS, REF and ALT,
   and come from different tables. One that isn't spelled out has its line to itself. Lines are sorted.
 - **Each bird has just its own values.** Under any key, a line has the value that the bird's own table's
   record on that line has, or `.` if it has none. The header ends with the tables' birds in the same
   order as their columns, and no name is there twice.
 - **The first eight columns.** A line has its records' CHROM, POS, REF and ALT, and a line of one record
-  has all eight of that record's. AF's quotient is rounded to the nearest millionth, with halves going up.
+  has all eight of that record's. Of a shared line's AF, only the rounding is proved: it's to the nearest
+  millionth, with halves going up.
 
 ## What's only tested
 - **Reading the header:** which headers are accepted, each field's Number and Type, the order and
@@ -181,12 +189,13 @@ For a `Combiner`, they also start from the headers as they were read and combine
 - **Combining the headers:** which are refused, the ## lines that are kept, and that every table is read
   by the combined declarations, with their order of contigs.
 - **The rest of a combined line:** that records which can share a line do, which of a table's duplicates
-  goes on which line, the order of ties, FORMAT's order, and a shared line's ID, QUAL, FILTER and INFO.
-  Generated tables are compared with a slow model of these.
+  goes on which line, the order of ties, FORMAT's order, and a shared line's ID, QUAL, FILTER and INFO,
+  including its sums and the AF that's written. Generated tables are compared with a slow model of these.
 - **That rewriting a whole table again changes nothing.** Generated tables, single and combined, are
-  rewritten twice.
+  rewritten twice. It's known to fail for a shared line if AF is declared with Number=R or Type=Integer
+  (see REVIEWS.md).
 - **The reason for any other refusal,** and the wording of every report.
-- **That a call returns.** Indexes and sums that aren't proved are checked at run time. Damaged input
+- **That each function returns.** Indexes and sums that aren't proved are checked at run time. Damaged input
   and large input are tested not to cause a panic.
 - **The Rust caller,** including how it reads FASTA.
 - **That src/rules/ says what VCF means.** Generated tables are compared with a slow model that tries
