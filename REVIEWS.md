@@ -53,3 +53,44 @@ Each of these was seen, and could mislead a researcher. None is counted as a bug
 7. **Only a contig's length is compared.** Tables that give 1A different `md5` values are combined.
 8. **One bird can cost every bird a row.** A hen called `1` with three PL values gets the row reported.
    And one lab's `LowQual` marks a shared line as failed, though another's PASS gave it its QUAL of 900.
+
+## 2027-01-09, second review
+**No new bug.** The AF bug above is still there, and also shows with Number=G or 2. I looked where the
+first review didn't, through the release build:
+- 6,000 random sets of tables whose headers vary, with any Number for the reserved fields, fields that
+  only some labs declare, and odd ## lines. None caused a panic, and of their 59,000 lines, only those
+  with the AF bug changed when rewritten again.
+- The library's limits: 4.6 GB of records taken at once, 20 million shuffled rows, a contig of 4.4
+  billion letters, and 500,000 scaffolds taken one at a time. The records that came out were right.
+- A long job: 40 batches, 4 million refused rows, 300,000 handles, and one handle passed among 20,000
+  threads with small stacks. Memory stayed under 0.5 GB.
+- The caller with pipes, its own output, a link, a file given twice, gzip, a full disk, and a FASTA file
+  that's cut short, doubled or has CRLF.
+- By hand: gVCF rows, structural variants, odd numbers, flags, missing lists, and text that isn't ASCII.
+- A 1.7 GB table of 300,000 rows and 200 birds took 54 seconds and 5.9 GB, where README.md has 25 seconds
+  for one like it. The build from before calls were ordered took 48 to 60, so that isn't the cause.
+
+### For the owner to decide
+Each was seen, with exit 0, on 1A = `GGGCACACAGGG`. None is counted as a bug, since SPEC.md or NOTES.md
+allows it, or the input isn't valid VCF.
+
+9. **Shifting can make a bird's variants overlap on one copy of the contig.** `5 A T` and `7 ACA A`, both
+   `1|0`, give `3 GCA G` and `5 A T`. Each is right alone, but the deletion now removes the letter that
+   the other changes, so the bird's `GGGCTCAGGG` can't be rebuilt by applying both. Likewise, the `*` of
+   `8 C T,*` stays at 8 when its deletion moves to 3, where it no longer covers 8. README.md warns of
+   neither.
+10. **A count that isn't summed stays on a shared line if the labs happen to agree.** Two tables with
+    `AC=1;AN=2;DP=10;MLEAC=1;AO=5` give `AC=2;AN=4;DP=20;MLEAC=1;AO=5`. So AO over DP is a quarter, where
+    each lab had a half. And if both have `AC=1;AN=2;AF=0.04`, as for a pool's reads, AF becomes 0.5.
+11. **Labs that mean different things by a key are combined under the first one's description.** GP is a
+    probability in VCF 4.3, and phred-scaled in 4.2. A 4.2 lab's `1/1:90,30,0` comes out beside a 4.3
+    lab's `1/1:0,0,1`, under a 4.3 header, where it reads as favouring 0/0. Only Number and Type are compared.
+12. **NOTES.md's rule 8 promises more than its list of reserved fields gives.** VCF 4.4 also ties RUS and
+    RUC to alternatives. `<CNV:TR>,<CNV:TR>` with `RN=1,1;RUC=30,5` gives two identical records with
+    `RN=1;RUC=30,5`, so the second one's 5 repeats read as 30. With `Number=.`, CN and MATEID are copied
+    whole too. So are local alleles under another name than LAA: `5 A T,G` with `LGT:LA:LAD 0/1:0,2:3,9`
+    gives that to both records.
+13. **A misspelled ##contig line turns the length check off.** Rows are accepted under
+    `<ID="1A",length=99>` or `<ID=1A,Length=99>`, though a quoted length gets the header refused.
+14. **One change, written whole by one lab and letter by letter by another, doesn't share a line.**
+    `5 AC TG` against `5 A T` and `6 C G` gives three lines, and each lab's birds are unknown on the other's.
