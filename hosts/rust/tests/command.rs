@@ -71,7 +71,7 @@ fn windows_line_endings_and_blank_lines_lose_no_row_and_keep_its_line_number() {
 /// Writes a table of sample/reference.fa's contigs, with spaces for tabs, and returns its path.
 fn table(name: &str, lines: &[&str]) -> String {
     let path = format!("{}/{name}", env!("CARGO_TARGET_TMPDIR"));
-    fs::write(&path, lines.join("\n").replace(' ', "\t")).unwrap();
+    fs::write(&path, lines.join("\n").replace(' ', "\t") + "\n").unwrap();
     path
 }
 
@@ -276,4 +276,59 @@ fn another_table_inside_a_file_stops_the_combining() {
     let report = format!("finch-norm: {vcf}: line 4 starts a table with other columns\n");
     let outcome = run(&["sample/reference.fa", "sample/normalized.vcf", &vcf]);
     assert_eq!(outcome, (2, String::new(), report));
+}
+
+/// Copies a file without its last bytes, and returns the copy's path.
+fn cut_short(path: &str, removed: usize) -> String {
+    let (bytes, copy) = (fs::read(path).unwrap(), format!("{path}.cut"));
+    fs::write(&copy, &bytes[..bytes.len() - removed]).unwrap();
+    copy
+}
+
+const CUT_ROW: &str = "the row has no line feed, so the table may have been cut short";
+const CUT_HEADER: &str = "the header has no last line feed, so the table may have been cut short";
+
+#[test]
+fn a_row_that_stops_inside_its_last_bird_is_reported_and_left_out() {
+    let [fortis, scandens] = ["fortis", "scandens"].map(|bird| format!("{COLUMNS} {bird}"));
+    let first = "1A 4 . C T . . . GT:DP 0/1:20";
+    let second = "1A 5 . A T . . . GT:DP 0/1:35";
+    let whole = table("depths.vcf", &[FORMAT, &fortis, first, second]);
+    let other = table("call.vcf", &[FORMAT, &scandens, "1A 5 . A T . . . GT 1/1"]);
+
+    let fasta = table("whole.fa", &[">1A", "GGGCACACAGGG"]);
+    for fasta in [&fasta, &cut_short(&fasta, 1)] {
+        let output = fs::read_to_string(&whole).unwrap();
+        assert_eq!(run(&[fasta, &whole]), (0, output, String::new()));
+    }
+
+    for removed in [1, 2, 6] {
+        let vcf = cut_short(&whole, removed);
+        let report = format!("{vcf}:4: {CUT_ROW}\n");
+        let output = format!("{FORMAT}\n{fortis}\n{first}\n").replace(' ', "\t");
+        assert_eq!(run(&[&fasta, &vcf]), (1, output, report.clone()));
+
+        let lines = format!("{first} .:.\n1A 5 . A T . . . GT . 1/1");
+        let output = format!("{FORMAT}\n{fortis} scandens\n{lines}\n").replace(' ', "\t");
+        assert_eq!(run(&[&fasta, &vcf, &other]), (1, output, report));
+    }
+}
+
+#[test]
+fn a_header_that_stops_inside_a_birds_name_fails_the_job() {
+    let (fasta, other) = ("sample/reference.fa", "sample/other_lab.vcf");
+    let columns = format!("{COLUMNS} fortis scandens");
+    let whole = table("no_rows.vcf", &[FORMAT, &columns]);
+    let header = fs::read_to_string(&whole).unwrap();
+    assert_eq!(run(&[fasta, &whole]), (0, header, String::new()));
+
+    let vcf = cut_short(&whole, 4);
+    let failure = (
+        2,
+        String::new(),
+        format!("finch-norm: {vcf}: {CUT_HEADER}\n"),
+    );
+    assert_eq!(run(&[fasta, &vcf]), failure);
+    assert_eq!(run(&[fasta, &vcf, other]), failure);
+    assert_eq!(run(&[fasta, other, &vcf]), failure);
 }
