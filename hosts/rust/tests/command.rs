@@ -332,3 +332,44 @@ fn a_header_that_stops_inside_a_birds_name_fails_the_job() {
     assert_eq!(run(&[fasta, &vcf, other]), failure);
     assert_eq!(run(&[fasta, other, &vcf]), failure);
 }
+
+#[test]
+fn wherever_a_table_is_cut_just_its_whole_lines_count_and_the_rest_is_reported() {
+    let fasta = "sample/reference.fa";
+    for ending in ["", "\r"] {
+        let lines = [
+            FORMAT,
+            &format!("{COLUMNS} fusca pinzón"),
+            "1A 7 . ACA ATA,A . . . GT:AD 0/0:9,0,0 1/2:0,8,15",
+            "",
+            "Z 2 . A C . . . GT:ISLE 0/1:Wolf 1|1:Española",
+        ]
+        .map(|line| format!("{line}{ending}"));
+        let whole = table("any_cut.vcf", &lines.each_ref().map(String::as_str));
+        let bytes = fs::read(&whole).unwrap();
+
+        for size in 1..bytes.len() {
+            let left = &bytes[..size];
+            let whole_lines = left.iter().filter(|&&byte| byte == b'\n').count();
+            let last_part = left.rsplit(|&byte| byte == b'\n').next().unwrap();
+            if last_part.is_empty() {
+                continue; // This is a whole table, for all that anyone can tell.
+            }
+
+            for others in [&[][..], &["sample/other_lab.vcf"]] {
+                let run_on = |vcf: &str| run(&[&[fasta], others, &[vcf]].concat());
+                let vcf = cut_short(&whole, bytes.len() - size);
+                let outcome = run_on(&vcf);
+                let expected = if whole_lines < 2 {
+                    let failure = format!("finch-norm: {vcf}: {CUT_HEADER}\n");
+                    (2, String::new(), failure)
+                } else {
+                    let shorter = cut_short(&whole, bytes.len() - size + last_part.len());
+                    let report = format!("{vcf}:{}: {CUT_ROW}\n", whole_lines + 1);
+                    (1, run_on(&shorter).1, report)
+                };
+                assert_eq!(outcome, expected, "with {size} bytes left");
+            }
+        }
+    }
+}
