@@ -82,7 +82,8 @@ Header and order
   That means digits alone, with no sign or quotes, which fit in 64 bits.
 - A line whose first word is #CHROM, and that differs from the header's, is refused with a reason of
   its own, whatever its number of columns. Any other header line among the rows is an ordinary bad row.
-- The small caller stops on that reason, and at text that isn't UTF-8.
+- The small caller stops on that reason, and at text that isn't UTF-8. But a last row with no line feed
+  is only reported as cut short, whatever is in it.
 - Contigs come in the header's order, and then undeclared ones by name. Within one, records are sorted
   by POS, REF and ALT, and then keep the order that they came in. One table's duplicates aren't merged.
 

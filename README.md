@@ -38,6 +38,10 @@ Build the crate, and run the small caller in hosts/rust on the sample:
 It prints what's in sample/normalized.vcf, and reports the sample's one wrong row on standard error.
 It exits with 1 if it reported a row, or with 2 if it couldn't do the job.
 
+A table whose last line has no line feed may have been cut short. If that line is a row, the caller
+reports it and leaves it out, and if it's the header's, the job fails with 2. **A cut at a line's end
+can't be noticed.** A FASTA file needs no last line feed.
+
 ## Call it
 Add `stet_finch = { path = "dist/rust" }` to your dependencies, with the path from your crate.
 
@@ -66,6 +70,10 @@ fn main() -> Result<(), Box<dyn std::error::Error>> {
     Ok(())
 }
 ```
+
+**Your own job has to check that a table ends with a line feed.** The library takes text with or without
+a line ending, and `0/1:35` that's cut to `0/1:3` or `0` is still a good call. Rust's `lines()` hides the
+difference, so read the lines as hosts/rust/src/main.rs does.
 
 Records stay in memory until you take them. With a 1.1 GB reference, the caller took 25 seconds and
 5.5 GB for a 1.6 GB table of 300,000 rows and 200 birds. If a larger table is grouped by contig, call
@@ -197,7 +205,7 @@ combined declarations, so one lab's header can change how another's rows are rea
 - **The reason for any other refusal,** and the wording of every report.
 - **That each function returns.** Indexes and sums that aren't proved are checked at run time. Damaged input
   and large input are tested not to cause a panic.
-- **The Rust caller,** including how it reads FASTA.
+- **The Rust caller,** including how it reads FASTA, and that it notices a table that's cut inside a line.
 - **That src/rules/ says what VCF means.** Generated tables are compared with a slow model that tries
   every variant and lists every genotype. The output hasn't been compared with another program's, such
   as bcftools.

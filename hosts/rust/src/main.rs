@@ -9,6 +9,7 @@ use std::{
     io::{self, BufRead, BufReader, BufWriter, Write},
     path::{Path, PathBuf},
     process::ExitCode,
+    str,
 };
 use stet_finch::{stet, CombinedRowProblem, Combiner, Normalizer, Reference, RowProblem};
 
@@ -112,6 +113,13 @@ fn read_reference(path: &Path) -> Result<Reference> {
     Ok(reference)
 }
 
+const CUT_SHORT: &str = "so the table may have been cut short";
+
+/// A table is read as bytes, and only its whole lines as text, since a cut can be inside a letter.
+fn text_of(lines: &[u8]) -> Result<&str> {
+    Ok(str::from_utf8(lines).map_err(|_| "stream did not contain valid UTF-8")?)
+}
+
 /// A VCF file that has been read as far as its first row.
 struct Table<'a> {
     path: &'a Path,
@@ -120,12 +128,16 @@ struct Table<'a> {
 }
 
 impl Table<'_> {
-    fn open(path: &Path) -> io::Result<Table<'_>> {
+    fn open(path: &Path) -> Result<Table<'_>> {
         let mut rows = BufReader::new(File::open(path)?);
-        let mut header = String::new();
+        let mut bytes = Vec::new();
         while rows.fill_buf()?.starts_with(b"#") {
-            rows.read_line(&mut header)?;
+            rows.read_until(b'\n', &mut bytes)?;
+            if !bytes.ends_with(b"\n") {
+                return Err(format!("the header has no last line feed, {CUT_SHORT}").into());
+            }
         }
+        let header = text_of(&bytes)?.to_owned();
         Ok(Table { path, header, rows })
     }
 
@@ -137,13 +149,23 @@ impl Table<'_> {
     ) -> Result<usize> {
         let path = self.path.display();
         let mut reported = 0;
-        for (line_number, line) in (self.header.lines().count() + 1..).zip((&mut self.rows).lines())
-        {
-            let line = line?;
+        let mut bytes = Vec::new();
+        for line_number in self.header.lines().count() + 1.. {
+            bytes.clear();
+            if self.rows.read_until(b'\n', &mut bytes)? == 0 {
+                break;
+            }
+            // What's left of a row can be a good row with another call, so the library can't tell.
+            let Some(line) = bytes.strip_suffix(b"\n") else {
+                let problem = format!("the row has no line feed, {CUT_SHORT}");
+                writeln!(io::stderr(), "{path}:{line_number}: {problem}")?;
+                return Ok(reported + 1);
+            };
+            let line = text_of(line.strip_suffix(b"\r").unwrap_or(line))?;
             if line.is_empty() {
                 continue;
             }
-            match add(&line) {
+            match add(line) {
                 // In tables that were joined, the next rows would get the first one's birds' names.
                 Err(stet::Error::Failed(problem)) if problem == other_table => {
                     let stop = format!("line {line_number} starts a table with other columns");

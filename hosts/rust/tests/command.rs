@@ -60,11 +60,12 @@ fn windows_line_endings_and_blank_lines_lose_no_row_and_keep_its_line_number() {
             })
             .collect();
         let path = format!("{}/{name}", env!("CARGO_TARGET_TMPDIR"));
-        fs::write(&path, spaced.trim_end()).unwrap();
+        fs::write(&path, spaced).unwrap();
         path
     });
 
     let report = format!("{vcf}:14: REF is G, but the reference has T\n");
+    let fasta = cut_short(&fasta, 2); // It needs no last line ending.
     assert_eq!(run(&[&fasta, &vcf]), (1, normalized(), report));
 }
 
@@ -371,5 +372,16 @@ fn wherever_a_table_is_cut_just_its_whole_lines_count_and_the_rest_is_reported()
                 assert_eq!(outcome, expected, "with {size} bytes left");
             }
         }
+    }
+}
+
+#[test]
+fn a_whole_line_that_isnt_utf8_stops_the_job() {
+    let vcf = format!("{}/latin1.vcf", env!("CARGO_TARGET_TMPDIR"));
+    for start in [format!("{FORMAT}\n##isle="), normalized()] {
+        fs::write(&vcf, [start.as_bytes(), b"Espa\xf1ola\n"].concat()).unwrap();
+        let report = format!("finch-norm: {vcf}: stream did not contain valid UTF-8\n");
+        let outcome = run(&["sample/reference.fa", &vcf]);
+        assert_eq!(outcome, (2, String::new(), report));
     }
 }
