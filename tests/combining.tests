@@ -220,3 +220,45 @@ test "a table that's rewritten by itself may still repeat a key" {
   normalizer.add_row(row, genome())
   expect normalizer.take_records() == [row]
 }
+
+fn info_line(id: Str, number: Str, value_type: Str) -> Text {
+  "##INFO=<ID={id},Number={number},Type={value_type}>"
+}
+
+// Combines two tables' records of `3 GCA G` under these header lines, and returns their INFO.
+fn shared_info(in_one: List<Text>, in_two: List<Text>, first: Str, second: Str) -> Text {
+  var combiner = labs(in_one.map(line => line[..]), in_two.map(line => line[..]))
+  combiner.add(one, "1A 3 . GCA G . . {first} GT 0/1")
+  combiner.add(two, "1A 3 . GCA G . . {second} GT 0/1 1/1")
+  [line] = combiner.taken() else panic("the records share a line")
+  line.split(' ').list()[7]
+}
+
+test "an Integer that isn't summed is left out of a shared line, though the labs agree on it" {
+  lines: List<Str> = [
+    "##INFO=<ID=MLEAC,Number=A,Type=Integer>",
+    "##INFO=<ID=AO,Number=A,Type=Integer>",
+    "##INFO=<ID=DP4,Number=4,Type=Integer>",
+    "##INFO=<ID=MQ,Number=1,Type=Integer>",
+    "##INFO=<ID=END,Number=1,Type=Integer>",
+    "##INFO=<ID=MLEAF,Number=A,Type=Float>",
+    "##INFO=<ID=DB,Number=0,Type=Flag>",
+  ]
+  row = "1A 5 . A T . . AC=1;AN=2;DP=10;MLEAC=1;MLEAF=0.5;AO=5;DP4=2,3,2,3;MQ=60;END=5;DB GT 0/1"
+  var combiner = labs(lines, lines)
+  combiner.add(one, row)
+  combiner.add(two, "{row} 0/0")
+  expect combiner.taken()
+    == ["1A 5 . A T . . AC=2;AN=4;DP=20;MLEAF=0.5;MQ=60;END=5;DB GT 0/1 0/1 0/0"]
+
+  combiner.add(one, row)
+  expect combiner.taken() == ["{row} . ."]
+}
+
+test "it's the combined header that says whether a key is an Integer" {
+  (svlen, ao) = (info_line("SVLEN", "A", "Integer"), info_line("AO", "A", "Integer"))
+  info = "SVLEN=2;AO=5"
+  expect shared_info([svlen], [svlen, ao], info, info) == "SVLEN=2"
+  expect shared_info([svlen], [svlen], info, info) == info
+  expect shared_info([ao], [info_line("AO", "A", "Float")], info, info) == info
+}
