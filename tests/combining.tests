@@ -262,3 +262,15 @@ test "it's the combined header that says whether a key is an Integer" {
   expect shared_info([svlen], [svlen], info, info) == info
   expect shared_info([ao], [info_line("AO", "A", "Float")], info, info) == info
 }
+
+test "whatever a count is called, a shared line has the labs' total or nothing" {
+  key = each("AC", "AN", "DP", "AD", "AO", "RO", "MQ0", "CN", "end", "SVLEN2", "X")
+  (number, size) = each(("1", 1), ("A", 1), ("R", 2), ("G", 3), ("4", 4), ("P", 2))
+  var headers: List<List<Text>> = [[], []]
+  headers[each(one, two)].push(info_line(key, number, "Integer"))
+
+  other = each(5, 7)
+  entries = [5, other, 5 + other].map(n => "{key}={List.filled(size, "{n}").join(",")}")
+  info = shared_info(headers[one], headers[two], entries[0], entries[1])
+  expect info == "." or info == entries[2]
+}

@@ -7,6 +7,9 @@ import ../src/reference { Reference }
 
 data ModelRecord { lab: Size, columns: List<Text> }
 
+// An INFO field, and the one table that declares it.
+data ModelField { key: Text, number: Text, value_type: Text, lab: Int }
+
 const counts: List<Text> = ["AC", "AN", "NS", "DP", "AD", "ADF", "ADR"]
 
 fn pick(edit rng: random.Rng, words: Str) -> Text {
@@ -35,6 +38,30 @@ fn draw_numbers(edit rng: random.Rng, count: Int) -> Text {
   numbers.join(",")
 }
 
+const usual_numbers: List<(Text, Text)> = [
+  ("AC", "A"),
+  ("AN", "1"),
+  ("AF", "A"),
+  ("DP", "1"),
+  ("AD", "R"),
+  ("DB", "0"),
+  ("MQ", "1"),
+  ("AO", "1"),
+  ("END", "1"),
+  ("SVLEN", "A"),
+]
+
+fn draw_fields(edit rng: random.Rng, labs: Int) -> List<ModelField> {
+  var fields = List<ModelField>()
+  for (key, number) in usual_numbers {
+    if rng.below(2) == 0 { continue }
+    value_type = pick(edit rng, if key == "AF" { "Float String" } else { "Integer Float String" })
+    fields.push(ModelField { key, number, value_type, lab: rng.below(labs) })
+  }
+
+  fields
+}
+
 // Few variants, written in several ways, so that they often meet. Each bird's values are its own.
 fn draw_row(edit rng: random.Rng, id: Int, birds: Int) -> Text {
   site = pick(edit rng, "3/GCA/G 7/ACA/A 7/ACA/ATA,A 8/C/T 8/c/G,t 8/C/T,* 8/C/<DEL>,<DEL> 8/C/.")
@@ -42,10 +69,11 @@ fn draw_row(edit rng: random.Rng, id: Int, birds: Int) -> Text {
   alleles = alt.count(",") + 2
 
   var info = List<Text>()
-  for key in some_of(edit rng, "AC AN AF DP AD DB MQ") {
+  for key in some_of(edit rng, "AC AN AF DP AD DB MQ AO END SVLEN") {
     info.push(match key[..] {
       "DB" => key
-      "MQ" => "MQ={pick(edit rng, "60 60 40")}"
+      "MQ" | "AO" | "END" => "{key}={pick(edit rng, "60 60 40")}"
+      "SVLEN" => "SVLEN={List.filled(alleles - 1, "2").join(",")}"
       "AC" | "AF" => "{key}={draw_numbers(edit rng, alleles - 1)}"
       "AD" => "AD={draw_numbers(edit rng, alleles)}"
       else => "{key}={draw_numbers(edit rng, 1)}"
@@ -122,12 +150,14 @@ fn summed(line: [ModelRecord], key: Str) -> List<Int>? {
   List.filled_by(lists[0].size, place => lists.sum(list => list[place]))
 }
 
-fn joined_entry(line: [ModelRecord], key: Str) -> Text? {
+fn joined_entry(line: [ModelRecord], key: Str, fields: [ModelField]) -> Text? {
   if counts.has(key) {
     return "{key}={(try summed(line, key)).map(sum => "{sum}").join(",")}"
   }
 
   if key != "AF" {
+    is_integer = fields.any(field => field.key == key and field.value_type == "Integer")
+    if is_integer and key is not "END" | "SVLEN" | "MQ" { return none }
     entry = entry_of(line[0], key)
     return if line.all(record => entry_of(record, key) == entry) { entry } else { none }
   }
@@ -140,7 +170,7 @@ fn joined_entry(line: [ModelRecord], key: Str) -> Text? {
   "AF={digits[..digits.size - 6]}.{digits[digits.size - 6..]}"
 }
 
-fn text_of(line: [ModelRecord], bird_counts: [Int]) -> Text {
+fn text_of(line: [ModelRecord], bird_counts: [Int], fields: [ModelField]) -> Text {
   var columns = copy line[0].columns[..8]
   if line.size > 1 {
     columns[2] = listed(names_in(line, 2), ";")
@@ -153,7 +183,7 @@ fn text_of(line: [ModelRecord], bird_counts: [Int]) -> Text {
       columns[6] = listed(names_in(line, 6).filter(name => name != "PASS"), ";")
     }
 
-    columns[7] = listed(names_in(line, 7).filter_map(key => joined_entry(line, key)), ";")
+    columns[7] = listed(names_in(line, 7).filter_map(key => joined_entry(line, key, fields)), ";")
   }
 
   keys = names_in(line, 8).sorted_by(key => key != "GT")
@@ -173,9 +203,14 @@ fn value_of(line: [ModelRecord], lab: Int, bird: Int, key: Str) -> Text? {
   Text(try record.columns[9 + bird].split(':').get(place))
 }
 
-fn header_of(lab: Int, birds: Int) -> Text {
+fn header_of(lab: Int, birds: Int, fields: [ModelField]) -> Text {
+  var text = "##fileformat=VCFv4.3\n"
+  for field in fields {
+    text.add("##INFO=<ID={field.key},Number={field.number},Type={field.value_type}>\n")
+  }
+
   names = List.filled_by(birds, bird => "lab{lab}bird{bird}").join("\t")
-  "##fileformat=VCFv4.3\n#CHROM\tPOS\tID\tREF\tALT\tQUAL\tFILTER\tINFO\tFORMAT\t{names}"
+  text + "#CHROM\tPOS\tID\tREF\tALT\tQUAL\tFILTER\tINFO\tFORMAT\t{names}"
 }
 
 test "tables are combined as the model says, into a table in standard form" (seed: u32) {
@@ -183,7 +218,11 @@ test "tables are combined as the model says, into a table in standard form" (see
   for name in ["1A", "Z"] { genome.add_contig(name, "GGGCACACAGGG") }
   for _ in 0..=rng.below(4) { bird_counts.push(1 + rng.below(3)) }
 
-  headers = List.filled_by(bird_counts.size, lab => header_of(lab, bird_counts[lab]))
+  fields = draw_fields(edit rng, bird_counts.size)
+  headers = List.filled_by(bird_counts.size, lab => {
+    header_of(lab, bird_counts[lab], fields.filter(field => field.lab == lab))
+  })
+
   var combiner = Combiner.new(headers), again = Normalizer.new(combiner.header_text())
   for _ in 0..2 {
     var records = List<ModelRecord>()
@@ -192,7 +231,7 @@ test "tables are combined as the model says, into a table in standard form" (see
       row = draw_row(edit rng, id, bird_counts[lab])
       combiner.add_row(lab, row, genome)
 
-      var alone = Normalizer.new(headers[lab])
+      var alone = Normalizer.new(header_of(lab, bird_counts[lab], fields))
       alone.add_row(row, genome)
       for record in alone.take_records() {
         records.push(ModelRecord { lab, columns: record.split('\t').map(column => Text(column)) })
@@ -200,7 +239,7 @@ test "tables are combined as the model says, into a table in standard form" (see
     }
 
     lines = combiner.take_lines()
-    expect lines == lines_of(records).map(line => text_of(line, bird_counts))
+    expect lines == lines_of(records).map(line => text_of(line, bird_counts, fields))
 
     for line in lines { again.add_row(line, genome) }
     expect again.take_records() == lines
