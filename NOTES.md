@@ -119,5 +119,7 @@ Combined rows
     one that reads as an Integer, so 5.0 isn't one, and -0 is 0.
   - AF, if any record has it, becomes the summed AC over the summed AN, with six decimals and halves
     rounded up. It's left out unless both are single numbers and AN is above 0.
-  - Any other key stays only if every record has it with the same text.
+  - Any other key that the combined header declares as Integer is left out, apart from END, SVLEN and MQ.
+    One that a table declares as Float is a Float there.
+  - The rest stay only if every record has them with the same text.
 - In ID, FILTER and INFO, a `.` or nothing between semicolons is no name or key.

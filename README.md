@@ -121,10 +121,13 @@ fn main() -> Result<(), Box<dyn std::error::Error>> {
 }
 ```
 
-Three limits matter when you read the lines:
+Four limits matter when you read the lines:
 - **A shared line loses the INFO that its records don't agree on.** AC, AN, NS, DP, AD, ADF and ADR are
   summed if every record has them and none is below 0, and AF is worked out from the sums. Any other
   key, such as MQ, stays only if every record has it with the same text.
+- **It also loses every other Integer but END, SVLEN and MQ,** even if its records agree, since one lab's
+  AO, MLEAC or DP4 would read as everyone's. That goes by the combined header's Type alone. So some
+  Integers that aren't counts go too, and a count that's undeclared or of another Type can still stay.
 - **A bird whose table has no record of a variant is unknown there,** and not 0/0, since its lab may not
   have looked. So AN and AF only count the tables that have the variant.
 - **`take_lines` joins only what's held.** To work contig by contig, add every table's rows of a contig

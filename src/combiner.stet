@@ -137,7 +137,8 @@ export fn Combiner.take_lines(edit self) -> List<Text> {
   }
 
   var lines = List<Text>()
-  for group in take grouped(by_table) { lines.push(line_of(group, bird_counts)) }
+  fields = @tables[0].header.info_fields  // Every table is read by the combined declarations.
+  for group in take grouped(by_table) { lines.push(line_of(group, bird_counts, fields)) }
   lines
 }
 
@@ -239,7 +240,7 @@ fn can_share(a: Record, b: Record) -> Bool {
     and is_dna(a.site.alternative)
 }
 
-fn line_of(group: [HeldRecord], bird_counts: [Size]) -> Text {
+fn line_of(group: [HeldRecord], bird_counts: [Size], fields: Map<Text, Declaration>) -> Text {
   proved require is_group(group) and every item in group { has_its_birds(item, bird_counts) }
   claim is_line_of(result, group, bird_counts)
 
@@ -255,7 +256,7 @@ fn line_of(group: [HeldRecord], bird_counts: [Size]) -> Text {
     leading.push(columns)
   }
 
-  var line = summary_of(leading)
+  var line = summary_of(leading, fields)
   write_birds(edit line, shares)
   proof line_reads_back(line, shares, group, bird_counts)
   line

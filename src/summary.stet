@@ -1,7 +1,10 @@
 // The first eight columns of a combined line, which sum up its records.
 
-// Takes the columns of one variant's records, in table order.
-pub fn summary_of(records: [List<Str>]) -> Text {
+import ./header { Declaration }
+
+// Takes the columns of one variant's records, in table order, and the combined header's INFO
+// fields.
+pub fn summary_of(records: [List<Str>], fields: Map<Text, Declaration>) -> Text {
   proved require every columns in records { lack_tabs(columns) }
   claim result.parts('\t').size == 8
   claim every i, column in result.parts('\t') {
@@ -13,7 +16,7 @@ pub fn summary_of(records: [List<Str>]) -> Text {
 
   id = joined_id(records.map(columns => columns[2]))
   filter = joined_filter(records.map(columns => columns[6]))
-  info = joined_info(records.map(columns => columns[7]))
+  info = joined_info(records.map(columns => columns[7]), fields)
   summary[2] = id
   summary[5] = best_quality(records.map(columns => columns[5]))
   summary[6] = filter
@@ -78,17 +81,23 @@ data Tally {
   first_entry: Str,
   record_count: Int = 0,
   is_unanimous: Bool = true,
-  // These are only kept for a count, while every record gives equally many Integers, none below 0.
+  // These are only kept for a summed key, while every record gives equally many Integers, none
+  // below 0.
   sums: List<i128>? = none,
 }
 
-fn is_count(key: Str) -> Bool { key is "AC" | "AN" | "NS" | "DP" | "AD" | "ADF" | "ADR" }
+fn is_summed(key: Str) -> Bool { key is "AC" | "AN" | "NS" | "DP" | "AD" | "ADF" | "ADR" }
+
+// Labs that each counted 5 have 10 between them, so it's not enough that they agree on a count.
+fn may_be_count(key: Str, fields: Map<Text, Declaration>) -> Bool {
+  key is not "END" | "SVLEN" | "MQ" and fields.get(key)?.value_type is some(:integer)
+}
 
 spec fn tallies_lack_tabs(tallies: Map<Str, Tally>) -> Bool {
   every key, tally in tallies { not key.has('\t') and not tally.first_entry.has('\t') }
 }
 
-fn joined_info(infos: [Str]) -> Text {
+fn joined_info(infos: [Str], fields: Map<Text, Declaration>) -> Text {
   claim if lack_tabs(infos) { not result.has('\t') }
 
   var tallies = Map<Str, Tally>()
@@ -100,7 +109,7 @@ fn joined_info(infos: [Str]) -> Text {
       (key, values) = entry.cut('=')
       prove if lack_tabs(infos) { not entry.has('\t') and not key.has('\t') }
       edit tally = tallies.get_or_insert(key, Tally { first_entry: entry })
-      if is_count(key) { tally.add_values(values else "") }
+      if is_summed(key) { tally.add_values(values else "") }
       if entry != tally.first_entry { tally.is_unanimous = false }
       tally.record_count += 1
     }
@@ -110,7 +119,7 @@ fn joined_info(infos: [Str]) -> Text {
   for key, tally in tallies {
     invariant if lack_tabs(infos) { not joined.has('\t') }
 
-    if is_count(key) {
+    if is_summed(key) {
       sums = tally.sums_over(infos.size) else continue
       joined.add("{key}=")
       for place, sum in sums {
@@ -124,6 +133,7 @@ fn joined_info(infos: [Str]) -> Text {
       joined.add("AF={ratio_text(Int(copies), Int(total))}")
     } else {
       if tally.record_count < infos.size or not tally.is_unanimous { continue }
+      if may_be_count(key, fields) { continue }
       joined.add(tally.first_entry)
     }
 

@@ -2,7 +2,7 @@
 fn id_of(words: Str) -> Text { joined_id(words.split(' ').list()) }
 fn quality_of(words: Str) -> Text { best_quality(words.split(' ').list()) }
 fn filter_of(words: Str) -> Text { joined_filter(words.split(' ').list()) }
-fn info_of(words: Str) -> Text { joined_info(words.split(' ').list()) }
+fn info_of(words: Str) -> Text { joined_info(words.split(' ').list(), Map()) }
 
 test id_of {
   "rs1 rs2;rs1"  => "rs1;rs2"
@@ -88,5 +88,5 @@ test ratio_text {
 
 test "a line of one record keeps its columns, however they're written" {
   line = "Z\t1\ta;a\tA\tT\tNaN\tPASS;q10\tAF=0.5;DP=."
-  expect summary_of([line.split('\t').list()]) == line
+  expect summary_of([line.split('\t').list()], Map()) == line
 }
