@@ -386,3 +386,60 @@ test "however a contig's lengths are declared, its rows only come out if all are
     expect normalizer.taken().size == 1
   }
 }
+
+// Adds a row that has to be reported, and to add nothing, and returns the report.
+fn Normalizer.report_of(edit self, row: Str) -> Text {
+  @add(row) catch problem {
+    expect @taken().is_empty()
+    return "{problem}"
+  }
+
+  "nothing is reported, and the records are {@taken()}"
+}
+
+test "a tandem repeat of 5 doesn't get the 30 of the other in its row" {
+  var normalizer = table_with(
+    ["##INFO=<ID=RN,Number=A,Type=Integer>", "##INFO=<ID=RUC,Number=.,Type=Float>"],
+    "hen",
+  )
+
+  expect normalizer.report_of("1A 5 . A <CNV:TR>,<CNV:TR> . . RN=1,1;RUC=30,5 GT 1/2")
+    == "INFO's RUC is a list, and its Number doesn't say how to split it"
+
+  row = "1A 5 . A <CNV:TR> . . RN=2;RUC=30,5 GT 0/1"
+  normalizer.add(row)
+  expect normalizer.taken() == [row]
+}
+
+test "a structural variant's list is reported with Number=., and is believed with another" {
+  site = "1A 5 . A <DEL>,<DUP> . ."
+  var open = table_with(["##INFO=<ID=CIPOS,Number=.,Type=Integer>"], "hen")
+  expect open.add("{site} CIPOS=-1,1,-4,4 GT 1/2") fails :bad_field("CIPOS", none, :reserved_list)
+
+  var stated = table_with(
+    ["##INFO=<ID=CIPOS,Number=2,Type=Integer>", "##INFO=<ID=CN,Number=A,Type=Float>"],
+    "hen",
+  )
+
+  stated.add("{site} CIPOS=-1,1;CN=0,2 GT 1/2")
+  expect stated.taken()
+    == ["1A 5 . A <DEL> . . CIPOS=-1,1;CN=0 GT 0/1", "1A 5 . A <DUP> . . CIPOS=-1,1;CN=2 GT 0/1"]
+}
+
+test "a bird's reads of G aren't given to T when LA lists its local alleles" {
+  var normalizer = table_with(
+    [
+      "##FORMAT=<ID=LGT,Number=1,Type=String>",
+      "##FORMAT=<ID=LA,Number=.,Type=Integer>",
+      "##FORMAT=<ID=LAD,Number=.,Type=Integer>",
+    ],
+    "hen",
+  )
+
+  expect normalizer.report_of("1A 5 . A T,G . . . LGT:LA:LAD 0/1:0,2:3,9")
+    == "the row has local alleles (LA), so it can't be split"
+
+  row = "1A 5 . A T . . . LGT:LA:LAD 0/1:0,1:3,9"
+  normalizer.add(row)
+  expect normalizer.taken() == [row]
+}
