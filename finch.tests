@@ -224,26 +224,29 @@ test "a bird's reads of C aren't given to T when they're listed by local alleles
   expect normalizer.add("Z 1 . G C,T . . . GT:LAA:LAD 0/1:1:9,7") fails :local_alleles
 }
 
-// Finds the bird's reads of a record's alternative, in AD, or in LAD by way of LAA.
+// Finds the bird's reads of a record's alternative, in AD, or in LAD by way of its local alleles.
 fn reads_in(record: Str) -> Text {
   fields = record.split(' ').list()[9].split(':').list()
   if fields is [_, depths] { return depths.split(',').list()[1] }
 
   place = fields[1].split(',').list().find("1") else return "0"
-  fields[2].split(',').list()[place + 1]
+  fields[2].split(',').list()[if record.contains(":LAA:") { place + 1 } else { place }]
 }
 
 test "however a bird's reads are listed, no record has another alternative's" {
   count = each(1..=3)
   seen = each(0..1 << count)  // There's a bit for each alternative that the bird has reads of.
-  is_local = each(false, true)
+  local_key: Str? = each(none, "LAA", "LA")
   number: Str? = each(none, ".")
 
   alternatives = List.filled_by(count, i => i + 1)
   reads = alternatives.map(n => if ((seen >> (n - 1)) & 1) == 1 { "1{n}" } else { Text("0") })
   local = alternatives.filter(n => reads[n - 1] != "0")
-  fields = if not is_local {
+  fields = if local_key is none {
     "GT:AD 0/0:9,{reads.join(",")}"
+  } else if local_key == "LA" {
+    // LA lists the reference too.
+    "GT:LA:LAD 0/0:0{local.map(n => ",{n}").join("")}:9{local.map(n => ",{reads[n - 1]}").join("")}"
   } else if local.is_empty() {
     Text("GT:LAA:LAD 0/0:.:9")
   } else {
@@ -252,16 +255,16 @@ test "however a bird's reads are listed, no record has another alternative's" {
 
   var header = "##fileformat=VCFv4.2\n"
   if number is some(given) {
-    for key in ["AD", "LAA", "LAD"] {
+    for key in ["AD", "LAA", "LA", "LAD"] {
       header.add("##FORMAT=<ID={key},Number={given},Type=Integer>\n")
     }
   }
 
   var normalizer = Normalizer.new(header + hen_columns)
-  normalizer.add(
-    "Z 1 . G {["A", "C", "T"][..count].join(",")} . . . {fields}"
-  ) catch :local_alleles {
-    expect is_local and count > 1
+  normalizer.add("Z 1 . G {["A", "C", "T"][..count].join(",")} . . . {fields}") catch problem {
+    expect count > 1
+      and local_key is some(key)
+      and "{problem}" == "the row has local alleles ({key}), so it can't be split"
     return
   }
 
@@ -424,6 +427,34 @@ test "a structural variant's list is reported with Number=., and is believed wit
   stated.add("{site} CIPOS=-1,1;CN=0,2 GT 1/2")
   expect stated.taken()
     == ["1A 5 . A <DEL> . . CIPOS=-1,1;CN=0 GT 0/1", "1A 5 . A <DUP> . . CIPOS=-1,1;CN=2 GT 0/1"]
+}
+
+const structural_keys =
+  "CIPOS CIEND CILEN CN CICN MATEID MEINFO METRANS RUS RUL RUC RB CIRUC CIRB RUB"
+
+test "a structural variant's list never goes to several records if its Number is open" {
+  values = each("1,2", "1,2,3,4", ".,.")
+  for key in structural_keys.words() {
+    expect split_field("INFO", key, ".", values) fails :bad_field(named, none, :reserved_list)
+      and named == key
+    expect split_field("INFO", key, none, "1,2") fails :bad_field(_, none, :undeclared)
+  }
+}
+
+test "a structural variant's field is otherwise treated like any other" {
+  (column, number, values) = each(
+    ("INFO", ".", "7"),
+    ("INFO", ".", "."),
+    ("INFO", "2", "1,2"),
+    ("INFO", "P", "1,2"),
+    ("INFO", "A", "1,2"),
+    ("INFO", "R", "9,1,2"),
+    ("FORMAT", ".", "1,2"),
+  )
+
+  for key in structural_keys.words() {
+    expect split_field(column, key, number, values) == split_field(column, "XY", number, values)
+  }
 }
 
 test "a bird's reads of G aren't given to T when LA lists its local alleles" {

@@ -82,6 +82,18 @@ pub fn Header.parse(text: Str) -> Header fails HeaderProblem {
       }
   }
 
+  // Nor is a structural variant's list, if the header leaves its Number open.
+  claim if succeeds {
+    every key in [
+      "CIPOS", "CIEND", "CILEN", "CN", "CICN", "MATEID", "MEINFO", "METRANS", "RUS", "RUL", "RUC",
+      "RB", "CIRUC", "CIRB", "RUB",
+    ] {
+      if result.info_fields.get(key) is some(declared) and declared.number is :varying {
+        never_shares_a_list(declared)
+      }
+    }
+  }
+
   if not text.starts_with("##fileformat=VCFv4.") { fail :not_vcf }
 
   lines = text.trim_suffix("\r").lines()

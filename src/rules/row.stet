@@ -83,12 +83,12 @@ pub spec fn is_entry(text: [u8], header: Header, alternatives: Int) -> Bool {
   fits(value, declaration_of(header.info_fields, key), alternatives, none)
 }
 
-// FORMAT is the ninth column, and the birds come after it. Local alleles (LAA) can't be split.
+// FORMAT is the ninth column, and the birds come after it. Local alleles can't be split.
 pub spec fn are_birds(columns: [[u8]], header: Header, alternatives: Int) -> Bool {
   format = columns.get(8) else return true
   keys = format.parts(':')
   (every i in 1..keys.size { keys[i] != "GT" })
-    and (alternatives <= 1 or every key in keys { key != "LAA" })
+    and (alternatives <= 1 or every key in keys { key != "LAA" and key != "LA" })
     and every i in 9..columns.size { is_bird(columns[i], keys, header, alternatives) }
 }
 
