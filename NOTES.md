@@ -17,8 +17,12 @@
 6. No row is lost silently. It gives one record for each alternative, or it's reported, gives none and
    changes nothing.
 7. Records come out sorted.
-8. No record shows one alternative's list of counts as another's, in any field that VCF reserves for
-   alternatives.
+8. No record shows one alternative's list of values as another's, in these fields:
+   - The reserved fields, which are INFO's AC, AF, CIGAR, SVLEN, AD, ADF and ADR, and FORMAT's EC, AD,
+     ADF, ADR, GL, GP, PL and PP.
+   - The structural fields, which are INFO's CIPOS, CIEND, CILEN, CN, CICN, MATEID, MEINFO, METRANS, RUS,
+     RUL, RUC, RB, CIRUC, CIRB and RUB, unless the header gives them a fixed Number or P.
+   - Any that a bird lists by its local alleles, in a row whose FORMAT has LAA or LA.
 9. No record comes from a contig whose declared length differs from the reference's.
 10. When tables are combined, every accepted record is on exactly one line, with each bird's call and
     values unchanged, under its own name and keys.
@@ -57,16 +61,18 @@ Fields
 - ID, QUAL, FILTER, and fields whose Number is fixed or `.` are copied to each record. That includes
   lists that only a convention ties to alternatives or to a call's order, such as ANN with `Number=.`
   and HQ with `Number=2`. So is a Number=P field that has no call to follow.
-- The reserved fields are INFO's AC, AF, CIGAR, SVLEN, AD, ADF and ADR, and FORMAT's EC, AD, ADF, ADR,
-  GL, GP, PL and PP. One that's undeclared or has `Number=.` is given the Number that VCF reserves for it.
+- A reserved field (see rule 8) that's undeclared or has `Number=.` is given the Number that VCF reserves
+  for it.
 - A row with several alternatives is reported if a reserved field holds a comma and has a fixed Number,
   even `Number=1,Type=String`, or has Number=P and no call that gives a ploidy.
 - A reserved field with Number=P is believed when it has a value for each allele of the bird's call,
   since every record has all of those.
+- A row with several alternatives is reported if a structural field (see rule 8) has `Number=.` and
+  holds a comma. With any other Number, it's like any other field.
 - Any other undeclared field is copied, unless it's a list in a row with several alternatives. That
   row is reported.
-- A row with several alternatives is reported if FORMAT has LAA, since values that are listed by a
-  bird's local alleles aren't split.
+- A row with several alternatives is reported if FORMAT has LAA or LA, since values that are listed by
+  a bird's local alleles aren't split.
 - A row is reported if a declared field has the wrong type or number of values. A lone `.` fits any
   field, one String may have commas, and A, R and G aren't counted when ALT is `.`.
 - An Integer has to fit in 64 bits, and so does a Float, which may also be NaN, Inf or Infinity.

@@ -148,8 +148,9 @@ then finds in that text.
   - It can be read, and its fields fit their declarations.
   - Its contig has REF at POS, and has the length that the header gives it, if any.
   - No alternative equals REF, or is spelled out twice.
-  - If it has several alternatives, it has no list that can't be split: LAA, an undeclared list, or a
-    reserved one whose Number doesn't tie its values to alleles.
+  - If it has several alternatives, it has no list that can't be split: LAA or LA, an undeclared list,
+    a reserved one whose Number doesn't tie its values to alleles, or one with `Number=.` in a field of
+    structural variants, such as CIPOS or RUC (NOTES.md's rule 8 names them all).
 - **A mismatch is reported.** If a row can be read, and its contig has other letters in REF's place,
   `add_row` fails with `ReferenceMismatch`, which has both REF and those letters.
 - **So is a wrong length.** No record comes from a contig whose declared length isn't the reference's.

@@ -16,7 +16,7 @@ pub type ValueType = integer | float | flag | character | string
 pub data Declaration {
   number: Number,
   value_type: ValueType,
-  // VCF reserves the field for values that go with alternatives, whatever its Number says here.
+  // The field's values go with alternatives, as VCF reserves it, so a list of them is never copied.
   is_reserved: Bool = false,
 }
 
@@ -122,6 +122,11 @@ pub fn Header.parse(text: Str) -> Header fails HeaderProblem {
   reserve(edit header.format_fields, ["EC"], :per_alternative)
   reserve(edit header.format_fields, ["AD", "ADF", "ADR"], :per_allele)
   reserve(edit header.format_fields, ["GL", "GP", "PL", "PP"], :per_genotype)
+  reserve_if_open(edit header.info_fields, [
+    "CIPOS", "CIEND", "CILEN", "CN", "CICN", "MATEID", "MEINFO", "METRANS", "RUS", "RUL", "RUC",
+    "RB", "CIRUC", "CIRB", "RUB",
+  ])
+
   header
 }
 
@@ -156,6 +161,25 @@ fn reserve(edit fields: Map<Text, Declaration>, keys: [Str], number: Number) {
     edit declaration = fields.get_or_insert(key, Declaration { number, value_type: :string })
     if declaration.number is :varying { declaration.number = number }
     declaration.is_reserved = true
+  }
+}
+
+// Marks fields of structural variants where they have Number=., and leaves that open. How many
+// values an alternative has in them varies, with VCF's version or with the row's other fields.
+fn reserve_if_open(edit fields: Map<Text, Declaration>, keys: [Str]) {
+  claim every key: Text {
+    given = (old fields).get(key)
+    fields.get(key)
+      == if keys.has(key) and given is some(declared) and declared.number is :varying {
+        Declaration { ..declared, is_reserved: true }
+      } else {
+        given
+      }
+  }
+
+  for key in keys {
+    edit declaration = fields.get(key) else continue
+    if declaration.number is :varying { declaration.is_reserved = true }
   }
 }
 

@@ -25,6 +25,8 @@ pub type RowProblem =
   | repeated_alternative(letters: Text)
   // The header gives the row's contig another length, so the table may be of another assembly.
   | wrong_contig_length(in_header: u64, in_reference: Size)
+  // The row has several alternatives, and its birds list their local alleles in LA, and not LAA.
+  | local_alleles_in_la
 
 pub table FieldFault | description: Str {
   wrong_count        | "doesn't have as many values as its Number asks for"
@@ -49,6 +51,7 @@ RowProblem is Shown {
       :bad_field(key, none, fault) => "INFO's {key} {fault.description}"
       :bad_field(key, some(bird), fault) => "{bird}'s {key} {fault.description}"
       :local_alleles => "the row has local alleles (LAA), so it can't be split"
+      :local_alleles_in_la => "the row has local alleles (LA), so it can't be split"
       :other_table => "this #CHROM line starts a table with other columns"
       :repeated_alternative(letters) => "ALT has {letters} more than once"
       :wrong_contig_length(in_header, in_reference) => {

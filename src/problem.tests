@@ -14,6 +14,7 @@ test message {
   :bad_field("GT", "fortis", :bad_call)   => "fortis's GT isn't a call of this row's alleles"
   :bad_field("AD", "hen", :reserved_list) => "hen's AD is a list, and its Number doesn't say how to split it"
   :local_alleles                          => "the row has local alleles (LAA), so it can't be split"
+  :local_alleles_in_la                    => "the row has local alleles (LA), so it can't be split"
   :other_table                            => "this #CHROM line starts a table with other columns"
   :repeated_alternative("T")              => "ALT has T more than once"
   :wrong_contig_length(500, 12)           => "the header gives the contig 500 letters, but the reference has 12"

@@ -188,9 +188,10 @@ fn parse_birds(columns: [Str], header: Header, alternatives: Size) -> List<List<
   // VCF puts GT first, and a bird's other fields are checked against the ploidy that it shows.
   if keys[1..].has("GT") { fail :bad_column("FORMAT") }
 
-  // LAA names the alternatives that a bird's LAD and LPL are about. Copying those to every record
-  // would give one alternative's counts to another.
+  // LAA or LA names the alternatives that a bird's LAD and LPL are about. Copying those to every
+  // record would give one alternative's counts to another.
   if alternatives > 1 and keys.has("LAA") { fail :local_alleles }
+  if alternatives > 1 and keys.has("LA") { fail :local_alleles_in_la }
 
   format = keys.map(key => FormatField { key, declaration: header.format_fields.get(key) })
 
