@@ -274,3 +274,27 @@ test "whatever a count is called, a shared line has the labs' total or nothing" 
   info = shared_info(headers[one], headers[two], entries[0], entries[1])
   expect info == "." or info == entries[2]
 }
+
+test "an AF or a sum that wouldn't fit its declaration is left out, and nothing else is" {
+  (declared, first, second, joined) = each(
+    (info_line("AF", "R", "Float"), "AC=1;AN=2;AF=0.5,0.5", "AC=2;AN=2;AF=0,1", "AC=3;AN=4"),
+    (info_line("AF", "A", "Integer"), "AC=1;AN=2;AF=1", "AC=2;AN=2;AF=1", "AC=3;AN=4"),
+    (info_line("AF", "1", "Float"), "AC=1;AN=2;AF=0.5", "AC=2;AN=2;AF=1", "AC=3;AN=4;AF=0.750000"),
+    (info_line("DP", "1", "Character"), "DP=7", "DP=7", "."),
+    (info_line("DP", "1", "Character"), "DP=7", "DP=2", "DP=9"),
+    (info_line("AN", "1", "Character"), "AC=1;AN=8;AF=.", "AC=3;AN=8", "AC=4;AF=0.250000"),
+  )
+
+  var combiner = labs([declared], [declared])
+  combiner.add(one, "1A 5 . A T . . {first} GT 0/1")
+  combiner.add(two, "1A 5 . A T . . {second} GT 1/1 ./.")
+  lines = combiner.taken()
+  expect lines == ["1A 5 . A T . . {joined} GT 0/1 1/1 ./."]
+  expect rewritten(combiner.header_text(), lines) == lines
+}
+
+fn rewritten(header: Str, lines: [Text]) -> List<Text> {
+  var normalizer = Normalizer.new(header)
+  for line in lines { normalizer.add_row(line.replace(" ", "\t"), genome()) }
+  normalizer.take_records().map(line => line.replace("\t", " "))
+}
