@@ -298,3 +298,34 @@ fn rewritten(header: Str, lines: [Text]) -> List<Text> {
   for line in lines { normalizer.add_row(line.replace(" ", "\t"), genome()) }
   normalizer.take_records().map(line => line.replace("\t", " "))
 }
+
+test "however a field is declared, a combined table is rewritten unchanged" {
+  column = each("INFO", "FORMAT")
+  key = each("AC", "AN", "AF", "DP", "AD", "END", "SVLEN", "MQ", "PL", "X", ".")
+  number = each("0", "1", "2", "A", "R", "G", "P", ".")
+  value_type = each("Integer", "Float", "Flag", "Character", "String")
+  var combiner = labs([], ["##{column}=<ID={key},Number={number},Type={value_type}>"])
+
+  // The other keys let AF be worked out, or else aren't kept on a shared line.
+  others = if key == "AF" { ["AC=1;AN=4", "AC=2;AN=4"] } else { ["Y=1", "Y=2"] }
+  for site in ["5 . A T", "9 . AG AT", "7 . ACA A,ATA", "5 . A <DEL>", "5 . A ."] {
+    for values in ["", ".", "2", "7", "0.5", "7,7", "7,.", "7,7,7", "7,7,7,7,7,7"] {
+      entry = if values == "" { Text(key) } else { "{key}={values}" }
+      for table_index, call in ["0/0", "0 ./."] {
+        fields = if column == "INFO" {
+          "{entry};{others[table_index]} GT {call}"
+        } else if table_index == one {
+          "{others[one]} {key} {values}"
+        } else {
+          "{others[two]} GT {call}"
+        }
+
+        // Many of these rows don't fit the declaration themselves.
+        combiner.add(table_index, "1A {site} . . {fields}") catch :bad_row(:bad_field(_, _, _)) {}
+      }
+
+      lines = combiner.taken()
+      expect rewritten(combiner.header_text(), lines) == lines
+    }
+  }
+}

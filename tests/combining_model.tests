@@ -7,8 +7,8 @@ import ../src/reference { Reference }
 
 data ModelRecord { lab: Size, columns: List<Text> }
 
-// An INFO field, and the one table that declares it.
-data ModelField { key: Text, number: Text, value_type: Text, lab: Int }
+// An INFO field, and the one table that declares it, if any does.
+data ModelField { key: Text, number: Text, value_type: Text, lab: Int? }
 
 const counts: List<Text> = ["AC", "AN", "NS", "DP", "AD", "ADF", "ADR"]
 
@@ -32,12 +32,6 @@ fn listed(items: [Text], separator: Str) -> Text {
   if items.is_empty() { "." } else { items.join(separator) }
 }
 
-fn draw_numbers(edit rng: random.Rng, count: Int) -> Text {
-  var numbers = List<Text>()
-  for _ in 0..count { numbers.push(pick(edit rng, "0 1 2 3 5 7 64 125 . -1")) }
-  numbers.join(",")
-}
-
 const usual_numbers: List<(Text, Text)> = [
   ("AC", "A"),
   ("AN", "1"),
@@ -51,34 +45,62 @@ const usual_numbers: List<(Text, Text)> = [
   ("SVLEN", "A"),
 ]
 
+// Half of the fields are declared, and some of those with an odd Number.
 fn draw_fields(edit rng: random.Rng, labs: Int) -> List<ModelField> {
   var fields = List<ModelField>()
-  for (key, number) in usual_numbers {
-    if rng.below(2) == 0 { continue }
-    value_type = pick(edit rng, if key == "AF" { "Float String" } else { "Integer Float String" })
-    fields.push(ModelField { key, number, value_type, lab: rng.below(labs) })
+  for (key, usual) in usual_numbers {
+    if rng.below(2) == 0 {
+      fields.push(ModelField { key, number: usual, value_type: "String", lab: none })
+    } else {
+      number = if rng.below(3) == 0 { pick(edit rng, "0 1 2 A R G") } else { usual }
+      value_type = pick(edit rng, "Integer Integer Float Float String Character Flag")
+      fields.push(ModelField { key, number, value_type, lab: rng.below(labs) })
+    }
   }
 
   fields
 }
 
+fn ModelField.count(self, alleles: Int) -> Int {
+  match @number[..] {
+    "A" => alleles - 1
+    "R" => alleles
+    "G" => alleles * (alleles + 1) / 2
+    else => @number.to_int() else panic("any other Number is fixed")
+  }
+}
+
+// The records often agree on a field that isn't worked out.
+fn draw_entry(edit rng: random.Rng, field: ModelField, alleles: Int) -> Text {
+  words = if field.value_type == "Flag" {
+    "."
+  } else if not counts.has(field.key) {
+    "6 6 4"
+  } else if field.value_type == "Character" {
+    "0 1 2 3 5 7 ."
+  } else {
+    "0 1 2 3 5 7 64 125 . -1"
+  }
+
+  var values = List<Text>()
+  for _ in 0..field.count(alleles) { values.push(pick(edit rng, words)) }
+  if values.is_empty() { field.key } else { "{field.key}={values.join(",")}" }
+}
+
 // Few variants, written in several ways, so that they often meet. Each bird's values are its own.
-fn draw_row(edit rng: random.Rng, id: Int, birds: Int) -> Text {
+fn draw_row(edit rng: random.Rng, id: Int, birds: Int, fields: [ModelField]) -> Text {
   site = pick(edit rng, "3/GCA/G 7/ACA/A 7/ACA/ATA,A 8/C/T 8/c/G,t 8/C/T,* 8/C/<DEL>,<DEL> 8/C/.")
   [position, ref, alt] = site.split('/').list() else panic("a site has three parts")
   alleles = alt.count(",") + 2
 
   var info = List<Text>()
-  for key in some_of(edit rng, "AC AN AF DP AD DB MQ AO END SVLEN") {
-    info.push(match key[..] {
-      "DB" => key
-      "MQ" | "AO" | "END" => "{key}={pick(edit rng, "60 60 40")}"
-      "SVLEN" => "SVLEN={List.filled(alleles - 1, "2").join(",")}"
-      "AC" | "AF" => "{key}={draw_numbers(edit rng, alleles - 1)}"
-      "AD" => "AD={draw_numbers(edit rng, alleles)}"
-      else => "{key}={draw_numbers(edit rng, 1)}"
-    })
+  for field in fields {
+    // A row of several alternatives would be reported for a reserved list whose Number is fixed.
+    if alleles > 2 and field.number == "2" { continue }
+    if rng.below(4) > 0 { info.push(draw_entry(edit rng, field, alleles)) }
   }
+
+  rng.shuffle(edit info)
 
   var keys = some_of(edit rng, "DP GQ FT")
   if keys.is_empty() or rng.below(4) > 0 { keys.insert(0, "GT") }
@@ -141,7 +163,8 @@ fn entry_of(record: ModelRecord, key: Str) -> Text? {
 fn summed(line: [ModelRecord], key: Str) -> List<Int>? {
   var lists = List<List<Int>>()
   for record in line {
-    values = (try entry_of(record, key))[key.size + 1..].split(',').map(value => value.to_int())
+    entry = try entry_of(record, key)
+    values = (try entry.cut('=').1).split(',').map(value => value.to_int())
     if values.any(value => not (value is some(number) and number >= 0)) { return none }
     lists.push(values.filter_map(value => value))
   }
@@ -150,14 +173,24 @@ fn summed(line: [ModelRecord], key: Str) -> List<Int>? {
   List.filled_by(lists[0].size, place => lists.sum(list => list[place]))
 }
 
+// Whether a line, which has two alleles, may have these numbers in the field.
+fn ModelField.takes(self, numbers: [Text]) -> Bool {
+  numbers.size == @count(2) and numbers.all(number => match @value_type[..] {
+    "Integer" => not number.has('.')
+    "Character" => number.size == 1
+    else => @value_type != "Flag"
+  })
+}
+
 fn joined_entry(line: [ModelRecord], key: Str, fields: [ModelField]) -> Text? {
+  field = fields.first_where(other => other.key == key) else panic("each key is a field's")
   if counts.has(key) {
-    return "{key}={(try summed(line, key)).map(sum => "{sum}").join(",")}"
+    sums = (try summed(line, key)).map(sum => "{sum}")
+    return if field.takes(sums) { "{key}={sums.join(",")}" } else { none }
   }
 
   if key != "AF" {
-    is_integer = fields.any(field => field.key == key and field.value_type == "Integer")
-    if is_integer and key is not "END" | "SVLEN" | "MQ" { return none }
+    if field.value_type == "Integer" and key is not "END" | "SVLEN" | "MQ" { return none }
     entry = entry_of(line[0], key)
     return if line.all(record => entry_of(record, key) == entry) { entry } else { none }
   }
@@ -167,7 +200,8 @@ fn joined_entry(line: [ModelRecord], key: Str, fields: [ModelField]) -> Text? {
 
   // The seventh decimal says which way to round.
   digits = ((copies * 10_000_000 / total + 5) / 10).zero_pad(7)
-  "AF={digits[..digits.size - 6]}.{digits[digits.size - 6..]}"
+  ratio = "{digits[..digits.size - 6]}.{digits[digits.size - 6..]}"
+  if field.takes([ratio]) { "AF={ratio}" } else { none }
 }
 
 fn text_of(line: [ModelRecord], bird_counts: [Int], fields: [ModelField]) -> Text {
@@ -205,7 +239,7 @@ fn value_of(line: [ModelRecord], lab: Int, bird: Int, key: Str) -> Text? {
 
 fn header_of(lab: Int, birds: Int, fields: [ModelField]) -> Text {
   var text = "##fileformat=VCFv4.3\n"
-  for field in fields {
+  for field in fields.filter(field => field.lab is not none) {
     text.add("##INFO=<ID={field.key},Number={field.number},Type={field.value_type}>\n")
   }
 
@@ -228,7 +262,7 @@ test "tables are combined as the model says, into a table in standard form" (see
     var records = List<ModelRecord>()
     for id in 0..rng.below(16) {
       lab = rng.below(headers.size)
-      row = draw_row(edit rng, id, bird_counts[lab])
+      row = draw_row(edit rng, id, bird_counts[lab], fields)
       combiner.add_row(lab, row, genome)
 
       var alone = Normalizer.new(header_of(lab, bird_counts[lab], fields))
