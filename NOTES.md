@@ -32,6 +32,7 @@
 14. A call keeps its ploidy and its numbers of 0s, 1s and unknown alleles when it's put in order, and a
     phased call is never reordered.
 15. Rewriting a table that's already been rewritten changes nothing.
+16. Every line of a combined table fits its header, so rewriting that table changes nothing either.
 
 ## Other rules
 Sites
@@ -125,6 +126,8 @@ Combined rows
     one that reads as an Integer, so 5.0 isn't one, and -0 is 0.
   - AF, if any record has it, becomes the summed AC over the summed AN, with six decimals and halves
     rounded up. It's left out unless both are single numbers and AN is above 0.
+  - A sum or an AF that wouldn't fit its combined declaration is left out. AF is still worked out from
+    an AC or an AN that's left out for that.
   - Any other key that the combined header declares as Integer is left out, apart from END, SVLEN and MQ.
     One that a table declares as Float is a Float there.
   - The rest stay only if every record has them with the same text.

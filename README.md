@@ -123,8 +123,9 @@ fn main() -> Result<(), Box<dyn std::error::Error>> {
 
 Four limits matter when you read the lines:
 - **A shared line loses the INFO that its records don't agree on.** AC, AN, NS, DP, AD, ADF and ADR are
-  summed if every record has them and none is below 0, and AF is worked out from the sums. Any other
-  key, such as MQ, stays only if every record has it with the same text.
+  summed if every record has them and none is below 0, and AF is worked out from the sums. A sum or an
+  AF that wouldn't fit its declaration, as when AF has Number=R, is left out. Any other key, such as MQ,
+  stays only if every record has it with the same text.
 - **It also loses every other Integer but END, SVLEN and MQ,** even if its records agree, since one lab's
   AO, MLEAC or DP4 would read as everyone's. That goes by the combined header's Type alone. So some
   Integers that aren't counts go too, and a count that's undeclared or of another Type can still stay.
@@ -203,9 +204,8 @@ combined declarations, so one lab's header can change how another's rows are rea
 - **The rest of a combined line:** that records which can share a line do, which of a table's duplicates
   goes on which line, the order of ties, FORMAT's order, and a shared line's ID, QUAL, FILTER and INFO,
   including its sums and the AF that's written. Generated tables are compared with a slow model of these.
-- **That rewriting a whole table again changes nothing.** Generated tables, single and combined, are
-  rewritten twice. It's known to fail for a shared line if AF is declared with Number=R or Type=Integer
-  (see REVIEWS.md).
+- **That every line fits its header, and that rewriting a whole table again changes nothing.** Generated
+  tables, single and combined, are rewritten twice, and so are tables with each Number and Type.
 - **The reason for any other refusal,** and the wording of every report.
 - **That each function returns.** Indexes and sums that aren't proved are checked at run time. Damaged input
   and large input are tested not to cause a panic.

@@ -1,6 +1,7 @@
 // The first eight columns of a combined line, which sum up its records.
 
 import ./header { Declaration }
+import ./values { Values }
 
 // Takes the columns of one variant's records, in table order, and the combined header's INFO
 // fields.
@@ -119,18 +120,18 @@ fn joined_info(infos: [Str], fields: Map<Text, Declaration>) -> Text {
   for key, tally in tallies {
     invariant if lack_tabs(infos) { not joined.has('\t') }
 
-    if is_summed(key) {
-      sums = tally.sums_over(infos.size) else continue
-      joined.add("{key}=")
-      for place, sum in sums {
-        if place > 0 { joined.push(',') }
-        joined.add_int(Int(sum))
+    if is_summed(key) or key == "AF" {
+      worked_out = if key == "AF" {
+        frequency(tallies, infos.size)
+      } else {
+        tally.total(infos.size)
       }
-    } else if key == "AF" {
-      some([copies]) = (tallies.get("AC") else continue).sums_over(infos.size) else continue
-      some([total]) = (tallies.get("AN") else continue).sums_over(infos.size) else continue
-      if total <= 0 { continue }
-      joined.add("AF={ratio_text(Int(copies), Int(total))}")
+
+      values = worked_out else continue
+
+      // Whoever reads the line would refuse it. It has one alternative, as every shared line does.
+      _ = Values.parse(values, fields.get(key), 1, none) catch _ { continue }
+      joined.add("{key}={values}")
     } else {
       if tally.record_count < infos.size or not tally.is_unanimous { continue }
       if may_be_count(key, fields) { continue }
@@ -166,6 +167,27 @@ fn Tally.sums_over(self, record_count: Size) -> [i128]? {
   sums = try @sums
   if @record_count < record_count or sums.any(sum => Int.of(sum) is none) { return none }
   sums[..]
+}
+
+fn Tally.total(self, record_count: Size) -> Text? {
+  claim if result is some(text) { not text.has('\t') }
+
+  var text = ""
+  for place, sum in try @sums_over(record_count) {
+    if place > 0 { text.push(',') }
+    text.add_int(Int(sum))
+  }
+
+  text
+}
+
+// Returns the summed AC over the summed AN, whether or not those fit their own declarations.
+fn frequency(tallies: Map<Str, Tally>, record_count: Size) -> Text? {
+  claim if result is some(text) { not text.has('\t') }
+
+  some([copies]) = (try tallies.get("AC")).sums_over(record_count) else return none
+  some([total]) = (try tallies.get("AN")).sums_over(record_count) else return none
+  if total > 0 { ratio_text(Int(copies), Int(total)) } else { none }
 }
 
 const million = 1_000_000
