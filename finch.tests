@@ -474,3 +474,17 @@ test "a bird's reads of G aren't given to T when LA lists its local alleles" {
   normalizer.add(row)
   expect normalizer.taken() == [row]
 }
+
+test "an END that's declared as a Character is missing if its position has two digits" {
+  var normalizer = table_with(["##INFO=<ID=END,Number=1,Type=Character>"], "hen")
+  normalizer.add("1A 9 . AG AT,TG,<DEL> . . END=1 GT 1/2")
+  records = normalizer.taken()
+  expect records == [
+    "1A 9 . A T . . END=9 GT 0/1",
+    "1A 9 . AG <DEL> . . END=1 GT 0/0",
+    "1A 10 . G T . . END=. GT 0/1",
+  ]
+
+  for record in records { normalizer.add(record) }
+  expect normalizer.taken() == records
+}
