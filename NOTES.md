@@ -50,7 +50,8 @@ Sites
 - An insertion or a deletion keeps the letter before it, or at the start of a contig the one after.
 - A change of several letters stays one variant, and isn't broken into single ones.
 - INFO's END becomes the last position of REF when the alternative is spelled out, whatever it was,
-  unless the record's END is missing or is a list. No other field is rewritten for a new site.
+  unless the record's END is missing or is a list. If it's declared as a Character, a position above 9
+  wouldn't fit, and is written as `.`. No other field is rewritten for a new site.
 
 Fields
 - In a split record, a call of another alternative becomes 0, so 1|2 gives 1|0 and 0|1.

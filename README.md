@@ -175,7 +175,8 @@ then finds in that text.
   with Number=1 goes to every record, even in a reserved field.
 - **The rest of the line.** Each bird stays in its column, and each of its fields under its key. If the
   variant is spelled out, INFO's END becomes REF's last position, whatever it was, unless it's missing
-  or a list. Everything else is copied.
+  or a list. If END is declared as a Character, a position above 9 is written as `.`. Everything else
+  is copied.
 - **Order.** Taking the records returns each one that's held, once. They're sorted by the contig's
   place in the header and its name, and then by POS, REF and ALT. Duplicates keep their order.
 

@@ -123,7 +123,7 @@ pub proof fn fields_read_back(
 }
 
 // Unless it's missing or a list, the END of a record that's spelled out is REF's last position,
-// however END is declared and however many alternatives the row had.
+// however many alternatives the row had. It's also missing where a Character couldn't hold that.
 pub proof fn end_reads_back(
   given: [u8],
   header: Header,

@@ -19,6 +19,7 @@ pub type Row {
   quality: Str,
   filter: Str,
   info: List<(Str, Values)>,
+  is_end_short: Bool,  // END is declared as a Character, so it only has room for one digit.
   format: Str?,
   birds: List<List<BirdField>>,
 }
@@ -75,6 +76,7 @@ pub fn Row.parse(text: Str, header: Header) -> Row fails RowProblem {
     quality,
     filter,
     info: parse_info(info, header, alternatives),
+    is_end_short: header.info_fields.get("END")?.value_type is some(:character),
     format: columns.get(format_column),
     birds: parse_birds(columns, header, alternatives),
   }
@@ -119,7 +121,7 @@ fn parse_info(text: Str, header: Header, alternatives: Size) -> List<(Str, Value
   claim if succeeds {
     every alternative in 1..=max(alternatives, 1) {
       every site: Site {
-        written_info(result, alternative, site)
+        written_info(result, alternative, site, rules.is_end_short(header))
           == rules.info_for(text, header, alternatives, alternative, site)
       }
     }
@@ -133,7 +135,7 @@ fn parse_info(text: Str, header: Header, alternatives: Size) -> List<(Str, Value
     invariant every i, (key, values) in info {
       every alternative in 1..=max(alternatives, 1) {
         every site: Site {
-          written_entry(key, values, alternative, site)
+          written_entry(key, values, alternative, site, rules.is_end_short(header))
             == rules.entry_for(texts[i], header, alternatives, alternative, site)
         }
       }
@@ -150,7 +152,7 @@ fn parse_entry(text: Str, header: Header, alternatives: Size) -> (Str, Values) f
   claim if succeeds {
     every alternative in 1..=max(alternatives, 1) {
       every site: Site {
-        written_entry(result.0, result.1, alternative, site)
+        written_entry(result.0, result.1, alternative, site, rules.is_end_short(header))
           == rules.entry_for(text, header, alternatives, alternative, site)
       }
     }
@@ -287,7 +289,7 @@ pub fn Row.record_for(self, alternative: Size, site: Site) -> Text {
   var out = "{@contig}\t{site.position}\t{@id}\t"
   out.add("{site.reference.utf8_lossy()}\t{site.alternative.utf8_lossy()}\t{@quality}\t{@filter}")
   out.push('\t')
-  write_info(edit out, @info, alternative, site)
+  write_info(edit out, @info, alternative, site, @is_end_short)
   prove if is_utf8(site.reference) and is_utf8(site.alternative) { out == columns[..8].join("\t") }
 
   format = @format else return out
@@ -304,17 +306,30 @@ pub fn Row.record_for(self, alternative: Size, site: Site) -> Text {
   out
 }
 
-fn write_info(edit out: Text, info: [(Str, Values)], alternative: Size, site: Site) {
-  claim out == old out + written_info(info, alternative, site)
+fn write_info(
+  edit out: Text,
+  info: [(Str, Values)],
+  alternative: Size,
+  site: Site,
+  is_end_short: Bool,
+) {
+  claim out == old out + written_info(info, alternative, site, is_end_short)
 
   for index, (key, values) in info {
     if index > 0 { out.push(';') }
-    write_entry(edit out, key, values, alternative, site)
+    write_entry(edit out, key, values, alternative, site, is_end_short)
   }
 }
 
-fn write_entry(edit out: Text, key: Str, values: Values, alternative: Size, site: Site) {
-  claim out == old out + written_entry(key, values, alternative, site)
+fn write_entry(
+  edit out: Text,
+  key: Str,
+  values: Values,
+  alternative: Size,
+  site: Site,
+  is_end_short: Bool,
+) {
+  claim out == old out + written_entry(key, values, alternative, site, is_end_short)
 
   out.add(key)
   if not values.items.is_empty() { out.push('=') }
@@ -323,7 +338,8 @@ fn write_entry(edit out: Text, key: Str, values: Values, alternative: Size, site
       and end != "."
       and is_dna(site.alternative) {
     // Indexes take END for REF's last position, so it has to move with the site.
-    out.add_int(site.position + site.reference.size - 1)
+    last = site.position + site.reference.size - 1
+    if is_end_short and last > 9 { out.push('.') } else { out.add_int(last) }
   } else {
     values.write(edit out, alternative)
   }

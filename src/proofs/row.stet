@@ -22,20 +22,26 @@ spec fn written_bird(bird: [BirdField], alternative: Int) -> [u8] {
   bird.map(field => field.written_for(call_in(bird), alternative)).join(":")
 }
 
-spec fn written_entry(key: [u8], values: Values, alternative: Int, site: Site) -> [u8] {
+spec fn written_entry(
+  key: [u8],
+  values: Values,
+  alternative: Int,
+  site: Site,
+  is_end_short: Bool,
+) -> [u8] {
   name = if values.items.is_empty() { key } else { key + "=" }
   picked = values.picked_for(alternative)
   is_moved = key == "END" and picked.size == 1 and picked[0] != "." and is_spelled(site.alternative)
-  name
-    + if is_moved {
-      signed_decimal(site.position + site.reference.size - 1)
-    } else {
-      values.written_for(alternative)
-    }
+  name + if is_moved { rules.end_for(site, is_end_short) } else { values.written_for(alternative) }
 }
 
-spec fn written_info(info: [(Str, Values)], alternative: Int, site: Site) -> [u8] {
-  info.map(((key, values)) => written_entry(key, values, alternative, site)).join(";")
+spec fn written_info(
+  info: [(Str, Values)],
+  alternative: Int,
+  site: Site,
+  is_end_short: Bool,
+) -> [u8] {
+  info.map(((key, values)) => written_entry(key, values, alternative, site, is_end_short)).join(";")
 }
 
 pub spec fn Row.columns_for(self, alternative: Int, site: Site) -> [[u8]] {
@@ -47,7 +53,7 @@ pub spec fn Row.columns_for(self, alternative: Int, site: Site) -> [[u8]] {
     site.alternative,
     @quality,
     @filter,
-    written_info(@info, alternative, site),
+    written_info(@info, alternative, site, @is_end_short),
   ]
   format = @format else return fixed
   fixed + [format] + @birds.map(bird => written_bird(bird, alternative))
