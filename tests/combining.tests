@@ -329,3 +329,12 @@ test "however a field is declared, a combined table is rewritten unchanged" {
     }
   }
 }
+
+test "an empty INFO fits a header that declares a field named with a dot" {
+  var combiner = labs([info_line(".", "1", "Integer")])
+  combiner.add(one, "1A 5 . A T . . X=1 GT 0/1")
+  combiner.add(two, "1A 5 . A T . . X=2 GT 1/1 0/0")
+  lines = combiner.taken()
+  expect lines == ["1A 5 . A T . . . GT 0/1 1/1 0/0"]
+  expect rewritten(combiner.header_text(), lines) == lines
+}
