@@ -77,6 +77,7 @@ Fields
   a bird's local alleles aren't split.
 - A row is reported if a declared field has the wrong type or number of values. A lone `.` fits any
   field, one String may have commas, and A, R and G aren't counted when ALT is `.`.
+- An INFO of `.` is empty, even if the header declares a field with `ID=.`.
 - An Integer has to fit in 64 bits, and so does a Float, which may also be NaN, Inf or Infinity.
 - GT, if it's there, has to be first in FORMAT. A bird's Number=G and P values have to fit the ploidy
   of its call. With no call, or one whose alleles are all unknown, such as `.` or `./.`, their count

@@ -158,8 +158,10 @@ fn parse_entry(text: Str, header: Header, alternatives: Size) -> (Str, Values) f
     }
   }
 
+  // A dot is an empty INFO, even if the header declares a field of that name.
   (key, value) = text.cut('=')
-  values = Values.parse(value, header.info_fields.get(key), alternatives, none) catch fault {
+  declaration = if text == "." { none } else { header.info_fields.get(key) }
+  values = Values.parse(value, declaration, alternatives, none) catch fault {
     fail :bad_field(key, none, fault)
   }
 

@@ -80,7 +80,7 @@ pub spec fn is_info(text: [u8], header: Header, alternatives: Int) -> Bool {
 
 pub spec fn is_entry(text: [u8], header: Header, alternatives: Int) -> Bool {
   (key, value) = text.cut('=')
-  fits(value, declaration_of(header.info_fields, key), alternatives, none)
+  text == "." or fits(value, declaration_of(header.info_fields, key), alternatives, none)
 }
 
 // FORMAT is the ninth column, and the birds come after it. Local alleles can't be split.
