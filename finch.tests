@@ -488,3 +488,22 @@ test "an END that's declared as a Character is missing if its position has two d
   for record in records { normalizer.add(record) }
   expect normalizer.taken() == records
 }
+
+test "a misspelled ##contig line is refused, alone or when combining" {
+  inside = each(`ID="1A",length=99`, "ID=1A,Length=99", "ID=1A,length=12,000", "ID=1A,length")
+  header = "##fileformat=VCFv4.3\n##contig=<{inside}>\n{hen_columns}"
+  expect Normalizer.new(header) fails :bad_line(2)
+
+  other = "##fileformat=VCFv4.3\n{hen_columns.replace("hen", "cock")}"
+  expect Combiner.new([other, header]) fails CombineProblem {
+    table_index: 1,
+    cause: :bad_header(:bad_line(2)),
+  }
+}
+
+test "a ##contig line may have an empty part, commas inside quotes, or no length" {
+  inside = each(`ID=1A,species="Geospiza, length=3",length=12`, "ID=1A,length=12,", "ID=1A")
+  var normalizer = table_with(["##contig=<{inside}>"], "hen")
+  normalizer.add("1A 5 . A T . . . GT 1")
+  expect normalizer.taken() == ["1A 5 . A T . . . GT 1"]
+}
