@@ -507,3 +507,27 @@ test "a ##contig line may have an empty part, commas inside quotes, or no length
   normalizer.add("1A 5 . A T . . . GT 1")
   expect normalizer.taken() == ["1A 5 . A T . . . GT 1"]
 }
+
+test "however a ##contig line is spelled, a row only comes out if its length is the reference's" {
+  id = each("ID=1A", " ID = 1A ", `ID="1A"`, `ID= "1A"`, "ID='1A'", "id=1A", "1A")
+  key = each("length=", " length = ", "Length=", "LENGTH =", "lengtH=", "length:", "length ", "")
+  length = each("12", "99", "12,000", "12, 000", "12 000", `"99"`)
+  var parts: List<Text> = [id, key + length, each("", " ", `URL="a,Length=1,b"`, "lengths=2")]
+  if each(false, true) { parts.reverse() }
+
+  line = "##contig=<{parts.join(",")}>"
+  is_plain = id.replace(" ", "") == "ID=1A" and key.replace(" ", "") == "length="
+  if not is_plain or length is not "12" | "99" {
+    expect table_with([line], "hen") fails :bad_line(2)
+    return
+  }
+
+  var normalizer = table_with([line], "hen")
+  row = "1A 5 . A T . . . GT 1"
+  if length == "12" {
+    normalizer.add(row)
+    expect normalizer.taken() == [row]
+  } else {
+    expect normalizer.add(row) fails :wrong_contig_length(99, 12)
+  }
+}
