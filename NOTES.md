@@ -89,6 +89,9 @@ Header and order
   declares a field in two ways, or uses VCF 4.5's Numbers LA, LR, LG or M.
 - It's also refused if it gives one contig two different lengths, or a length that isn't a whole number.
   That means digits alone, with no sign or quotes, which fit in 64 bits.
+- So is one whose ##contig line has an ID in double or single quotes, has the key `length` in any case
+  but lower, or has a part with no `=`. A part that's empty or blank is fine, as are commas inside double
+  quotes.
 - A line whose first word is #CHROM, and that differs from the header's, is refused with a reason of
   its own, whatever its number of columns. Any other header line among the rows is an ordinary bad row.
 - The small caller stops on that reason, and at text that isn't UTF-8. But a last row with no line feed

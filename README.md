@@ -21,6 +21,8 @@ with Number=P, one for each allele of the call, move with their alleles: `1/0:8,
 A row that disagrees with the reference, or with the header, is reported and gives no records.
 So is every row of a contig whose ##contig line gives another length than the reference has, since that
 suggests the wrong assembly. If you know that a length is untrue, you can remove it from the header.
+A ##contig line that could hide its length, such as `<ID="1A",length=99>`, `<ID=1A,Length=99>` or
+`<ID=1A,length=12,000>`, gets the header refused.
 NOTES.md has the choices that were made where the spec is silent.
 
 Two limits matter when you read the records:

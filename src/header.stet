@@ -108,8 +108,7 @@ pub fn Header.parse(text: Str) -> Header fails HeaderProblem {
     } else if line.strip_prefix("##FORMAT=") is some(declaration) {
       declare(edit header.format_fields, declaration, line_number)
     } else if line.strip_prefix("##contig=") is some(declaration) {
-      attributes = parse_attributes(declaration) else fail :bad_line(line_number)
-      name = value_of(attributes, "ID") else fail :bad_line(line_number)
+      (name, attributes) = parse_contig(declaration) else fail :bad_line(line_number)
       if not header.contig_ranks.has(name) { header.contig_ranks[name] = header.contig_ranks.size }
       declare_length(edit header.contig_lengths, name, attributes, line_number)
     } else if not line.starts_with("##") {
@@ -205,6 +204,22 @@ fn declare(edit fields: Map<Text, Declaration>, text: Str, line: Size) fails Hea
   }
 }
 
+// Returns the contig's name and attributes, or none if the line is misspelled in a way that could
+// hide its length, and so let another assembly's rows through.
+fn parse_contig(text: Str) -> (Text, List<(Str, Str)>)? {
+  parts = try parts_of(text)
+  if parts.any(part => not part.has('=') and not part.trim().is_empty()) { return none }
+
+  attributes = attributes_in(parts)
+  if attributes.any(((key, _)) => key != "length" and key.equals_no_case_ascii("length")) {
+    return none
+  }
+
+  name = try value_of(attributes, "ID")
+  if ["\"", "'"].any(quote => name.starts_with(quote) and name.ends_with(quote)) { return none }
+  (name, attributes)
+}
+
 // A contig may be given a length any number of times, on one line or on several, but only the same.
 fn declare_length(edit lengths: Map<Text, u64>, name: Str, attributes: [(Str, Str)], line: Size)
     fails HeaderProblem {
@@ -227,11 +242,17 @@ fn parse_number(text: Str) -> Number? {
 }
 
 // Reads <ID=DP,Description="Depth, in reads">. Quoted values are returned with their quotes.
-pub fn parse_attributes(text: Str) -> List<(Str, Str)>? {
-  inside = try (try text.trim().strip_prefix("<")).strip_suffix(">")
+pub fn parse_attributes(text: Str) -> List<(Str, Str)>? { attributes_in(try parts_of(text)) }
+
+fn parts_of(text: Str) -> List<Str>? {
+  split_outside_quotes(try (try text.trim().strip_prefix("<")).strip_suffix(">"))
+}
+
+// A part with no = is passed over.
+fn attributes_in(parts: [Str]) -> List<(Str, Str)> {
   var attributes = List<(Str, Str)>()
-  for attribute in try split_outside_quotes(inside) {
-    (key, value) = attribute.cut('=')
+  for part in parts {
+    (key, value) = part.cut('=')
     if value is some(given) { attributes.push((key.trim(), given.trim())) }
   }
 
