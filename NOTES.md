@@ -1,10 +1,9 @@
 # Notes
 
 ## Open questions about the spec
-1. **When a call is put in order, should its Number=P values move with their alleles?** We move them, so
-   `1/0:8,5` becomes `0/1:5,8`. The ticket on ordering calls says that nothing else in a record changes,
-   but that would give the alternative's 8 to the reference, against rules 3 and 8. The other way to keep
-   those rules is to leave such a call as `1/0`, where a count of `0/1` birds would miss it.
+1. **What should an END that's declared as a Character become, when REF ends at 10 or later?** We write
+   `END=.`, in a single table too, since `END=10` would break rules 15 and 16. POS and REF still give the
+   position. The other way to keep those rules is to report the row.
 
 ## Rules that must always hold
 1. A rewritten variant gives exactly the same sequence as the original, when applied to the reference.

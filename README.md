@@ -25,11 +25,14 @@ A ##contig line that could hide its length, such as `<ID="1A",length=99>`, `<ID=
 `<ID=1A,length=12,000>`, gets the header refused.
 NOTES.md has the choices that were made where the spec is silent.
 
-Two limits matter when you read the records:
+Three limits matter when you read the records:
 - **A 0 in a split record may stand for another alternative.** The bird above has no copy of the
   reference's letters, though each of its calls has a 0.
 - **CIGAR, ANN and the like still describe the row as it came.** Only END is rewritten when a variant is
   trimmed or moved. A list that follows a call's order without Number=P, such as HQ, isn't reordered.
+- **Shifting can make a bird's variants overlap, or leave a `*` behind.** Each record is right alone, but
+  they can't always be applied together. `5 A T` and `7 ACA A` on one copy of the contig become `5 A T`
+  and `3 GCA G`, which deletes the letter at 5. A `*` stays where it was when its deletion moves away.
 
 ## Try it
 Build the crate, and run the small caller in hosts/rust on the sample:
@@ -123,7 +126,7 @@ fn main() -> Result<(), Box<dyn std::error::Error>> {
 }
 ```
 
-Four limits matter when you read the lines:
+Six limits matter when you read the lines:
 - **A shared line loses the INFO that its records don't agree on.** AC, AN, NS, DP, AD, ADF and ADR are
   summed if every record has them and none is below 0, and AF is worked out from the sums. A sum or an
   AF that wouldn't fit its declaration, as when AF has Number=R, is left out. Any other key, such as MQ,
@@ -133,6 +136,11 @@ Four limits matter when you read the lines:
   Integers that aren't counts go too, and a count that's undeclared or of another Type can still stay.
 - **A bird whose table has no record of a variant is unknown there,** and not 0/0, since its lab may not
   have looked. So AN and AF only count the tables that have the variant.
+- **Only records of the same variant share a line.** So a lab's "all reference" row, such as `5 A .`,
+  stays apart from another's `5 A T`. So does the same change written letter by letter, as `5 A T` and
+  `6 C G` do from `5 AC TG`. Each lab's birds are unknown on the other's lines.
+- **Labs' values aren't converted.** GP is phred-scaled in VCF 4.2 and a probability in 4.3, so one line
+  may have it on two scales, under one lab's description.
 - **`take_lines` joins only what's held.** To work contig by contig, add every table's rows of a contig
   before you take them.
 
