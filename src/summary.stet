@@ -102,6 +102,7 @@ fn joined_info(infos: [Str], fields: Map<Text, Declaration>) -> Text {
   claim if lack_tabs(infos) { not result.has('\t') }
 
   var tallies = Map<Str, Tally>()
+  tallies.reserve(infos[0].count(";") + 1)
   for info in infos {
     invariant if lack_tabs(infos) { tallies_lack_tabs(tallies) }
 
@@ -117,6 +118,7 @@ fn joined_info(infos: [Str], fields: Map<Text, Declaration>) -> Text {
   }
 
   var joined = ""
+  joined.reserve(infos[0].size)
   for key, tally in tallies {
     invariant if lack_tabs(infos) { not joined.has('\t') }
 
