@@ -209,12 +209,15 @@ combined declarations, so one lab's header can change how another's rows are rea
 - **Reading the header:** which headers are accepted, each field's Number and Type, the order and
   lengths of contigs, and the text that's written back. It's proved that the header that's read has no
   CR in it, and leaves none of the reserved fields in NOTES.md with an open Number. That each gets the
-  right one is only tested. Generated declarations are read back.
+  right one is only tested. It's also proved that a structural field with `Number=.` can't have a list in
+  a row of several alternatives. That other fields can, and that a misspelled ##contig line is refused,
+  are only tested. Generated declarations are read back.
 - **Combining the headers:** which are refused, the ## lines that are kept, and that every table is read
   by the combined declarations, with their order of contigs.
 - **The rest of a combined line:** that records which can share a line do, which of a table's duplicates
   goes on which line, the order of ties, FORMAT's order, and a shared line's ID, QUAL, FILTER and INFO,
-  including its sums and the AF that's written. Generated tables are compared with a slow model of these.
+  including its sums, the AF that's written and the keys that are left out. Generated tables are compared
+  with a slow model of these.
 - **That every line fits its header, and that rewriting a whole table again changes nothing.** Generated
   tables, single and combined, are rewritten twice, and so are tables with each Number and Type.
 - **The reason for any other refusal,** and the wording of every report.
