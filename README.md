@@ -161,7 +161,7 @@ then finds in that text.
   - No alternative equals REF, or is spelled out twice.
   - If it has several alternatives, it has no list that can't be split: LAA or LA, an undeclared list,
     a reserved one whose Number doesn't tie its values to alleles, or one with `Number=.` in a field of
-    structural variants, such as CIPOS or RUC (NOTES.md's rule 8 names them all).
+    structural variants, such as CIPOS or RUC (NOTES.md's rule 3 names them all).
 - **A mismatch is reported.** If a row can be read, and its contig has other letters in REF's place,
   `add_row` fails with `ReferenceMismatch`, which has both REF and those letters.
 - **So is a wrong length.** No record comes from a contig whose declared length isn't the reference's.
