@@ -1,16 +1,10 @@
-const columns = "#CHROM\tPOS\tID\tREF\tALT\tQUAL\tFILTER\tINFO"
+import ../tests/helpers { header_of }
 
-fn header_of(lines: [Str], birds: Str, version: Str = "4.3") -> Text {
-  var text = "##fileformat=VCFv{version}\n"
-  for line in lines { text.add("{line}\n") }
-  text + "{columns}\tFORMAT\t{birds.replace(" ", "\t")}\n"
-}
-
-fn combined(headers: List<Text>) -> Text { combine_headers(headers).0 }
+fn combined_text(headers: List<Text>) -> Text { combine_headers(headers).0 }
 
 // Combines tables that each have one of these lines, and returns the lines that are kept.
 fn kept(lines: List<Text>) -> List<Text> {
-  all = combined(List.filled_by(lines.size, i => header_of([lines[i]], "bird{i}"))).lines()
+  all = combined_text(List.filled_by(lines.size, i => header_of([lines[i]], "bird{i}"))).lines()
   all[1..all.size - 1].map(line => Text(line))
 }
 
@@ -20,7 +14,7 @@ test "each thing is declared once, in its first place, by the line that says mos
   (long, z) = ("##contig=<ID=1A,length=12>", "##contig=<ID=Z,length=10>")
   one = header_of(["##contig=<ID=Z>", mq.replace("Float", "Integer"), ad], "fortis", "4.2")
   two = header_of([long, z, mq, ad.replace(".", "R")], "scandens magnirostris")
-  expect combined([one, two]) == header_of([z, mq, ad, long], "fortis scandens magnirostris")
+  expect combined_text([one, two]) == header_of([z, mq, ad, long], "fortis scandens magnirostris")
 }
 
 test "each table is read by the combined declarations and its own columns" {
@@ -36,13 +30,13 @@ test "the highest fileformat is the only one" {
   (low, high) = each(("4.2", "4.3"), ("4.3", "4.10"), ("4.x", "4.0"), ("4.2", "4.3 "))
   (first, second) = each((low, high), (high, low))
   one = header_of(["##fileformat=VCFv3.3"], "a", first)
-  expect combined([one, header_of([], "b", second)]) == header_of([], "a b", high)
+  expect combined_text([one, header_of([], "b", second)]) == header_of([], "a b", high)
 }
 
 test "other lines keep their order, without repeats" {
   one = header_of(["##b", "##ALT=<ID=DEL,Description=1>", "##b", "##FILTER=q10"], "a")
   two = header_of(["##a", "##FILTER=q10", "##ALT=<ID=DEL,Description=2>", "##FILTER=q20"], "b")
-  expect combined([one, two.replace("\n", "\r\n")]).lines()[1..7] == [
+  expect combined_text([one, two.replace("\n", "\r\n")]).lines()[1..7] == [
     "##b", "##ALT=<ID=DEL,Description=1>", "##FILTER=q10", "##a", "##ALT=<ID=DEL,Description=2>",
     "##FILTER=q20",
   ]
@@ -101,18 +95,20 @@ test "a contig has one length, however it's written" {
 }
 
 test "a refusal names the table and the cause" {
-  twice = ["##INFO=<ID=X,Number=1,Type=Integer>"[..], "##INFO=<ID=X,Number=1,Type=Float>"]
+  twice: List<Text> = ["##INFO=<ID=X,Number=1,Type=Integer>", "##INFO=<ID=X,Number=1,Type=Float>"]
   (two, expected) = each(
     (header_of([], "scandens fortis"), CombineCause.repeated_bird("fortis")),
     (header_of([], "scandens scandens"), CombineCause.repeated_bird("scandens")),
-    ("##fileformat=VCFv4.3\n{columns}", CombineCause.no_birds),
-    ("##fileformat=VCFv4.3\n{columns}\tFORMAT", CombineCause.no_birds),
+    (header_of([]), CombineCause.no_birds),
+    (header_of([]).replace("INFO", "INFO\tFORMAT"), CombineCause.no_birds),
     (header_of([], "scandens", "3.3"), CombineCause.bad_header(:not_vcf)),
     (header_of(twice, "scandens"), CombineCause.bad_header(:conflicting_declaration(3, "X"))),
   )
 
-  expect combined([header_of([], "fortis"), two, ""]) fails CombineProblem { table_index: 1, cause }
-    and cause == expected
+  expect combined_text([header_of([], "fortis"), two, ""]) fails CombineProblem {
+    table_index: 1,
+    cause,
+  } and cause == expected
 }
 
 fn message(cause: CombineCause) -> Text { "{cause}" }

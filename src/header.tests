@@ -1,8 +1,9 @@
 import random
+import ../tests/helpers { header_of }
 
 const columns = "#CHROM\tPOS\tID\tREF\tALT\tQUAL\tFILTER\tINFO"
 
-fn header_with(lines: Str) -> Header { Header.parse("##fileformat=VCFv4.3\n{lines}\n{columns}\n") }
+fn header_with(lines: Str) -> Header { Header.parse(header_of([lines])) }
 
 test "INFO and FORMAT have their own declarations" {
   header =

@@ -1,13 +1,15 @@
-const header_text = """
-  ##fileformat=VCFv4.3
-  ##INFO=<ID=AC,Number=A,Type=Integer>
-  ##INFO=<ID=AN,Number=1,Type=Integer>
-  ##INFO=<ID=DB,Number=0,Type=Flag>
-  ##FORMAT=<ID=AD,Number=R,Type=Integer>
-  ##FORMAT=<ID=PL,Number=G,Type=Integer>
-  ##FORMAT=<ID=PSL,Number=P,Type=String>
-  #CHROM\tPOS\tID\tREF\tALT\tQUAL\tFILTER\tINFO\tFORMAT\tcock\then
-  """
+import ../tests/helpers { header_of }
+
+const declarations: List<Text> = [
+  "##INFO=<ID=AC,Number=A,Type=Integer>",
+  "##INFO=<ID=AN,Number=1,Type=Integer>",
+  "##INFO=<ID=DB,Number=0,Type=Flag>",
+  "##FORMAT=<ID=AD,Number=R,Type=Integer>",
+  "##FORMAT=<ID=PL,Number=G,Type=Integer>",
+  "##FORMAT=<ID=PSL,Number=P,Type=String>",
+]
+
+const header_text = header_of(declarations, "cock hen")
 
 // Takes and returns spaces in place of tabs.
 fn split(line: Str) -> List<Text> {

@@ -1,40 +1,6 @@
 // Combines table one, which has fortis, with table two, which has scandens and magnirostris.
 
-import ../finch { Combiner, Normalizer }
-import ../src/reference { Reference }
-
-const one = 0
-const two = 1
-
-fn genome() -> Reference {
-  var reference = Reference.new()
-  reference.add_contig("1A", "GGGCACACAGGG")
-  reference.add_contig("Z", "AAACGTTTTG")
-  reference
-}
-
-// These helpers take and return spaces in place of tabs.
-fn header_of(lines: [Str], birds: Str) -> Text {
-  var header = "##fileformat=VCFv4.3\n"
-  for line in lines { header.add("{line}\n") }
-  header + "#CHROM POS ID REF ALT QUAL FILTER INFO FORMAT {birds}\n".replace(" ", "\t")
-}
-
-fn labs(in_one: [Str] = [], in_two: [Str] = []) -> Combiner {
-  Combiner.new([header_of(in_one, "fortis"), header_of(in_two, "scandens magnirostris")])
-}
-
-fn Combiner.add(edit self, table_index: Size, row: Str) {
-  @add_row(table_index, row.replace(" ", "\t"), genome())
-}
-
-fn Combiner.taken(edit self) -> List<Text> { @take_lines().map(line => line.replace("\t", " ")) }
-
-fn combined(rows: [(Size, Str)]) -> List<Text> {
-  var combiner = labs()
-  for (table_index, row) in rows { combiner.add(table_index, row) }
-  combiner.taken()
-}
+import ./helpers { combined, field_line, header_of, labs, one, rewritten, two }
 
 expect labs().header_text() == header_of([], "fortis scandens magnirostris")
 expect combined([]).is_empty()
@@ -215,19 +181,13 @@ test "one table's wrong length keeps every table's rows off that contig" {
 }
 
 test "a table that's rewritten by itself may still repeat a key" {
-  row = "1A 5 . A T . . DP=1;DP=2 GT:AD:AD 0/1:1,2:3,4".replace(" ", "\t")
-  var normalizer = Normalizer.new(header_of([], "fortis"))
-  normalizer.add_row(row, genome())
-  expect normalizer.take_records() == [row]
-}
-
-fn info_line(id: Str, number: Str, value_type: Str) -> Text {
-  "##INFO=<ID={id},Number={number},Type={value_type}>"
+  row = "1A 5 . A T . . DP=1;DP=2 GT:AD:AD 0/1:1,2:3,4"
+  expect rewritten(header_of([], "fortis"), [row]) == [row]
 }
 
 // Combines two tables' records of `3 GCA G` under these header lines, and returns their INFO.
-fn shared_info(in_one: List<Text>, in_two: List<Text>, first: Str, second: Str) -> Text {
-  var combiner = labs(in_one.map(line => line[..]), in_two.map(line => line[..]))
+fn shared_info(in_one: [Text], in_two: [Text], first: Str, second: Str) -> Text {
+  var combiner = labs(in_one, in_two)
   combiner.add(one, "1A 3 . GCA G . . {first} GT 0/1")
   combiner.add(two, "1A 3 . GCA G . . {second} GT 0/1 1/1")
   [line] = combiner.taken() else panic("the records share a line")
@@ -235,7 +195,7 @@ fn shared_info(in_one: List<Text>, in_two: List<Text>, first: Str, second: Str) 
 }
 
 test "an Integer that isn't summed is left out of a shared line, though the labs agree on it" {
-  lines: List<Str> = [
+  lines: List<Text> = [
     "##INFO=<ID=MLEAC,Number=A,Type=Integer>",
     "##INFO=<ID=AO,Number=A,Type=Integer>",
     "##INFO=<ID=DP4,Number=4,Type=Integer>",
@@ -256,18 +216,19 @@ test "an Integer that isn't summed is left out of a shared line, though the labs
 }
 
 test "it's the combined header that says whether a key is an Integer" {
-  (svlen, ao) = (info_line("SVLEN", "A", "Integer"), info_line("AO", "A", "Integer"))
+  (svlen, ao) =
+    (field_line("INFO", "SVLEN", "A", "Integer"), field_line("INFO", "AO", "A", "Integer"))
   info = "SVLEN=2;AO=5"
   expect shared_info([svlen], [svlen, ao], info, info) == "SVLEN=2"
   expect shared_info([svlen], [svlen], info, info) == info
-  expect shared_info([ao], [info_line("AO", "A", "Float")], info, info) == info
+  expect shared_info([ao], [field_line("INFO", "AO", "A", "Float")], info, info) == info
 }
 
 test "whatever a count is called, a shared line has the labs' total or nothing" {
   key = each("AC", "AN", "DP", "AD", "AO", "RO", "MQ0", "CN", "end", "SVLEN2", "X")
   (number, size) = each(("1", 1), ("A", 1), ("R", 2), ("G", 3), ("4", 4), ("P", 2))
   var headers: List<List<Text>> = [[], []]
-  headers[each(one, two)].push(info_line(key, number, "Integer"))
+  headers[each(one, two)].push(field_line("INFO", key, number, "Integer"))
 
   other = each(5, 7)
   entries = [5, other, 5 + other].map(n => "{key}={List.filled(size, "{n}").join(",")}")
@@ -277,12 +238,22 @@ test "whatever a count is called, a shared line has the labs' total or nothing" 
 
 test "an AF or a sum that wouldn't fit its declaration is left out, and nothing else is" {
   (declared, first, second, joined) = each(
-    (info_line("AF", "R", "Float"), "AC=1;AN=2;AF=0.5,0.5", "AC=2;AN=2;AF=0,1", "AC=3;AN=4"),
-    (info_line("AF", "A", "Integer"), "AC=1;AN=2;AF=1", "AC=2;AN=2;AF=1", "AC=3;AN=4"),
-    (info_line("AF", "1", "Float"), "AC=1;AN=2;AF=0.5", "AC=2;AN=2;AF=1", "AC=3;AN=4;AF=0.750000"),
-    (info_line("DP", "1", "Character"), "DP=7", "DP=7", "."),
-    (info_line("DP", "1", "Character"), "DP=7", "DP=2", "DP=9"),
-    (info_line("AN", "1", "Character"), "AC=1;AN=8;AF=.", "AC=3;AN=8", "AC=4;AF=0.250000"),
+    (
+      field_line("INFO", "AF", "R", "Float"),
+      "AC=1;AN=2;AF=0.5,0.5",
+      "AC=2;AN=2;AF=0,1",
+      "AC=3;AN=4",
+    ),
+    (field_line("INFO", "AF", "A", "Integer"), "AC=1;AN=2;AF=1", "AC=2;AN=2;AF=1", "AC=3;AN=4"),
+    (
+      field_line("INFO", "AF", "1", "Float"),
+      "AC=1;AN=2;AF=0.5",
+      "AC=2;AN=2;AF=1",
+      "AC=3;AN=4;AF=0.750000",
+    ),
+    (field_line("INFO", "DP", "1", "Character"), "DP=7", "DP=7", "."),
+    (field_line("INFO", "DP", "1", "Character"), "DP=7", "DP=2", "DP=9"),
+    (field_line("INFO", "AN", "1", "Character"), "AC=1;AN=8;AF=.", "AC=3;AN=8", "AC=4;AF=0.250000"),
   )
 
   var combiner = labs([declared], [declared])
@@ -293,18 +264,12 @@ test "an AF or a sum that wouldn't fit its declaration is left out, and nothing 
   expect rewritten(combiner.header_text(), lines) == lines
 }
 
-fn rewritten(header: Str, lines: [Text]) -> List<Text> {
-  var normalizer = Normalizer.new(header)
-  for line in lines { normalizer.add_row(line.replace(" ", "\t"), genome()) }
-  normalizer.take_records().map(line => line.replace("\t", " "))
-}
-
 test "however a field is declared, a combined table is rewritten unchanged" {
   column = each("INFO", "FORMAT")
   key = each("AC", "AN", "AF", "DP", "AD", "END", "SVLEN", "MQ", "PL", "X", ".")
   number = each("0", "1", "2", "A", "R", "G", "P", ".")
   value_type = each("Integer", "Float", "Flag", "Character", "String")
-  var combiner = labs([], ["##{column}=<ID={key},Number={number},Type={value_type}>"])
+  var combiner = labs([], [field_line(column, key, number, value_type)])
 
   // The other keys let AF be worked out, or else aren't kept on a shared line.
   others = if key == "AF" { ["AC=1;AN=4", "AC=2;AN=4"] } else { ["Y=1", "Y=2"] }
@@ -331,7 +296,7 @@ test "however a field is declared, a combined table is rewritten unchanged" {
 }
 
 test "an empty INFO fits a header that declares a field named with a dot" {
-  var combiner = labs([info_line(".", "1", "Integer")])
+  var combiner = labs([field_line("INFO", ".", "1", "Integer")])
   combiner.add(one, "1A 5 . A T . . X=1 GT 0/1")
   combiner.add(two, "1A 5 . A T . . X=2 GT 1/1 0/0")
   lines = combiner.taken()

@@ -3,7 +3,7 @@
 
 import random
 import ../finch { Combiner, Normalizer }
-import ../src/reference { Reference }
+import ./helpers { field_line, genome, header_of }
 
 data ModelRecord { lab: Size, columns: List<Text> }
 
@@ -105,7 +105,7 @@ fn draw_row(edit rng: random.Rng, id: Int, birds: Int, fields: [ModelField]) -> 
   var keys = some_of(edit rng, "DP GQ FT")
   if keys.is_empty() or rng.below(4) > 0 { keys.insert(0, "GT") }
 
-  var row = "{pick(edit rng, "1A 1A 1A Z")}\t{position}\t{pick(edit rng, ". a b b;a c;a")}"
+  var row = "{pick(edit rng, "1A 1A 1A Un1")}\t{position}\t{pick(edit rng, ". a b b;a c;a")}"
   row.add("\t{ref}\t{alt}\t{pick(edit rng, ". 9.5 30 3e1 NaN Inf -1")}")
   row.add("\t{pick(edit rng, ". PASS PASS PASS q10 s50;q10")}")
   row.add("\t{listed(info, ";")}\t{keys.join(":")}")
@@ -237,24 +237,21 @@ fn value_of(line: [ModelRecord], lab: Int, bird: Int, key: Str) -> Text? {
   Text(try record.columns[9 + bird].split(':').get(place))
 }
 
-fn header_of(lab: Int, birds: Int, fields: [ModelField]) -> Text {
-  var text = "##fileformat=VCFv4.3\n"
-  for field in fields.filter(field => field.lab is not none) {
-    text.add("##INFO=<ID={field.key},Number={field.number},Type={field.value_type}>\n")
-  }
-
-  names = List.filled_by(birds, bird => "lab{lab}bird{bird}").join("\t")
-  text + "#CHROM\tPOS\tID\tREF\tALT\tQUAL\tFILTER\tINFO\tFORMAT\t{names}"
+fn lab_header(lab: Int, birds: Int, fields: [ModelField]) -> Text {
+  lines = fields
+    .filter(field => field.lab is not none)
+    .map(field => field_line("INFO", field.key, field.number, field.value_type))
+  header_of(lines, List.filled_by(birds, bird => "lab{lab}bird{bird}").join(" "))
 }
 
 test "tables are combined as the model says, into a table in standard form" (seed: u32) {
-  var rng = random.new(seed), genome = Reference.new(), bird_counts = List<Int>()
-  for name in ["1A", "Z"] { genome.add_contig(name, "GGGCACACAGGG") }
+  var rng = random.new(seed), bird_counts = List<Int>()
+  reference = genome()
   for _ in 0..=rng.below(4) { bird_counts.push(1 + rng.below(3)) }
 
   fields = draw_fields(edit rng, bird_counts.size)
   headers = List.filled_by(bird_counts.size, lab => {
-    header_of(lab, bird_counts[lab], fields.filter(field => field.lab == lab))
+    lab_header(lab, bird_counts[lab], fields.filter(field => field.lab == lab))
   })
 
   var combiner = Combiner.new(headers), again = Normalizer.new(combiner.header_text())
@@ -263,10 +260,10 @@ test "tables are combined as the model says, into a table in standard form" (see
     for id in 0..rng.below(16) {
       lab = rng.below(headers.size)
       row = draw_row(edit rng, id, bird_counts[lab], fields)
-      combiner.add_row(lab, row, genome)
+      combiner.add_row(lab, row, reference)
 
-      var alone = Normalizer.new(header_of(lab, bird_counts[lab], fields))
-      alone.add_row(row, genome)
+      var alone = Normalizer.new(lab_header(lab, bird_counts[lab], fields))
+      alone.add_row(row, reference)
       for record in alone.take_records() {
         records.push(ModelRecord { lab, columns: record.split('\t').map(column => Text(column)) })
       }
@@ -275,7 +272,7 @@ test "tables are combined as the model says, into a table in standard form" (see
     lines = combiner.take_lines()
     expect lines == lines_of(records).map(line => text_of(line, bird_counts, fields))
 
-    for line in lines { again.add_row(line, genome) }
+    for line in lines { again.add_row(line, reference) }
     expect again.take_records() == lines
   }
 }

@@ -4,17 +4,16 @@
 import random
 import ../finch { Normalizer }
 import ../src/reference { Reference }
+import ./helpers { header_of }
 
-const header_text = """
-  ##fileformat=VCFv4.3
-  ##INFO=<ID=PA,Number=A,Type=String>
-  ##INFO=<ID=PR,Number=R,Type=String>
-  ##FORMAT=<ID=PA,Number=A,Type=String>
-  ##FORMAT=<ID=PR,Number=R,Type=String>
-  ##FORMAT=<ID=PG,Number=G,Type=String>
-  ##FORMAT=<ID=PC,Number=P,Type=String>
-  #CHROM\tPOS\tID\tREF\tALT\tQUAL\tFILTER\tINFO\tFORMAT\tb0\tb1\tb2
-  """
+const declarations: List<Text> = [
+  "##INFO=<ID=PA,Number=A,Type=String>",
+  "##INFO=<ID=PR,Number=R,Type=String>",
+  "##FORMAT=<ID=PA,Number=A,Type=String>",
+  "##FORMAT=<ID=PR,Number=R,Type=String>",
+  "##FORMAT=<ID=PG,Number=G,Type=String>",
+  "##FORMAT=<ID=PC,Number=P,Type=String>",
+]
 
 // The first allele is REF. Each label stands for one allele's values, wherever the allele goes.
 data ModelRow {
@@ -164,7 +163,7 @@ test "a table comes out as the model says, and then doesn't change again" (seed:
   contig = draw_letters(edit rng, size)
   length = if rng.below(8) == 0 { rng.below(16) } else { size }
   declaration = if rng.below(2) == 0 and length == size { Text("") } else { ",length={length}" }
-  header = header_text.replace("#CHROM", "##contig=<ID=Z{declaration}>\n#CHROM")
+  header = header_of(declarations + ["##contig=<ID=Z{declaration}>"], "b0 b1 b2")
   var genome = Reference.new(), normalizer = Normalizer.new(header), model = List<ModelRow>()
   genome.add_contig("Z", contig)
 
