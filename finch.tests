@@ -1,125 +1,105 @@
-const sites_header = """
-  ##fileformat=VCFv4.3
-  ##contig=<ID=Z>
-  ##contig=<ID=1A>
-  ##INFO=<ID=AC,Number=A,Type=Integer>
-  #CHROM\tPOS\tID\tREF\tALT\tQUAL\tFILTER\tINFO
+import ./tests/helpers { field_line, header_of, rewritten, table_with }
 
-  """
+const declarations: List<Text> = [
+  "##contig=<ID=Z>",
+  "##contig=<ID=1A>",
+  "##INFO=<ID=AC,Number=A,Type=Integer>",
+]
 
-const hen_columns = "#CHROM\tPOS\tID\tREF\tALT\tQUAL\tFILTER\tINFO\tFORMAT\then"
-
-fn genome() -> Reference {
-  var reference = Reference.new()
-  for name in ["Un2", "Un1", "1A", "Z"] { reference.add_contig(name, "GGGCacacAGGG") }
-  reference
-}
-
-// These helpers take and return spaces in place of tabs.
-fn Normalizer.add(edit self, row: Str) { @add_row(row.replace(" ", "\t"), genome()) }
-
-fn Normalizer.taken(edit self) -> List<Text> {
-  @take_records().map(line => line.replace("\t", " "))
-}
-
-fn normalized(rows: List<Text>) -> List<Text> {
-  var normalizer = Normalizer.new(sites_header)
-  for row in rows { normalizer.add(row) }
-  normalizer.taken()
-}
+const sites_header = header_of(declarations)
 
 expect Normalizer.new(sites_header).header_text() == sites_header
-expect normalized([]).is_empty()
+expect rewritten(sites_header, []).is_empty()
 
 test "each alternative moves by itself, past other rows, and its values go with it" {
-  expect normalized(["Z 5 a A T . . AC=1", "Z 7 b ACA ATA,A,ACACA . . AC=2,3,4"])
-    == ["Z 3 b G GCA . . AC=4", "Z 3 b GCA G . . AC=3", "Z 5 a A T . . AC=1", "Z 8 b C T . . AC=2"]
+  expect rewritten(sites_header, ["1A 5 a A T . . AC=1", "1A 7 b ACA ATA,A,ACACA . . AC=2,3,4"])
+    == [
+      "1A 3 b G GCA . . AC=4",
+      "1A 3 b GCA G . . AC=3",
+      "1A 5 a A T . . AC=1",
+      "1A 8 b C T . . AC=2",
+    ]
 }
 
 test "contigs come in the header's order, and then by name" {
   rows: List<Text> = [
-    "Z 2 . G T . . .", "Z 10 . G T . . .", "1A 1 . G T . . .", "Un1 2 . G T . . .",
+    "Z 2 . A T . . .", "Z 10 . G T . . .", "1A 1 . G T . . .", "Un1 2 . G T . . .",
     "Un2 1 . G T . . .",
   ]
-  expect normalized(rows.reversed()) == rows
+  expect rewritten(sites_header, rows.reversed()) == rows
 }
 
 test "rows that turn out to be the same variant are both kept, in their order" {
-  expect normalized(["Z 7 b ACA A . . .", "Z 4 a CAC C . . ."])
-    == ["Z 3 b GCA G . . .", "Z 3 a GCA G . . ."]
+  expect rewritten(sites_header, ["1A 7 b ACA A . . .", "1A 4 a CAC C . . ."])
+    == ["1A 3 b GCA G . . .", "1A 3 a GCA G . . ."]
 }
 
 test "a row that's reported adds nothing, and the rows around it are kept" {
-  var normalizer = Normalizer.new(sites_header)
-  normalizer.add("Z 1 . G T . . .")
-  expect normalizer.add("Z 4 . T C . . .") fails :reference_mismatch("T", "C")
+  var normalizer = table_with(declarations)
+  normalizer.add("1A 1 . G T . . .")
+  expect normalizer.add("1A 4 . T C . . .") fails :reference_mismatch("T", "C")
   expect normalizer.add("W 4 . C T . . .") fails :unknown_contig("W")
-  expect normalizer.add("Z 4 . C T,c . . .") fails :same_as_reference
-  normalizer.add("Z 2 . G T . . .")
-  expect normalizer.taken() == ["Z 1 . G T . . .", "Z 2 . G T . . ."]
+  expect normalizer.add("1A 4 . C T,c . . .") fails :same_as_reference
+  normalizer.add("1A 2 . G T . . .")
+  expect normalizer.taken() == ["1A 1 . G T . . .", "1A 2 . G T . . ."]
   expect normalizer.taken().is_empty()
 }
 
 test "END moves with a variant that's spelled out, and stays with one that isn't" {
-  expect normalized(["Z 7 . ACA A,ATA,<DEL> . . END=9"])
-    == ["Z 3 . GCA G . . END=5", "Z 7 . ACA <DEL> . . END=9", "Z 8 . C T . . END=8"]
-  expect normalized(["Z 7 . ACA A . . END=."]) == ["Z 3 . GCA G . . END=."]
-  expect normalized(["Z 2 . G . . . END=11"]) == ["Z 2 . G . . . END=11"]
+  expect rewritten(sites_header, ["1A 7 . ACA A,ATA,<DEL> . . END=9"])
+    == ["1A 3 . GCA G . . END=5", "1A 7 . ACA <DEL> . . END=9", "1A 8 . C T . . END=8"]
+  expect rewritten(sites_header, ["1A 7 . ACA A . . END=."]) == ["1A 3 . GCA G . . END=."]
+  expect rewritten(sites_header, ["1A 2 . G . . . END=11"]) == ["1A 2 . G . . . END=11"]
 }
 
 test "END moves when each alternative has its own" {
-  var normalizer = Normalizer.new(sites_header.replace("ID=AC", "ID=END"))
-  normalizer.add("Z 7 . ACA A,ATA,<DEL>,AGA . . END=9,9,11,.")
+  var normalizer = table_with(["##INFO=<ID=END,Number=A,Type=Integer>"])
+  normalizer.add("1A 7 . ACA A,ATA,<DEL>,AGA . . END=9,9,11,.")
   expect normalizer.taken() == [
-    "Z 3 . GCA G . . END=5",
-    "Z 7 . ACA <DEL> . . END=11",
-    "Z 8 . C G . . END=.",
-    "Z 8 . C T . . END=8",
+    "1A 3 . GCA G . . END=5",
+    "1A 7 . ACA <DEL> . . END=11",
+    "1A 8 . C G . . END=.",
+    "1A 8 . C T . . END=8",
   ]
 }
 
 test "an ambiguity code is read in either case, and matches only itself" {
   code = each("N", "R", "Y", "S", "W", "K", "M", "B", "D", "H", "V")
   written = each(Text(code), code.lower_ascii())
-  var reference = Reference.new(), normalizer = Normalizer.new(sites_header)
-  reference.add_contig("Z", "A{code.lower_ascii()}")
-  normalizer.add_row("Z\t2\t.\t{written}\tA\t.\t.\t.", reference)
-  normalizer.add_row("Z\t1\t.\tA\t{written}\t.\t.\t.", reference)
-  expect normalizer.taken() == ["Z 1 . A {code} . . .", "Z 2 . {code} A . . ."]
-  expect normalizer.add("Z 5 . {written} C . . .") fails :reference_mismatch(_, "A")
+  var normalizer = table_with(declarations)
+  normalizer.reference.add_contig("W", "A{code.lower_ascii()}")
+  normalizer.add("W 2 . {written} A . . .")
+  normalizer.add("W 1 . A {written} . . .")
+  expect normalizer.taken() == ["W 1 . A {code} . . .", "W 2 . {code} A . . ."]
+  expect normalizer.add("1A 5 . {written} C . . .") fails :reference_mismatch(_, "A")
 }
 
 test "each of a repeat's many alternatives gets its own calls and counts" {
   count = each(6, 12, 120)
   numbers = List.filled_by(count, i => "{i + 1}").join(",")
   insertions = List.filled_by(count, i => "G" + "CA".repeat(i + 1)).join(",")
-  columns = "#CHROM\tPOS\tID\tREF\tALT\tQUAL\tFILTER\tINFO\tFORMAT\tcock\then"
-  var normalizer = Normalizer.new("##fileformat=VCFv4.3\n{columns}")
+  var normalizer = table_with([], "cock hen")
   normalizer.add(
-    "Z 3 . G {insertions} . . AC={numbers} GT:AD:PL {count - 2}|{count}:0,{numbers} .:.:0,{numbers}"
+    "1A 3 . G {insertions} . . AC={numbers} GT:AD:PL {count - 2}|{count}:0,{numbers} .:.:0,{numbers}"
   )
 
   expect normalizer.taken() == List.filled_by(count, i => {
     n = i + 1
     cock = "{Int(n == count - 2)}|{Int(n == count)}:0,{n}"
-    "Z 3 . G G{"CA".repeat(n)} . . AC={n} GT:AD:PL {cock} .:.:0,{n}"
+    "1A 3 . G G{"CA".repeat(n)} . . AC={n} GT:AD:PL {cock} .:.:0,{n}"
   })
 }
 
 // Splits one field of a row that has two alternatives, and returns its values in each record. The
 // header gives the field this Number, or doesn't declare it.
 fn split_field(column: Str, key: Str, number: Str?, values: Str) -> List<Text> {
-  var header = "##fileformat=VCFv4.3\n"
-  if number is some(given) {
-    header.add("##{column}=<ID={key},Number={given},Type=Integer>\n")
-  }
+  var lines = List<Text>()
+  if number is some(given) { lines.push(field_line(column, key, given, "Integer")) }
 
-  header.add(hen_columns)
-
-  var normalizer = Normalizer.new(header)
+  var normalizer = table_with(lines, "hen")
   is_info = column == "INFO"
   fields = if is_info { "{key}={values} GT 1/2" } else { ". GT:{key} 1/2:{values}" }
-  normalizer.add("Z 1 . G A,T . . {fields}")
+  normalizer.add("1A 1 . G A,T . . {fields}")
   normalizer.taken().map(line => {
     columns = line.split(' ').list()
     field = if is_info { columns[7].cut('=') } else { columns[9].cut(':') }
@@ -181,15 +161,14 @@ test "however a field that VCF ties to alternatives is declared, no record gets 
       // Values that follow the alleles of a call go with them into every record.
       if column == "FORMAT" and number == "P" and call == "1/2" and values == "1,2" { continue }
 
-      var normalizer =
-        table_with(["##{column}=<ID={key},Number={number},Type={value_type}>"], "hen")
+      var normalizer = table_with([field_line(column, key, number, value_type)], "hen")
       fields = if column == "INFO" {
         "{key}={values} GT {call}"
       } else {
         ". GT:{key} {call}:{values}"
       }
 
-      normalizer.add("Z 1 . G A,T . . {fields}") catch :bad_field(named, bird, _) {
+      normalizer.add("1A 1 . G A,T . . {fields}") catch :bad_field(named, bird, _) {
         expect named == key and bird == if column == "INFO" { none } else { "hen" }
         continue
       }
@@ -200,9 +179,9 @@ test "however a field that VCF ties to alternatives is declared, no record gets 
 }
 
 test "a duplication doesn't get the length of the deletion in its row" {
-  var normalizer = Normalizer.new(sites_header.replace("ID=AC,Number=A", "ID=SVLEN,Number=."))
-  normalizer.add("Z 1 . G <DEL>,<DUP> . . SVLEN=-3,5")
-  expect normalizer.taken() == ["Z 1 . G <DEL> . . SVLEN=-3", "Z 1 . G <DUP> . . SVLEN=5"]
+  var normalizer = table_with(["##INFO=<ID=SVLEN,Number=.,Type=Integer>"])
+  normalizer.add("1A 1 . G <DEL>,<DUP> . . SVLEN=-3,5")
+  expect normalizer.taken() == ["1A 1 . G <DEL> . . SVLEN=-3", "1A 1 . G <DUP> . . SVLEN=5"]
 }
 
 test "a field is only reserved in the column that VCF gives it" {
@@ -218,10 +197,8 @@ test "a list stays whole if it follows the bird's call, or is fixed and isn't re
 }
 
 test "a bird's reads of C aren't given to T when they're listed by local alleles" {
-  var normalizer =
-    Normalizer.new("##fileformat=VCFv4.2\n##FORMAT=<ID=LAD,Number=.,Type=Integer>\n{hen_columns}")
-
-  expect normalizer.add("Z 1 . G C,T . . . GT:LAA:LAD 0/1:1:9,7") fails :local_alleles
+  var normalizer = table_with(["##FORMAT=<ID=LAD,Number=.,Type=Integer>"], "hen", version: "4.2")
+  expect normalizer.add("1A 1 . G C,T . . . GT:LAA:LAD 0/1:1:9,7") fails :local_alleles
 }
 
 // Finds the bird's reads of a record's alternative, in AD, or in LAD by way of its local alleles.
@@ -253,15 +230,13 @@ test "however a bird's reads are listed, no record has another alternative's" {
     "GT:LAA:LAD 0/0:{local.map(n => "{n}").join(",")}:9,{local.map(n => reads[n - 1]).join(",")}"
   }
 
-  var header = "##fileformat=VCFv4.2\n"
+  var lines = List<Text>()
   if number is some(given) {
-    for key in ["AD", "LAA", "LA", "LAD"] {
-      header.add("##FORMAT=<ID={key},Number={given},Type=Integer>\n")
-    }
+    lines = ["AD", "LAA", "LA", "LAD"].map(key => field_line("FORMAT", key, given, "Integer"))
   }
 
-  var normalizer = Normalizer.new(header + hen_columns)
-  normalizer.add("Z 1 . G {["A", "C", "T"][..count].join(",")} . . . {fields}") catch problem {
+  var normalizer = table_with(lines, "hen", version: "4.2")
+  normalizer.add("1A 1 . G {["A", "C", "T"][..count].join(",")} . . . {fields}") catch problem {
     expect count > 1
       and local_key is some(key)
       and "{problem}" == "the row has local alleles ({key}), so it can't be split"
@@ -269,14 +244,6 @@ test "however a bird's reads are listed, no record has another alternative's" {
   }
 
   expect normalizer.taken().map(record => reads_in(record)) == reads
-}
-
-// A table with these lines in its header, and these birds.
-fn table_with(lines: [Str], birds: Str) -> Normalizer {
-  var header = "##fileformat=VCFv4.3\n"
-  for line in lines { header.add("{line}\n") }
-  header.add("#CHROM POS ID REF ALT QUAL FILTER INFO FORMAT {birds}".replace(" ", "\t"))
-  Normalizer.new(header)
 }
 
 test "a list of reads isn't copied to each record because its Number is fixed" {
@@ -345,13 +312,10 @@ test "an alternative that isn't spelled out may repeat" {
 }
 
 test "a REF that matches by chance isn't accepted on a contig of another length" {
-  var reference = Reference.new()
-  reference.add_contig("1A", "GGGCACACAGGG")
-  reference.add_contig("Z", "AAACGTTTTG")
   var normalizer = table_with(["##contig=<ID=1A,length=500>", "##contig=<ID=Z,length=10>"], "hen")
   expect normalizer.add("1A 5 . A T . . . GT 1") fails :wrong_contig_length(500, 12)
   expect normalizer.add("1A 5 . G T . . . GT 1") fails :reference_mismatch("G", "A")
-  normalizer.add_row("Z\t4\t.\tC\tT\t.\t.\t.\tGT\t1", reference)
+  normalizer.add("Z 4 . C T . . . GT 1")
   expect normalizer.taken() == ["Z 4 . C T . . . GT 1"]
 }
 
@@ -373,11 +337,11 @@ test "however a contig's lengths are declared, its rows only come out if all are
   lines.push("##contig=<ID=Z,length=7>")
   given = Set.of(lengths.filter_map(length => length.to_u64())).keys()
   if given.size > 1 {
-    expect table_with(lines.map(line => line[..]), "hen") fails :conflicting_declaration(_, "1A")
+    expect table_with(lines, "hen") fails :conflicting_declaration(_, "1A")
     return
   }
 
-  var normalizer = table_with(lines.map(line => line[..]), "hen")
+  var normalizer = table_with(lines, "hen")
   if given is [length] and length != 12 {
     // The length explains a REF that's past the reference's end, so it's given for that too.
     site = each("5 . A T", "5 . A <DEL>", "5 . A .", "5 . A A", "5 . A T,T", "13 . G T")
@@ -388,16 +352,6 @@ test "however a contig's lengths are declared, its rows only come out if all are
     normalizer.add("1A 5 . A T . . . GT 0")
     expect normalizer.taken().size == 1
   }
-}
-
-// Adds a row that has to be reported, and to add nothing, and returns the report.
-fn Normalizer.report_of(edit self, row: Str) -> Text {
-  @add(row) catch problem {
-    expect @taken().is_empty()
-    return "{problem}"
-  }
-
-  "nothing is reported, and the records are {@taken()}"
 }
 
 test "a tandem repeat of 5 doesn't get the 30 of the other in its row" {
@@ -491,11 +445,10 @@ test "an END that's declared as a Character is missing if its position has two d
 
 test "a misspelled ##contig line is refused, alone or when combining" {
   inside = each(`ID="1A",length=99`, "ID=1A,Length=99", "ID=1A,length=12,000", "ID=1A,length")
-  header = "##fileformat=VCFv4.3\n##contig=<{inside}>\n{hen_columns}"
+  header = header_of(["##contig=<{inside}>"], "hen")
   expect Normalizer.new(header) fails :bad_line(2)
 
-  other = "##fileformat=VCFv4.3\n{hen_columns.replace("hen", "cock")}"
-  expect Combiner.new([other, header]) fails CombineProblem {
+  expect Combiner.new([header_of([], "cock"), header]) fails CombineProblem {
     table_index: 1,
     cause: :bad_header(:bad_line(2)),
   }

@@ -38,6 +38,16 @@ pub fn TestNormalizer.add(edit self, row: Str) { @inner.add_row(with_tabs(row), 
 
 pub fn TestNormalizer.taken(edit self) -> List<Text> { @inner.take_records().map(with_spaces) }
 
+// Adds a row that has to be reported, and to add nothing, and returns the report.
+pub fn TestNormalizer.report_of(edit self, row: Str) -> Text {
+  @add(row) catch problem {
+    expect @taken().is_empty()
+    return "{problem}"
+  }
+
+  "nothing is reported, and the records are {@taken()}"
+}
+
 // The records of a table that has this header and these rows.
 pub fn rewritten(header: Str, rows: [Text]) -> List<Text> {
   var normalizer = TestNormalizer { inner: Normalizer.new(header) }
