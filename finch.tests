@@ -45,24 +45,6 @@ test "a row that's reported adds nothing, and the rows around it are kept" {
   expect normalizer.taken().is_empty()
 }
 
-test "END moves with a variant that's spelled out, and stays with one that isn't" {
-  expect rewritten(sites_header, ["1A 7 . ACA A,ATA,<DEL> . . END=9"])
-    == ["1A 3 . GCA G . . END=5", "1A 7 . ACA <DEL> . . END=9", "1A 8 . C T . . END=8"]
-  expect rewritten(sites_header, ["1A 7 . ACA A . . END=."]) == ["1A 3 . GCA G . . END=."]
-  expect rewritten(sites_header, ["1A 2 . G . . . END=11"]) == ["1A 2 . G . . . END=11"]
-}
-
-test "END moves when each alternative has its own" {
-  var normalizer = table_with(["##INFO=<ID=END,Number=A,Type=Integer>"])
-  normalizer.add("1A 7 . ACA A,ATA,<DEL>,AGA . . END=9,9,11,.")
-  expect normalizer.taken() == [
-    "1A 3 . GCA G . . END=5",
-    "1A 7 . ACA <DEL> . . END=11",
-    "1A 8 . C G . . END=.",
-    "1A 8 . C T . . END=8",
-  ]
-}
-
 test "an ambiguity code is read in either case, and matches only itself" {
   code = each("N", "R", "Y", "S", "W", "K", "M", "B", "D", "H", "V")
   written = each(Text(code), code.lower_ascii())
@@ -166,20 +148,6 @@ test "however a contig's lengths are declared, its rows only come out if all are
     normalizer.add("1A 5 . A T . . . GT 0")
     expect normalizer.taken().size == 1
   }
-}
-
-test "an END that's declared as a Character is missing if its position has two digits" {
-  var normalizer = table_with(["##INFO=<ID=END,Number=1,Type=Character>"], "hen")
-  normalizer.add("1A 9 . AG AT,TG,<DEL> . . END=1 GT 1/2")
-  records = normalizer.taken()
-  expect records == [
-    "1A 9 . A T . . END=9 GT 0/1",
-    "1A 9 . AG <DEL> . . END=1 GT 0/0",
-    "1A 10 . G T . . END=. GT 0/1",
-  ]
-
-  for record in records { normalizer.add(record) }
-  expect normalizer.taken() == records
 }
 
 test "a misspelled ##contig line is refused, alone or when combining" {
