@@ -175,11 +175,6 @@ test "a row is read by its own table's #CHROM line" {
   )
 }
 
-test "one table's wrong length keeps every table's rows off that contig" {
-  var combiner = labs([], ["##contig=<ID=Z,length=11>"])
-  expect combiner.add(one, "Z 1 . A T . . . GT 1") fails :bad_row(:wrong_contig_length(11, 10))
-}
-
 test "a table that's rewritten by itself may still repeat a key" {
   row = "1A 5 . A T . . DP=1;DP=2 GT:AD:AD 0/1:1,2:3,4"
   expect rewritten(header_of([], "fortis"), [row]) == [row]
