@@ -1,9 +1,11 @@
-// Combines table one, which has fortis, with table two, which has scandens and magnirostris.
+// Combining several tables. shared_lines.tests has what becomes of a shared line's INFO.
 
 import ./helpers { combined, header_of, labs, one, rewritten, two }
 
 expect labs().header_text() == header_of([], "fortis scandens magnirostris")
 expect combined([]).is_empty()
+
+// Which records share a line, and the order of lines.
 
 test "one variant shares a line however it was written, and whichever row came first" {
   var rows: List<(Size, Str)> = [
@@ -15,20 +17,6 @@ test "one variant shares a line however it was written, and whichever row came f
     "1A 3 . GCA G . . . GT:AD:PL 0/1:0,5:. 1/1:0,7:90,9,0 ./.:.:.",
     "1A 8 . C T . . . GT:AD 0/1:0,8 .:. .:.",
   ]
-}
-
-test "every table's unphased calls are put in order" {
-  expect combined([
-    (one, "1A 7 . ACA ATA,A . . . GT:AD 1/2:0,8,5"),
-    (two, "1A 8 . C T . . . GT 1/0 1|0"),
-  ]) == ["1A 3 . GCA G . . . GT:AD 0/1:0,5 .:. .:.", "1A 8 . C T . . . GT:AD 0/1:0,8 0/1:. 1|0:."]
-}
-
-test "values move with their alleles if any table declares them with Number=P" {
-  var combiner = labs([], ["##FORMAT=<ID=XP,Number=P,Type=Integer>"])
-  combiner.add(one, "1A 8 . C T . . . GT:XP 1/0:8,5")
-  combiner.add(two, "1A 8 . C T . . . GT:XP 1/0 1|0:7,4")
-  expect combiner.taken() == ["1A 8 . C T . . . GT:XP 0/1:5,8 0/1:. 1|0:7,4"]
 }
 
 test "a table's second record of a variant goes on a second line" {
@@ -54,22 +42,6 @@ test "records that aren't spelled out never share, and go by table and then by a
     ]
 }
 
-test "GT comes first, even if only a later table has it" {
-  expect combined([(one, "Z 8 . TT T . . . AD 8,5"), (two, "Z 5 . GT G . . . GT:DP 1:7 0|1:9")])
-    == ["Z 5 . GT G . . . GT:AD:DP .:8,5:. 1:.:7 0|1:.:9"]
-}
-
-test "a line has no GT if none of its records has" {
-  expect combined([(two, "Z 1 . A T . . . DP:GQ 7 9:30")]) == ["Z 1 . A T . . . DP:GQ .:. 7:. 9:30"]
-}
-
-test "a FORMAT that's a dot is no key, unless a bird has a value under it" {
-  (site, called) = ("Z 1 . A T . . .", "Z 1 . A T . . . GT 0/1 1/1")
-  expect combined([(one, "{site} . .")]) == ["{site} . . . ."]
-  expect combined([(one, "{site} . ."), (two, called)]) == ["{site} GT . 0/1 1/1"]
-  expect combined([(one, "{site} . 7"), (two, called)]) == ["{site} GT:. .:7 0/1:. 1/1:."]
-}
-
 test "contigs come in the combined header's order, and the same site on two doesn't share" {
   var combiner = labs(["##contig=<ID=Z>"], ["##contig=<ID=1A,length=12>", "##contig=<ID=Z>"])
   combiner.add(one, "1A 4 . C T . . . GT 1")
@@ -86,6 +58,26 @@ test "taking joins only what's held" {
   expect combiner.taken().is_empty()
 }
 
+// FORMAT and the birds.
+
+test "GT comes first, even if only a later table has it" {
+  expect combined([(one, "Z 8 . TT T . . . AD 8,5"), (two, "Z 5 . GT G . . . GT:DP 1:7 0|1:9")])
+    == ["Z 5 . GT G . . . GT:AD:DP .:8,5:. 1:.:7 0|1:.:9"]
+}
+
+test "a line has no GT if none of its records has" {
+  expect combined([(two, "Z 1 . A T . . . DP:GQ 7 9:30")]) == ["Z 1 . A T . . . DP:GQ .:. 7:. 9:30"]
+}
+
+test "a FORMAT that's a dot is no key, unless a bird has a value under it" {
+  (site, called) = ("Z 1 . A T . . .", "Z 1 . A T . . . GT 0/1 1/1")
+  expect combined([(one, "{site} . .")]) == ["{site} . . . ."]
+  expect combined([(one, "{site} . ."), (two, called)]) == ["{site} GT . 0/1 1/1"]
+  expect combined([(one, "{site} . 7"), (two, called)]) == ["{site} GT:. .:7 0/1:. 1/1:."]
+}
+
+// How a row is read.
+
 test "a row is read by the combined declarations" {
   var combiner = labs(
     ["##INFO=<ID=MQ,Number=1,Type=Integer>"],
@@ -94,6 +86,17 @@ test "a row is read by the combined declarations" {
 
   combiner.add(one, "Z 1 . A C,G . . MQ=1.5 XA 3,4")
   expect combiner.taken() == ["Z 1 . A C . . MQ=1.5 XA 3 . .", "Z 1 . A G . . MQ=1.5 XA 4 . ."]
+}
+
+test "a row is read by its own table's #CHROM line" {
+  var combiner = labs()
+  expect combiner.add(one, "Z 1 . A T . . . GT 1 1") fails :bad_row(:wrong_column_count(10, 11))
+  expect combiner.add(two, "Z 1 . A T . . . GT 1 2") fails :bad_row(
+    :bad_field("GT", "magnirostris", :bad_call)
+  )
+  expect combiner.add(one, header_of([], "scandens magnirostris").lines()[1]) fails :bad_row(
+    :other_table
+  )
 }
 
 test "a row that's reported adds nothing to the line of its variant" {
@@ -109,6 +112,8 @@ test "a row that's reported adds nothing to the line of its variant" {
   combiner.add(two, "1A 5 . A T . . DP=8;AF=0.25 GT 0/1 0/0")
   expect combiner.taken() == ["1A 5 . A T . . DP=8;AF=0.25 GT . 0/1 0/0"]
 }
+
+// Repeated keys.
 
 test "a repeated INFO key costs all of its row's records, and no others" {
   info = each("X=1;X=1", "X=1;DB;X=2", "X;X", "X;X=1")
@@ -138,17 +143,6 @@ test "any other reason comes before a repeated key" {
   expect combiner.add(one, "Z 1 . G T . . X;X GT 1") fails :bad_row(:reference_mismatch("G", "A"))
   expect combiner.add(one, "Z 1 . A T . . . GT:GT 1:1") fails :bad_row(:bad_column("FORMAT"))
   expect combiner.add(one, "#CHROM 1 . A T . . X;X GT 1") fails :bad_row(:other_table)
-}
-
-test "a row is read by its own table's #CHROM line" {
-  var combiner = labs()
-  expect combiner.add(one, "Z 1 . A T . . . GT 1 1") fails :bad_row(:wrong_column_count(10, 11))
-  expect combiner.add(two, "Z 1 . A T . . . GT 1 2") fails :bad_row(
-    :bad_field("GT", "magnirostris", :bad_call)
-  )
-  expect combiner.add(one, header_of([], "scandens magnirostris").lines()[1]) fails :bad_row(
-    :other_table
-  )
 }
 
 test "a table that's rewritten by itself may still repeat a key" {

@@ -1,6 +1,6 @@
 // Each unphased call comes out in one order, and what's listed by its alleles moves with them.
 
-import ./helpers { header_of, rewritten }
+import ./helpers { combined, header_of, labs, one, rewritten, two }
 
 const declarations: List<Text> = [
   "##INFO=<ID=XP,Number=P,Type=String>",
@@ -65,4 +65,20 @@ test "a list stays as it is unless it's declared to follow a call, and has one t
   expect ordered("5 A T GT:XP:HQ:XY 1/0:.:8,5:b,a 1/0") == ["5 A T GT:XP:HQ:XY 0/1:.:8,5:b,a 0/1"]
   row = each("5 A T GT:XP ./.:b,a ./.:c,b,a .:b,a", "5 A T XP b,a", "5 A T DP:XP 9:b,a")
   expect ordered(row) == [row]
+}
+
+// When tables are combined.
+
+test "every table's unphased calls are put in order" {
+  expect combined([
+    (one, "1A 7 . ACA ATA,A . . . GT:AD 1/2:0,8,5"),
+    (two, "1A 8 . C T . . . GT 1/0 1|0"),
+  ]) == ["1A 3 . GCA G . . . GT:AD 0/1:0,5 .:. .:.", "1A 8 . C T . . . GT:AD 0/1:0,8 0/1:. 1|0:."]
+}
+
+test "values move with their alleles if any table declares them with Number=P" {
+  var combiner = labs([], ["##FORMAT=<ID=XP,Number=P,Type=Integer>"])
+  combiner.add(one, "1A 8 . C T . . . GT:XP 1/0:8,5")
+  combiner.add(two, "1A 8 . C T . . . GT:XP 1/0 1|0:7,4")
+  expect combiner.taken() == ["1A 8 . C T . . . GT:XP 0/1:5,8 0/1:. 1|0:7,4"]
 }
