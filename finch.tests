@@ -25,6 +25,20 @@ test "each alternative moves by itself, past other rows, and its values go with 
     ]
 }
 
+test "a deletion may move over the bird's other variant, and leaves its * behind" {
+  rows: List<Text> = [
+    "1A 5 . A T . . . GT 1|0",
+    "1A 7 . ACA A . . . GT 1|0",
+    "1A 8 . C T,* . . . GT 2|1",
+  ]
+  expect rewritten(header_of([], "fortis"), rows) == [
+    "1A 3 . GCA G . . . GT 1|0",
+    "1A 5 . A T . . . GT 1|0",
+    "1A 8 . C * . . . GT 1|0",
+    "1A 8 . C T . . . GT 0|1",
+  ]
+}
+
 test "each of a repeat's many alternatives gets its own calls and counts" {
   count = each(6, 12, 120)
   numbers = List.filled_by(count, i => "{i + 1}").join(",")

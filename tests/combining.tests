@@ -42,6 +42,20 @@ test "records that aren't spelled out never share, and go by table and then by a
     ]
 }
 
+test "an all-reference row, and a change that's written letter by letter, keep their own lines" {
+  var combiner = labs(birds_in_two: "scandens")
+  combiner.add(one, "1A 5 . A . . . . GT 0/0")
+  combiner.add(one, "1A 5 . AC TG . . . GT 0/1")
+  combiner.add(two, "1A 5 . A T . . . GT 0|1")
+  combiner.add(two, "1A 6 . C G . . . GT 0|1")
+  expect combiner.taken() == [
+    "1A 5 . A . . . . GT 0/0 .",
+    "1A 5 . A T . . . GT . 0|1",
+    "1A 5 . AC TG . . . GT 0/1 .",
+    "1A 6 . C G . . . GT . 0|1",
+  ]
+}
+
 test "contigs come in the combined header's order, and the same site on two doesn't share" {
   var combiner = labs(["##contig=<ID=Z>"], ["##contig=<ID=1A,length=12>", "##contig=<ID=Z>"])
   combiner.add(one, "1A 4 . C T . . . GT 1")

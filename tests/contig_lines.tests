@@ -2,7 +2,7 @@
 
 import ../finch { Combiner, Normalizer }
 import ../src/combined_header { CombineProblem }
-import ./helpers { header_of, labs, one, table_with }
+import ./helpers { header_of, labs, one, table_with, two }
 
 // The length that's declared.
 
@@ -72,6 +72,14 @@ test "a ##contig line may have an empty part, commas inside quotes, or no length
   var normalizer = table_with(["##contig=<{inside}>"], "hen")
   normalizer.add("1A 5 . A T . . . GT 1")
   expect normalizer.taken() == ["1A 5 . A T . . . GT 1"]
+}
+
+test "a length under another key isn't checked, and md5 isn't compared" {
+  first = "##contig=<ID=1A,lenght=99,md5=aa>"
+  var combiner = labs([first], ["##contig=<ID=1A,md5=bb>"], "scandens")
+  for table_index in [one, two] { combiner.add(table_index, "1A 5 . A T . . . GT 0/1") }
+  expect combiner.header_text() == header_of([first], "fortis scandens")
+  expect combiner.taken() == ["1A 5 . A T . . . GT 0/1 0/1"]
 }
 
 test "however a ##contig line is spelled, a row only comes out if its length is the reference's" {

@@ -20,6 +20,13 @@ test "END moves when each alternative has its own" {
   ]
 }
 
+test "a wrong END is rewritten too, but a list isn't" {
+  expect rewritten(header_of([], "hen"), [
+    "1A 5 . A T . . END=99 GT 1",
+    "1A 7 . ACA A . . END=9,9 GT 1",
+  ]) == ["1A 3 . GCA G . . END=9,9 GT 1", "1A 5 . A T . . END=5 GT 1"]
+}
+
 test "an END that's declared as a Character is missing if its position has two digits" {
   var normalizer = table_with(["##INFO=<ID=END,Number=1,Type=Character>"], "hen")
   normalizer.add("1A 9 . AG AT,TG,<DEL> . . END=1 GT 1/2")

@@ -55,14 +55,19 @@ pub fn rewritten(header: Str, rows: [Text]) -> List<Text> {
   normalizer.taken()
 }
 
-// Combines table one, which has fortis, with table two, which has scandens and magnirostris.
+// A Combiner of two labs' tables, whose indexes are `one` and `two`.
 pub type TestCombiner { inner: Combiner }
 
 pub const one = 0
 pub const two = 1
 
-pub fn labs(in_one: [Text] = [], in_two: [Text] = []) -> TestCombiner {
-  headers = [header_of(in_one, "fortis"), header_of(in_two, "scandens magnirostris")]
+// Takes each table's ## lines. Table one's only bird is fortis.
+pub fn labs(
+  in_one: [Text] = [],
+  in_two: [Text] = [],
+  birds_in_two: Str = "scandens magnirostris",
+) -> TestCombiner {
+  headers = [header_of(in_one, "fortis"), header_of(in_two, birds_in_two)]
   TestCombiner { inner: Combiner.new(headers) }
 }
 

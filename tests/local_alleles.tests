@@ -25,6 +25,12 @@ test "a bird's reads of G aren't given to T when LA lists its local alleles" {
   expect normalizer.taken() == [row]
 }
 
+test "a row that has both is reported for LAA, even if LA comes first" {
+  var normalizer = table_with([], "hen")
+  expect normalizer.report_of("1A 5 . A T,G . . . GT:LA:LAA 0/1:0,1:1")
+    == "the row has local alleles (LAA), so it can't be split"
+}
+
 // Finds the bird's reads of a record's alternative, in AD, or in LAD by way of its local alleles.
 fn reads_in(record: Str) -> Text {
   fields = record.split(' ').list()[9].split(':').list()

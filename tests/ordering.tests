@@ -40,6 +40,10 @@ test "a row that needs no splitting or shifting has its calls put in order, what
   expect ordered("6 C . GT 0/.") == ["6 C . GT ./0"]
 }
 
+test "POS and a call's alleles lose their leading zeros" {
+  expect ordered("05 A T GT 01/00") == ["5 A T GT 0/1"]
+}
+
 test "unknown alleles come first" {
   expect ordered("5 A T,G GT 1/. ./2 ./. .") == ["5 A G GT ./0 ./1 ./. .", "5 A T GT ./1 ./0 ./. ."]
 }

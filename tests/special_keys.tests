@@ -1,6 +1,6 @@
 // In the fields that VCF ties to alternatives, no record gets another alternative's list.
 
-import ./helpers { field_line, table_with }
+import ./helpers { field_line, labs, one, table_with }
 
 // Splits one field of a row that has two alternatives, and returns its values in each record. The
 // header gives the field this Number, or doesn't declare it.
@@ -172,6 +172,17 @@ test "a structural variant's list is reported with Number=., and is believed wit
   stated.add("{site} CIPOS=-1,1;CN=0,2 GT 1/2")
   expect stated.taken()
     == ["1A 5 . A <DEL> . . CIPOS=-1,1;CN=0 GT 0/1", "1A 5 . A <DUP> . . CIPOS=-1,1;CN=2 GT 0/1"]
+}
+
+test "another table's Number=. changes why an undeclared structural list is reported" {
+  row = "1A 5 . A <DEL>,<DUP> . . CIPOS=-1,1 GT 1/2"
+  var alone = table_with([], "fortis")
+  expect alone.report_of(row)
+    == "INFO's CIPOS has several values and no declaration, so it can't be split"
+
+  var combiner = labs([], ["##INFO=<ID=CIPOS,Number=.,Type=Integer>"], "scandens")
+  expect combiner.add(one, row) fails :bad_row(problem)
+    and "{problem}" == "INFO's CIPOS is a list, and its Number doesn't say how to split it"
 }
 
 test "a structural variant's list never goes to several records if its Number is open" {

@@ -316,6 +316,21 @@ fn a_row_that_stops_inside_its_last_bird_is_reported_and_left_out() {
 }
 
 #[test]
+fn a_second_chrom_line_only_stops_the_job_if_it_has_its_line_feed() {
+    let [fortis, scandens] = ["fortis", "scandens"].map(|bird| format!("{COLUMNS} {bird}"));
+    let row = "1A 5 . A T . . . GT 0/1";
+    let whole = table("last_line.vcf", &[FORMAT, &fortis, row, &scandens]);
+    let failure = format!("finch-norm: {whole}: line 4 starts a table with other columns\n");
+    let outcome = run(&["sample/reference.fa", &whole]);
+    assert_eq!(outcome, (2, String::new(), failure));
+
+    let vcf = cut_short(&whole, 1);
+    let output = format!("{FORMAT}\n{fortis}\n{row}\n").replace(' ', "\t");
+    let outcome = run(&["sample/reference.fa", &vcf]);
+    assert_eq!(outcome, (1, output, format!("{vcf}:4: {CUT_ROW}\n")));
+}
+
+#[test]
 fn a_header_that_stops_inside_a_birds_name_fails_the_job() {
     let (fasta, other) = ("sample/reference.fa", "sample/other_lab.vcf");
     let columns = format!("{COLUMNS} fortis scandens");
