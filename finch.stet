@@ -6,7 +6,9 @@ part src/combiner, src/proofs/combiner
 import ./proved { site_reads_back }
 import ./src/birds { Share, birds_before, shows_shares, write_birds }
 import ./src/combined_header { CombineProblem, combine_headers, names_birds }
-import ./src/header { Declaration, Header, HeaderProblem, first_bird_column, format_column }
+import ./src/header {
+  Declaration, Header, HeaderProblem, first_bird_column, format_column, info_column,
+}
 import ./src/letters { are_codes, is_dna, is_spelled }
 import ./src/problem { CombinedRowProblem, RowProblem }
 import ./src/reference { Reference }

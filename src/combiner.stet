@@ -82,7 +82,7 @@ fn refuse_repeated_key(line: Str) fails CombinedRowProblem {
   claim never fails :bad_row(_)
 
   columns = line.split('\t').list()
-  entries = columns[7].split(';').list()
+  entries = columns[info_column].split(';').list()
   var keys = List<Str>()
   for index, entry in entries {
     invariant keys == info_keys(entries[..index])

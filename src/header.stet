@@ -63,6 +63,10 @@ const standard_columns: List<Text> = [
   "#CHROM", "POS", "ID", "REF", "ALT", "QUAL", "FILTER", "INFO", "FORMAT",
 ]
 
+pub const id_column = 2
+pub const quality_column = 5
+pub const filter_column = 6
+pub const info_column = 7
 pub const format_column = 8
 pub const first_bird_column = 9
 

@@ -1,6 +1,8 @@
 // The first eight columns of a combined line, which sum up its records.
 
-import ./header { Declaration }
+import ./header {
+  Declaration, filter_column, format_column, id_column, info_column, quality_column,
+}
 import ./values { Values }
 
 // Takes the columns of one variant's records, in table order, and the combined header's INFO
@@ -12,16 +14,16 @@ pub fn summary_of(records: [List<Str>], fields: Map<Text, Declaration>) -> Text 
     if records.size == 1 or i is 0 | 1 | 3 | 4 { column == records[0][i] }
   }
 
-  var summary = copy records[0][..8]
+  var summary = copy records[0][..format_column]
   if records.size == 1 { return summary.join("\t") }
 
-  id = joined_id(records.map(columns => columns[2]))
-  filter = joined_filter(records.map(columns => columns[6]))
-  info = joined_info(records.map(columns => columns[7]), fields)
-  summary[2] = id
-  summary[5] = best_quality(records.map(columns => columns[5]))
-  summary[6] = filter
-  summary[7] = info
+  id = joined_id(records.map(columns => columns[id_column]))
+  filter = joined_filter(records.map(columns => columns[filter_column]))
+  info = joined_info(records.map(columns => columns[info_column]), fields)
+  summary[id_column] = id
+  summary[quality_column] = best_quality(records.map(columns => columns[quality_column]))
+  summary[filter_column] = filter
+  summary[info_column] = info
   summary.join("\t")
 }
 
