@@ -198,11 +198,11 @@ const million = 1_000_000
 
 // Has six decimals. It's worked out in whole numbers, since a Float can't hold most halves exactly.
 fn ratio_text(part: Int, whole: Int) -> Text {
+  require part >= 0
   claim not result.has('\t')
 
   millionths = rounded_millionths(part, whole)
-  sign = if millionths < 0 { "-" } else { "" }
-  "{sign}{millionths.abs() / million}.{Int(millionths.abs() % million).zero_pad(6)}"
+  "{millionths / million}.{Int(millionths % million).zero_pad(6)}"
 }
 
 // Halves are rounded up.

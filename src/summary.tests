@@ -79,10 +79,7 @@ test ratio_text {
   1, 2_000_000                     => "0.000001"
   1, 2_000_001                     => "0.000000"
   1_999_999, 2_000_000             => "1.000000"
-  -1, 128                          => "-0.007812"
-  -1, 2_000_000                    => "0.000000"
   Int.max_value(), 1               => "9223372036854775807.000000"
-  Int.min_value(), 1               => "-9223372036854775808.000000"
   Int.max_value(), Int.max_value() => "1.000000"
 }
 
