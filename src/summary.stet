@@ -3,7 +3,7 @@
 import ./header {
   Declaration, filter_column, format_column, id_column, info_column, quality_column,
 }
-import ./values { Values }
+import ./values { fits_one_alternative }
 
 // Takes the columns of one variant's records, in table order, and the combined header's INFO
 // fields.
@@ -134,7 +134,7 @@ fn joined_info(infos: [Str], fields: Map<Text, Declaration>) -> Text {
       values = worked_out else continue
 
       // Whoever reads the line would refuse it. It has one alternative, as every shared line does.
-      _ = Values.parse(values, fields.get(key), 1, none) catch _ { continue }
+      if not fits_one_alternative(values, fields.get(key)) { continue }
       joined.add("{key}={values}")
     } else {
       if tally.record_count < infos.size or not tally.is_unanimous { continue }

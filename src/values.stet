@@ -46,9 +46,7 @@ pub fn Values.parse(
   // One dot stands for a whole list that's missing.
   if text == "." { return Values { items, layout: :common } }
 
-  // A single string is often free text, with commas in it.
-  is_free_text = declared.number is :fixed(1) and declared.value_type is :string and items.size > 0
-  count = if is_free_text { 1 } else { items.size }
+  count = if is_free_text(declared) and items.size > 0 { 1 } else { items.size }
   layout = layout_of(declared.number, count, alternatives, ploidy) else fail :wrong_count
   if not items.all(item => item == "." or has_type(item, declared.value_type)) { fail :wrong_type }
 
@@ -59,6 +57,21 @@ pub fn Values.parse(
   }
 
   Values { items, layout }
+}
+
+// Whether `Values.parse` would take this text for an INFO field of a row with one alternative.
+pub fn fits_one_alternative(text: Str, declaration: Declaration?) -> Bool {
+  claim result == rules.fits(text, declaration, 1, none)
+
+  declared = declaration else return true
+  if text == "." or is_free_text(declared) { return true }
+  layout_of(declared.number, text.count(",") + 1, 1, none) is not none
+    and text.split(',').all(item => item == "." or has_type(item, declared.value_type))
+}
+
+// A single string is often free text, with commas in it.
+fn is_free_text(declared: Declaration) -> Bool {
+  declared.number is :fixed(1) and declared.value_type is :string
 }
 
 // Returns none if a field with this Number can't have `count` values.
