@@ -79,7 +79,71 @@ fn distinct_names(columns: [Str]) -> List<Str> {
   names.into_list()
 }
 
-// What a line's records have given for one INFO key. No record repeats a key.
+fn joined_info(infos: [Str], fields: Map<Text, Declaration>) -> Text {
+  claim if lack_tabs(infos) { not result.has('\t') }
+
+  tallies = Tallies.of(infos)
+
+  // The result is usually about as long as one record's INFO, so it seldom has to grow from that.
+  var joined = ""
+  joined.reserve(infos[0].size)
+  for key, tally in tallies.by_key {
+    invariant if lack_tabs(infos) { not joined.has('\t') }
+
+    match tallies.outcome_of(key, tally, fields) {
+      :worked_out(values) => joined.add("{key}={values};")
+      :copied => joined.add("{tally.first_entry};")
+      :left_out => {}
+    }
+  }
+
+  joined.strip_suffix(";") else "."
+}
+
+// How the records' values of an INFO key are joined.
+type Joining = by_sum | by_frequency | by_agreement
+
+fn joining_of(key: Str) -> Joining {
+  match key {
+    "AC" | "AN" | "NS" | "DP" | "AD" | "ADF" | "ADR" => :by_sum
+    "AF" => :by_frequency
+    else => :by_agreement
+  }
+}
+
+// What becomes of an INFO key on a shared line.
+type Outcome = worked_out(values: Text) | copied | left_out
+
+fn Tallies.outcome_of(self, key: Str, tally: Tally, fields: Map<Text, Declaration>) -> Outcome {
+  claim if result is :worked_out(values) { not values.has('\t') }
+
+  match joining_of(key) {
+    :by_sum => kept_if_fitting(tally.total(@record_count), key, fields)
+    :by_frequency => kept_if_fitting(@frequency(), key, fields)
+    :by_agreement => {
+      is_agreed = tally.record_count == @record_count and tally.is_unanimous
+      if is_agreed and not may_be_count(key, fields) { :copied } else { :left_out }
+    }
+  }
+}
+
+// Whoever reads a line would refuse all of it for values that don't fit their declaration.
+fn kept_if_fitting(take values: Text?, key: Str, fields: Map<Text, Declaration>) -> Outcome {
+  claim if result is :worked_out(kept) { kept == old values }
+
+  text = values else return :left_out
+  if fits_one_alternative(text, fields.get(key)) { :worked_out(text) } else { :left_out }
+}
+
+// Labs that each counted 5 have 10 between them, so it's not enough that they agree on a count.
+fn may_be_count(key: Str, fields: Map<Text, Declaration>) -> Bool {
+  key is not "END" | "SVLEN" | "MQ" and fields.get(key)?.value_type is some(:integer)
+}
+
+// What a line's records have given for each INFO key, in the order that the keys first appear.
+data Tallies { by_key: Map<Str, Tally>, record_count: Size }
+
+// What they've given for one key. No record repeats a key.
 data Tally {
   first_entry: Str,
   record_count: Int = 0,
@@ -89,81 +153,56 @@ data Tally {
   sums: List<i128>? = none,
 }
 
-fn is_summed(key: Str) -> Bool { key is "AC" | "AN" | "NS" | "DP" | "AD" | "ADF" | "ADR" }
-
-// Labs that each counted 5 have 10 between them, so it's not enough that they agree on a count.
-fn may_be_count(key: Str, fields: Map<Text, Declaration>) -> Bool {
-  key is not "END" | "SVLEN" | "MQ" and fields.get(key)?.value_type is some(:integer)
+spec fn tallies_lack_tabs(by_key: Map<Str, Tally>) -> Bool {
+  every key, tally in by_key { not key.has('\t') and not tally.first_entry.has('\t') }
 }
 
-spec fn tallies_lack_tabs(tallies: Map<Str, Tally>) -> Bool {
-  every key, tally in tallies { not key.has('\t') and not tally.first_entry.has('\t') }
-}
+fn Tallies.of(infos: [Str]) -> Tallies {
+  claim if lack_tabs(infos) { tallies_lack_tabs(result.by_key) }
 
-fn joined_info(infos: [Str], fields: Map<Text, Declaration>) -> Text {
-  claim if lack_tabs(infos) { not result.has('\t') }
-
-  var tallies = Map<Str, Tally>()
-  tallies.reserve(infos[0].count(";") + 1)
+  // The records usually have the same keys, so the map seldom has to grow from the first one's.
+  var by_key = Map<Str, Tally>()
+  by_key.reserve(infos[0].count(";") + 1)
   for info in infos {
-    invariant if lack_tabs(infos) { tallies_lack_tabs(tallies) }
+    invariant if lack_tabs(infos) { tallies_lack_tabs(by_key) }
 
     for entry in info.split(';') {
       if is_placeholder(entry) { continue }
       (key, values) = entry.cut('=')
       prove if lack_tabs(infos) { not entry.has('\t') and not key.has('\t') }
-      edit tally = tallies.get_or_insert(key, Tally { first_entry: entry })
-      if is_summed(key) { tally.add_values(values else "") }
+      edit tally = by_key.get_or_insert(key, Tally { first_entry: entry })
+      if joining_of(key) is :by_sum { tally.add_values(values else "") }
       if entry != tally.first_entry { tally.is_unanimous = false }
       tally.record_count += 1
     }
   }
 
-  var joined = ""
-  joined.reserve(infos[0].size)
-  for key, tally in tallies {
-    invariant if lack_tabs(infos) { not joined.has('\t') }
-
-    if is_summed(key) or key == "AF" {
-      worked_out = if key == "AF" {
-        frequency(tallies, infos.size)
-      } else {
-        tally.total(infos.size)
-      }
-
-      values = worked_out else continue
-
-      // Whoever reads the line would refuse it. It has one alternative, as every shared line does.
-      if not fits_one_alternative(values, fields.get(key)) { continue }
-      joined.add("{key}={values}")
-    } else {
-      if tally.record_count < infos.size or not tally.is_unanimous { continue }
-      if may_be_count(key, fields) { continue }
-      joined.add(tally.first_entry)
-    }
-
-    joined.push(';')
-  }
-
-  joined.strip_suffix(";") else "."
+  Tallies { by_key, record_count: infos.size }
 }
 
+// One record whose values can't be added leaves the key with no sums, whatever comes after it.
 fn Tally.add_values(edit self, values: Str) {
   claim @first_entry == old @first_entry
 
   count = values.count(",") + 1
   if @record_count == 0 { @sums = List.filled(count, i128(0)) }
 
-  var sums = @sums.take() else return, place = 0
-  if sums.size != count { return }
+  edit sums = @sums else return
+  was_added = sums.size == count and add_counts(edit sums, values)
+  if not was_added { @sums = none }
+}
+
+// Takes a value for each sum. Returns false, with only some added, if one isn't a count.
+fn add_counts(edit sums: [i128], values: Str) -> Bool {
+  var place = 0
   for value in values.split(',') {
-    number = value.to_int() else return
-    if number < 0 { return }  // Some labs write -1 for unknown.
+    number = value.to_int() else return false
+    if number < 0 { return false }  // Some labs write -1 for unknown.
     sums[place] += number
     place += 1
   }
 
-  @sums = sums
+  true
 }
 
 // Returns none unless every record is in the sums, and they fit an Integer.
@@ -186,11 +225,11 @@ fn Tally.total(self, record_count: Size) -> Text? {
 }
 
 // Returns the summed AC over the summed AN, whether or not those fit their own declarations.
-fn frequency(tallies: Map<Str, Tally>, record_count: Size) -> Text? {
+fn Tallies.frequency(self) -> Text? {
   claim if result is some(text) { not text.has('\t') }
 
-  some([copies]) = (try tallies.get("AC")).sums_over(record_count) else return none
-  some([total]) = (try tallies.get("AN")).sums_over(record_count) else return none
+  some([copies]) = (try @by_key.get("AC")).sums_over(@record_count) else return none
+  some([total]) = (try @by_key.get("AN")).sums_over(@record_count) else return none
   if total > 0 { ratio_text(Int(copies), Int(total)) } else { none }
 }
 
