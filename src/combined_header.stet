@@ -1,8 +1,7 @@
 // Combines the headers of several tables into one, or says why they can't be.
 
-import ./header {
-  Declaration, Header, HeaderProblem, ValueType, first_bird_column, parse_attributes, value_of,
-}
+import ./attributes { Attributes }
+import ./header { Declaration, Header, HeaderProblem, ValueType, first_bird_column }
 import ./rules/combined { are_distinct }
 
 // Why tables can't be combined. The table is given by its index among the headers, from 0.
@@ -153,12 +152,12 @@ fn classify(line: Str) -> (Subject, Int) {
   (name, some(value)) = line.cut('=') else return (:other(line), 0)
   if name == "##fileformat" { return (:file_format, minor_version(value) else -1) }
 
-  attributes = parse_attributes(value) else return (:other(line), 0)
-  id = value_of(attributes, "ID") else return (:other(line), 0)
+  attributes = Attributes.parse(value) else return (:other(line), 0)
+  id = attributes.value_of("ID") else return (:other(line), 0)
   match name {
-    "##contig" => (:contig(id), Int(attributes.any(((key, _)) => key == "length")))
+    "##contig" => (:contig(id), Int(attributes.pairs.any(((key, _)) => key == "length")))
     "##INFO" | "##FORMAT" => {
-      is_float = (value_of(attributes, "Type") else "").equals_no_case_ascii("Float")
+      is_float = (attributes.value_of("Type") else "").equals_no_case_ascii("Float")
       (:field(column: name[2..], id), Int(is_float))
     }
     "##FILTER" => (:filter(id), 0)

@@ -1,5 +1,6 @@
 // Reads a VCF header: the fields and contigs that it declares, and the birds' names.
 
+import ./attributes { Attributes }
 import ./rules/values { never_shares_a_list }
 
 // How many values a field has, which its declaration gives as Number.
@@ -194,10 +195,10 @@ fn parse_columns(line: Str) -> List<Text>? {
 }
 
 fn declare(edit fields: Map<Text, Declaration>, text: Str, line: Size) fails HeaderProblem {
-  attributes = parse_attributes(text) else fail :bad_line(line)
-  id = value_of(attributes, "ID") else fail :bad_line(line)
-  number = value_of(attributes, "Number") else fail :bad_line(line)
-  type_name = value_of(attributes, "Type") else fail :bad_line(line)
+  attributes = Attributes.parse(text) else fail :bad_line(line)
+  id = attributes.value_of("ID") else fail :bad_line(line)
+  number = attributes.value_of("Number") else fail :bad_line(line)
+  type_name = attributes.value_of("Type") else fail :bad_line(line)
   declaration = Declaration {
     number: parse_number(number) else fail :unsupported_number(line, number),
     value_type: ValueType.from_name(type_name.lower_ascii()) else fail :bad_line(line),
@@ -208,26 +209,24 @@ fn declare(edit fields: Map<Text, Declaration>, text: Str, line: Size) fails Hea
   }
 }
 
-// Returns the contig's name and attributes, or none if the line is misspelled in a way that could
-// hide its length, and so let another assembly's rows through.
-fn parse_contig(text: Str) -> (Text, List<(Str, Str)>)? {
-  parts = try parts_of(text)
-  if parts.any(part => not part.has('=') and not part.trim().is_empty()) { return none }
-
-  attributes = attributes_in(parts)
-  if attributes.any(((key, _)) => key != "length" and key.equals_no_case_ascii("length")) {
+// Returns the contig's name and attributes, or none if the line is misspelled in one of the known
+// ways that could hide its length, and so let another assembly's rows through.
+fn parse_contig(text: Str) -> (Text, Attributes)? {
+  attributes = try Attributes.parse(text)
+  if attributes.has_stray_part { return none }
+  if attributes.pairs.any(((key, _)) => key != "length" and key.equals_no_case_ascii("length")) {
     return none
   }
 
-  name = try value_of(attributes, "ID")
+  name = try attributes.value_of("ID")
   if ["\"", "'"].any(quote => name.starts_with(quote) and name.ends_with(quote)) { return none }
   (name, attributes)
 }
 
 // A contig may be given a length any number of times, on one line or on several, but only the same.
-fn declare_length(edit lengths: Map<Text, u64>, name: Str, attributes: [(Str, Str)], line: Size)
+fn declare_length(edit lengths: Map<Text, u64>, name: Str, attributes: Attributes, line: Size)
     fails HeaderProblem {
-  for (key, value) in attributes {
+  for (key, value) in attributes.pairs {
     if key != "length" { continue }
     length = value.to_u64() else fail :bad_line(line)
     if lengths.get_or_insert(name, length) != length { fail :conflicting_declaration(line, name) }
@@ -243,50 +242,4 @@ fn parse_number(text: Str) -> Number? {
     "." => :varying
     else => :fixed(try Size.of(try text.to_int()))
   }
-}
-
-// Reads <ID=DP,Description="Depth, in reads">. Quoted values are returned with their quotes.
-pub fn parse_attributes(text: Str) -> List<(Str, Str)>? { attributes_in(try parts_of(text)) }
-
-fn parts_of(text: Str) -> List<Str>? {
-  split_outside_quotes(try (try text.trim().strip_prefix("<")).strip_suffix(">"))
-}
-
-// A part with no = is passed over.
-fn attributes_in(parts: [Str]) -> List<(Str, Str)> {
-  var attributes = List<(Str, Str)>()
-  for part in parts {
-    (key, value) = part.cut('=')
-    if value is some(given) { attributes.push((key.trim(), given.trim())) }
-  }
-
-  attributes
-}
-
-// Returns none if the attribute is missing, or is given twice with different values.
-pub fn value_of(attributes: [(Str, Str)], name: Str) -> Text? {
-  (_, first) = try attributes.first_where(((key, _)) => key == name)
-  if attributes.any(((key, value)) => key == name and value != first) { return none }
-  first
-}
-
-// Splits at commas. Returns none if a quote isn't closed.
-fn split_outside_quotes(text: Str) -> List<Str>? {
-  var parts = List<Str>(), start = 0, is_quoted = false, is_escaped = false
-  for at, byte in text.bytes {
-    if is_escaped {
-      is_escaped = false
-    } else if byte == '\\' {
-      is_escaped = is_quoted
-    } else if byte == '"' {
-      is_quoted = not is_quoted
-    } else if byte == ',' and not is_quoted {
-      parts.push(text[start..at])
-      start = at + 1
-    }
-  }
-
-  if is_quoted { return none }
-  parts.push(text[start..])
-  parts
 }
