@@ -1,7 +1,8 @@
 // Reads a VCF header: the fields and contigs that it declares, and the birds' names.
 
 import ./attributes { Attributes }
-import ./rules/values { never_shares_a_list }
+import ./rules/special_keys as rules
+import ./special_keys { mark_special_keys }
 
 // How many values a field has, which its declaration gives as Number.
 pub type Number =
@@ -17,7 +18,9 @@ pub type ValueType = integer | float | flag | character | string
 pub data Declaration {
   number: Number,
   value_type: ValueType,
-  // The field's values go with alternatives, as VCF reserves it, so a list of them is never copied.
+  // VCF ties the field's values to alleles, so a list of them is never copied to several records.
+  // That's so of a reserved field, and of a structural one that has Number=. (see
+  // special_keys.stet).
   is_reserved: Bool = false,
 }
 
@@ -79,25 +82,11 @@ pub fn Header.parse(text: Str) -> Header fails HeaderProblem {
 
   // A reserved field is never copied to every record, whether the header leaves it open or not.
   claim if succeeds {
-    (every key in ["AC", "AF", "AD", "ADF", "ADR", "CIGAR", "SVLEN"] {
-      has_number(result.info_fields, key) and never_shares_a_list(result.info_fields[key])
-    })
-      and every key in ["EC", "AD", "ADF", "ADR", "GL", "GP", "PL", "PP"] {
-        has_number(result.format_fields, key) and never_shares_a_list(result.format_fields[key])
-      }
+    rules.keeps_reserved_lists_apart(result.info_fields, result.format_fields)
   }
 
   // Nor is a structural variant's list, if the header leaves its Number open.
-  claim if succeeds {
-    every key in [
-      "CIPOS", "CIEND", "CILEN", "CN", "CICN", "MATEID", "MEINFO", "METRANS", "RUS", "RUL", "RUC",
-      "RB", "CIRUC", "CIRB", "RUB",
-    ] {
-      if result.info_fields.get(key) is some(declared) and declared.number is :varying {
-        never_shares_a_list(declared)
-      }
-    }
-  }
+  claim if succeeds { rules.keeps_structural_lists_apart(result.info_fields) }
 
   if not text.starts_with("##fileformat=VCFv4.") { fail :not_vcf }
 
@@ -121,70 +110,13 @@ pub fn Header.parse(text: Str) -> Header fails HeaderProblem {
     }
   }
 
-  reserve(edit header.info_fields, ["AC", "AF", "CIGAR", "SVLEN"], :per_alternative)
-  reserve(edit header.info_fields, ["AD", "ADF", "ADR"], :per_allele)
-  reserve(edit header.format_fields, ["EC"], :per_alternative)
-  reserve(edit header.format_fields, ["AD", "ADF", "ADR"], :per_allele)
-  reserve(edit header.format_fields, ["GL", "GP", "PL", "PP"], :per_genotype)
-  reserve_if_open(edit header.info_fields, [
-    "CIPOS", "CIEND", "CILEN", "CN", "CICN", "MATEID", "MEINFO", "METRANS", "RUS", "RUL", "RUC",
-    "RB", "CIRUC", "CIRB", "RUB",
-  ])
-
+  mark_special_keys(edit header.info_fields, edit header.format_fields)
   header
 }
 
 // So no two contigs share a rank, and an undeclared one can have the rank after them all.
 spec fn has_ranks_in_order(header: Header) -> Bool {
   every place, rank in header.contig_ranks.values() { rank == place }
-}
-
-spec fn has_number(fields: Map<Text, Declaration>, key: Str) -> Bool {
-  fields.get(key) is some(declaration) and declaration.number is not :varying
-}
-
-// Marks fields that VCF reserves, and gives them their standard Number where the header leaves it
-// open. Files from before VCF 4.2 had no R, and say Number=. for AD. Copying that to every record
-// would give the first alternative's reads to the others.
-fn reserve(edit fields: Map<Text, Declaration>, keys: [Str], number: Number) {
-  claim every key: Text {
-    given = (old fields).get(key)
-    fields.get(key)
-      == if keys.has(key) {
-        Declaration {
-          number: if has_number(old fields, key) { (old fields)[key].number } else { number },
-          value_type: given?.value_type else :string,
-          is_reserved: true,
-        }
-      } else {
-        given
-      }
-  }
-
-  for key in keys {
-    edit declaration = fields.get_or_insert(key, Declaration { number, value_type: :string })
-    if declaration.number is :varying { declaration.number = number }
-    declaration.is_reserved = true
-  }
-}
-
-// Marks fields of structural variants where they have Number=., and leaves that open. How many
-// values an alternative has in them varies, with VCF's version or with the row's other fields.
-fn reserve_if_open(edit fields: Map<Text, Declaration>, keys: [Str]) {
-  claim every key: Text {
-    given = (old fields).get(key)
-    fields.get(key)
-      == if keys.has(key) and given is some(declared) and declared.number is :varying {
-        Declaration { ..declared, is_reserved: true }
-      } else {
-        given
-      }
-  }
-
-  for key in keys {
-    edit declaration = fields.get(key) else continue
-    if declaration.number is :varying { declaration.is_reserved = true }
-  }
 }
 
 fn parse_columns(line: Str) -> List<Text>? {
