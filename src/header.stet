@@ -19,9 +19,8 @@ pub data Declaration {
   number: Number,
   value_type: ValueType,
   // VCF ties the field's values to alleles, so a list of them is never copied to several records.
-  // That's so of a reserved field, and of a structural one that has Number=. (see
-  // special_keys.stet).
-  is_reserved: Bool = false,
+  // special_keys.stet sets this on a reserved field, and on a structural one that has Number=.
+  is_allele_specific: Bool = false,
 }
 
 pub data Header {

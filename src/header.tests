@@ -10,9 +10,9 @@ test "INFO and FORMAT have their own declarations" {
     header_with("##INFO=<ID=AD,Number=A,Type=Float>\n##FORMAT=<Type=Integer, ID=AD, Number=R>")
 
   expect header.info_fields["AD"]
-    == Declaration { number: :per_alternative, value_type: :float, is_reserved: true }
+    == Declaration { number: :per_alternative, value_type: :float, is_allele_specific: true }
   expect header.format_fields["AD"]
-    == Declaration { number: :per_allele, value_type: :integer, is_reserved: true }
+    == Declaration { number: :per_allele, value_type: :integer, is_allele_specific: true }
 }
 
 test "a description can't pass for a declaration" {
@@ -153,7 +153,7 @@ test "the last line has to name the columns" {
 test "a reserved field has its standard Number, unless the header gives another" {
   header = header_with("##FORMAT=<ID=AD,Number=.,Type=Integer>\n##INFO=<ID=AF,Number=1,Type=Float>")
   expect header.format_fields["AD"]
-    == Declaration { number: :per_allele, value_type: :integer, is_reserved: true }
+    == Declaration { number: :per_allele, value_type: :integer, is_allele_specific: true }
   expect header.format_fields["PL"].number == :per_genotype
   expect header.info_fields["AC"].number == :per_alternative
   expect header.info_fields["AF"].number == :fixed(1)

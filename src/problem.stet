@@ -28,6 +28,7 @@ pub type RowProblem =
   // The row has several alternatives, and its birds list their local alleles in LA, and not LAA.
   | local_alleles_in_la
 
+// What's wrong with a field. `reserved_list` is given for a structural field too.
 pub table FieldFault | description: Str {
   wrong_count        | "doesn't have as many values as its Number asks for"
   wrong_type         | "has a value that isn't of its Type"

@@ -34,7 +34,7 @@ fn mark_reserved(edit fields: Map<Text, Declaration>, keys: [Str], number: Numbe
         Declaration {
           number: if rules.has_number(old fields, key) { (old fields)[key].number } else { number },
           value_type: given?.value_type else :string,
-          is_reserved: true,
+          is_allele_specific: true,
         }
       } else {
         given
@@ -44,7 +44,7 @@ fn mark_reserved(edit fields: Map<Text, Declaration>, keys: [Str], number: Numbe
   for key in keys {
     edit declaration = fields.get_or_insert(key, Declaration { number, value_type: :string })
     if declaration.number is :varying { declaration.number = number }
-    declaration.is_reserved = true
+    declaration.is_allele_specific = true
   }
 }
 
@@ -55,7 +55,7 @@ fn mark_structural(edit fields: Map<Text, Declaration>, keys: [Str]) {
     given = (old fields).get(key)
     fields.get(key)
       == if keys.has(key) and given is some(declared) and declared.number is :varying {
-        Declaration { ..declared, is_reserved: true }
+        Declaration { ..declared, is_allele_specific: true }
       } else {
         given
       }
@@ -63,6 +63,6 @@ fn mark_structural(edit fields: Map<Text, Declaration>, keys: [Str]) {
 
   for key in keys {
     edit declaration = fields.get(key) else continue
-    if declaration.number is :varying { declaration.is_reserved = true }
+    if declaration.number is :varying { declaration.is_allele_specific = true }
   }
 }

@@ -50,8 +50,8 @@ pub fn Values.parse(
   layout = layout_of(declared.number, count, alternatives, ploidy) else fail :wrong_count
   if not items.all(item => item == "." or has_type(item, declared.value_type)) { fail :wrong_type }
 
-  // Whoever reads a reserved field takes its values for those of the record's own alleles.
-  if declared.is_reserved and items.size > 1 and alternatives > 1 and layout is :common {
+  // Whoever reads an allele-specific field takes its values for those of the record's own alleles.
+  if declared.is_allele_specific and items.size > 1 and alternatives > 1 and layout is :common {
     follows_call = declared.number is :per_called_allele and ploidy is not none
     if not follows_call { fail :reserved_list }
   }

@@ -8,7 +8,7 @@ import ../header { Declaration, Number, ValueType }
 pub spec fn fits(text: [u8]?, declaration: Declaration?, alternatives: Int, ploidy: Int?) -> Bool {
   items: [[u8]] = if text is some(given) { given.parts(',') } else { [] }
   declared = declaration else return items.size <= 1 or alternatives <= 1
-  if declared.is_reserved
+  if declared.is_allele_specific
       and items.size > 1
       and alternatives > 1
       and not is_tied(declared.number, ploidy) {
