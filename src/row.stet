@@ -3,6 +3,7 @@
 part proofs/row
 
 import ./calls { CalledAllele, call_for, parse_call, places_for, stated_ploidy, write_call }
+import ./end { End }
 import ./header { Declaration, Header, first_bird_column, format_column }
 import ./letters { are_codes, is_dna, is_spelled }
 import ./problem { RowProblem }
@@ -18,14 +19,15 @@ pub type Row {
   id: Str,
   quality: Str,
   filter: Str,
-  info: List<(Str, Values)>,
-  is_end_short: Bool,  // END is declared as a Character, so it only has room for one digit.
+  info: List<InfoEntry>,
   format: Str?,
   birds: List<List<BirdField>>,
 }
   claim every site in @sites {
     is_utf8(site.alternative) and (are_codes(site.alternative) or not is_spelled(site.alternative))
   }
+
+type InfoEntry = end(End) | values(key: Str, values: Values)
 
 type BirdField =
   | call(List<CalledAllele>)
@@ -76,7 +78,6 @@ pub fn Row.parse(text: Str, header: Header) -> Row fails RowProblem {
     quality,
     filter,
     info: parse_info(info, header, alternatives),
-    is_end_short: header.info_fields.get("END")?.value_type is some(:character),
     format: columns.get(format_column),
     birds: parse_birds(columns, header, alternatives),
   }
@@ -114,28 +115,27 @@ fn is_symbolic(allele: Str) -> Bool {
     or is_dna(allele.strip_prefix(".") else allele.strip_suffix(".") else "")
 }
 
-fn parse_info(text: Str, header: Header, alternatives: Size) -> List<(Str, Values)>
-    fails RowProblem {
+fn parse_info(text: Str, header: Header, alternatives: Size) -> List<InfoEntry> fails RowProblem {
   claim succeeds == rules.is_info(text, header, alternatives)
   claim never fails :other_table
   claim if succeeds {
     every alternative in 1..=max(alternatives, 1) {
       every site: Site {
-        written_info(result, alternative, site, rules.is_end_short(header))
+        written_info(result, alternative, site)
           == rules.info_for(text, header, alternatives, alternative, site)
       }
     }
   }
 
   spec texts = text.parts(';')
-  var info = List<(Str, Values)>()
+  var info = List<InfoEntry>()
   for entry in text.split(';') {
     invariant info.size <= texts.size and _rest.remaining() == texts[info.size..]
     invariant every i in 0..info.size { rules.is_entry(texts[i], header, alternatives) }
-    invariant every i, (key, values) in info {
+    invariant every i, parsed in info {
       every alternative in 1..=max(alternatives, 1) {
         every site: Site {
-          written_entry(key, values, alternative, site, rules.is_end_short(header))
+          written_entry(parsed, alternative, site)
             == rules.entry_for(texts[i], header, alternatives, alternative, site)
         }
       }
@@ -147,12 +147,12 @@ fn parse_info(text: Str, header: Header, alternatives: Size) -> List<(Str, Value
   info
 }
 
-fn parse_entry(text: Str, header: Header, alternatives: Size) -> (Str, Values) fails RowProblem {
+fn parse_entry(text: Str, header: Header, alternatives: Size) -> InfoEntry fails RowProblem {
   claim succeeds == rules.is_entry(text, header, alternatives)
   claim if succeeds {
     every alternative in 1..=max(alternatives, 1) {
       every site: Site {
-        written_entry(result.0, result.1, alternative, site, rules.is_end_short(header))
+        written_entry(result, alternative, site)
           == rules.entry_for(text, header, alternatives, alternative, site)
       }
     }
@@ -165,7 +165,8 @@ fn parse_entry(text: Str, header: Header, alternatives: Size) -> (Str, Values) f
     fail :bad_field(key, none, fault)
   }
 
-  (key, values)
+  if key == "END" and value is not none { return :end(End.new(values, declaration)) }
+  :values(key, values)
 }
 
 fn parse_birds(columns: [Str], header: Header, alternatives: Size) -> List<List<BirdField>>
@@ -291,7 +292,7 @@ pub fn Row.record_for(self, alternative: Size, site: Site) -> Text {
   var out = "{@contig}\t{site.position}\t{@id}\t"
   out.add("{site.reference.utf8_lossy()}\t{site.alternative.utf8_lossy()}\t{@quality}\t{@filter}")
   out.push('\t')
-  write_info(edit out, @info, alternative, site, @is_end_short)
+  write_info(edit out, @info, alternative, site)
   prove if is_utf8(site.reference) and is_utf8(site.alternative) { out == columns[..8].join("\t") }
 
   format = @format else return out
@@ -308,42 +309,28 @@ pub fn Row.record_for(self, alternative: Size, site: Site) -> Text {
   out
 }
 
-fn write_info(
-  edit out: Text,
-  info: [(Str, Values)],
-  alternative: Size,
-  site: Site,
-  is_end_short: Bool,
-) {
-  claim out == old out + written_info(info, alternative, site, is_end_short)
+fn write_info(edit out: Text, info: [InfoEntry], alternative: Size, site: Site) {
+  claim out == old out + written_info(info, alternative, site)
 
-  for index, (key, values) in info {
+  for index, entry in info {
     if index > 0 { out.push(';') }
-    write_entry(edit out, key, values, alternative, site, is_end_short)
+    write_entry(edit out, entry, alternative, site)
   }
 }
 
-fn write_entry(
-  edit out: Text,
-  key: Str,
-  values: Values,
-  alternative: Size,
-  site: Site,
-  is_end_short: Bool,
-) {
-  claim out == old out + written_entry(key, values, alternative, site, is_end_short)
+fn write_entry(edit out: Text, entry: InfoEntry, alternative: Size, site: Site) {
+  claim out == old out + written_entry(entry, alternative, site)
 
-  out.add(key)
-  if not values.items.is_empty() { out.push('=') }
-  if key == "END"
-      and values.for_alternative(alternative) is [end]
-      and end != "."
-      and is_dna(site.alternative) {
-    // Indexes take END for REF's last position, so it has to move with the site.
-    last = site.position + site.reference.size - 1
-    if is_end_short and last > 9 { out.push('.') } else { out.add_int(last) }
-  } else {
-    values.write(edit out, alternative)
+  match entry {
+    :end(end) => {
+      out.add("END=")
+      end.write(edit out, alternative, site)
+    }
+    :values(key, values) => {
+      out.add(key)
+      if not values.items.is_empty() { out.push('=') }
+      values.write(edit out, alternative)
+    }
   }
 }
 

@@ -22,26 +22,18 @@ spec fn written_bird(bird: [BirdField], alternative: Int) -> [u8] {
   bird.map(field => field.written_for(call_in(bird), alternative)).join(":")
 }
 
-spec fn written_entry(
-  key: [u8],
-  values: Values,
-  alternative: Int,
-  site: Site,
-  is_end_short: Bool,
-) -> [u8] {
-  name = if values.items.is_empty() { key } else { key + "=" }
-  picked = values.picked_for(alternative)
-  is_moved = key == "END" and picked.size == 1 and picked[0] != "." and is_spelled(site.alternative)
-  name + if is_moved { rules.end_for(site, is_end_short) } else { values.written_for(alternative) }
+spec fn written_entry(entry: InfoEntry, alternative: Int, site: Site) -> [u8] {
+  match entry {
+    :end(end) => "END=" + end.written_for(alternative, site)
+    :values(key, values) => {
+      name = if values.items.is_empty() { key.bytes } else { key.bytes + "=" }
+      name + values.written_for(alternative)
+    }
+  }
 }
 
-spec fn written_info(
-  info: [(Str, Values)],
-  alternative: Int,
-  site: Site,
-  is_end_short: Bool,
-) -> [u8] {
-  info.map(((key, values)) => written_entry(key, values, alternative, site, is_end_short)).join(";")
+spec fn written_info(info: [InfoEntry], alternative: Int, site: Site) -> [u8] {
+  info.map(entry => written_entry(entry, alternative, site)).join(";")
 }
 
 pub spec fn Row.columns_for(self, alternative: Int, site: Site) -> [[u8]] {
@@ -53,7 +45,7 @@ pub spec fn Row.columns_for(self, alternative: Int, site: Site) -> [[u8]] {
     site.alternative,
     @quality,
     @filter,
-    written_info(@info, alternative, site, @is_end_short),
+    written_info(@info, alternative, site),
   ]
   format = @format else return fixed
   fixed + [format] + @birds.map(bird => written_bird(bird, alternative))

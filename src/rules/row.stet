@@ -164,19 +164,19 @@ pub spec fn entry_for(
   given = value else return text
   own = values_for(given, declaration_of(header.info_fields, key), alternatives, alternative)
   if key == "END" and own != "." and not own.has(',') and is_spelled(site.alternative) {
-    return "END=" + end_for(site, is_end_short(header))
+    return "END=" + end_for(site, is_end_a_character(header))
   }
 
   key + "=" + own
 }
 
 // An END that's declared as a Character is missing if the position has more than one digit.
-pub spec fn end_for(site: Site, is_short: Bool) -> [u8] {
+pub spec fn end_for(site: Site, is_character: Bool) -> [u8] {
   last = site.position + site.reference.size - 1
-  if is_short and last > 9 { "." } else { signed_decimal(last) }
+  if is_character and last > 9 { "." } else { signed_decimal(last) }
 }
 
-pub spec fn is_end_short(header: Header) -> Bool {
+pub spec fn is_end_a_character(header: Header) -> Bool {
   declaration_of(header.info_fields, "END")?.value_type is some(:character)
 }
 
