@@ -25,7 +25,8 @@ pub type RowProblem =
   | repeated_alternative(letters: Text)
   // The header gives the row's contig another length, so the table may be of another assembly.
   | wrong_contig_length(in_header: u64, in_reference: Size)
-  // The row has several alternatives, and its birds list their local alleles in LA, and not LAA.
+  // As `local_alleles`, for a row that has LA and not LAA. It's a second case because the report
+  // names the key, and giving the first a field for that would break the Rust jobs that match it.
   | local_alleles_in_la
 
 // What's wrong with a field. `reserved_list` is given for a structural field too.
