@@ -46,7 +46,7 @@ export fn Normalizer.add_row(edit self, line: Str, reference: Reference) fails R
   claim if fails { identical(self, old self) }
   claim identical(@header, old @header) and @records[..(old @records).size] == old @records
   claim if succeeds {
-    @records.size == (old @records).size + rules.alleles_in(line).size
+    @records.size == (old @records).size + rules.alt_alleles_in(line).size
       and every i, record in @records[(old @records).size..] {
         rules.is_standard_site(record.site, line, i, reference)
           and record.line == row_rules.columns_for(columns, @header, i + 1, record.site).join("\t")

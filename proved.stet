@@ -8,7 +8,7 @@ import ./src/genotypes {
 }
 import ./src/header { Declaration, Header }
 import ./src/letters { are_codes, is_spelled }
-import ./src/proofs/marks { order_is_whole, separators_fit, spelled_lacks }
+import ./src/proofs/marks { order_is_whole, separators_fit, interleaved_lacks }
 import ./src/proofs/pieces { joined_lacks, joined_splits, pieces_lack }
 import ./src/reference { Reference }
 import ./src/rules/calls {
@@ -20,7 +20,7 @@ import ./src/rules/row {
   entry_for, field_for, info_for, is_field, is_readable, line_in, upper_case,
 }
 import ./src/rules/values { fits, values_for }
-import ./src/rules/table { alleles_in, contig_of, is_accepted, is_standard_site, site_in }
+import ./src/rules/table { alt_alleles_in, contig_of, is_accepted, is_standard_site, site_in }
 import ./src/site { Site, sequence }
 
 // The CHROM, POS, REF and ALT that the caller reads from a record's line are its standard site.
@@ -35,7 +35,7 @@ pub proof fn site_reads_back(
 
   spec line = columns_for(columns_in(text), header, index + 1, site).join("\t")
   claim columns_in(line) == columns_for(columns_in(text), header, index + 1, site)
-  claim alleles_in(line).size == 1 and site_in(line, 0) == site
+  claim alt_alleles_in(line).size == 1 and site_in(line, 0) == site
   claim line.parts('\t').size == header.columns.size
 
   spec columns = columns_in(text)
@@ -47,7 +47,7 @@ pub proof fn site_reads_back(
   pieces_lack(columns[4], ',', '\r')
   pieces_lack(columns[4], ',', ',')
   prove are_codes(site.reference)
-  if is_spelled(alleles_in(text)[index]) {
+  if is_spelled(alt_alleles_in(text)[index]) {
     contig = contig_of(text, reference) else ""
     original = site_in(text, index) else site
     prove are_codes(original.alternative)
@@ -59,7 +59,7 @@ pub proof fn site_reads_back(
     prove are_codes(site.alternative)
     prove upper_case(site.alternative) == site.alternative
   } else {
-    prove site.alternative == alleles_in(text)[index]
+    prove site.alternative == alt_alleles_in(text)[index]
   }
 
   prove upper_case(site.reference) == site.reference

@@ -77,13 +77,13 @@ fn write_share(edit out: Text, share: Share, keys: [Str]) {
   spec leading = out.parts('\t')
   match share {
     :record(own_keys, birds) => {
-      places = places_of(keys, own_keys)
+      places = key_places(keys, own_keys)
       for index, bird in birds {
         invariant out.parts('\t') == leading + share.columns(keys)[..index]
 
         spec before = out
         out.push('\t')
-        write_bird(edit out, bird, places)
+        write_fields_at(edit out, bird, places)
         prove places.map(place => field_at(bird, place)) == keys.map(key => share.value(index, key))
         proof column_reads_back(share, index, keys)
         proof parts_join(before, '\t', share.column(index, keys))
@@ -91,7 +91,7 @@ fn write_share(edit out: Text, share: Share, keys: [Str]) {
     }
     :unknown(bird_count) => {
       var dots = ""
-      write_bird(edit dots, ".", List.filled(keys.size, none))
+      write_fields_at(edit dots, ".", List.filled(keys.size, none))
       for index in 0..bird_count {
         invariant out.parts('\t') == leading + share.columns(keys)[..index]
 
@@ -107,7 +107,7 @@ fn write_share(edit out: Text, share: Share, keys: [Str]) {
 }
 
 // Returns the place of each of the line's keys among a record's own.
-fn places_of(keys: [Str], own_keys: [Str]) -> List<Int?> {
+fn key_places(keys: [Str], own_keys: [Str]) -> List<Int?> {
   proved require are_distinct(keys)
   claim result.size == keys.size and every i, key in keys { result[i] == own_keys.find(key) }
 
@@ -123,8 +123,9 @@ fn places_of(keys: [Str], own_keys: [Str]) -> List<Int?> {
   keys.map(key => places.get(key))
 }
 
-// A bird may have left out its record's last fields.
-fn write_bird(edit out: Text, bird: Str, places: [Int?]) {
+// Writes the bird's field at each place, or a dot. A bird may have left out its record's last
+// fields.
+fn write_fields_at(edit out: Text, bird: Str, places: [Int?]) {
   claim out == old out + places.map(place => field_at(bird, place)).join(":")
 
   fields = bird.split(':').list()

@@ -1,6 +1,6 @@
 // A bird's call, which is its GT field, such as 0/1, 2|1 or ./. for one that's unknown.
 
-import ./proofs/marks { order_is_whole, order_sorts, separators_fit, spelled_ends }
+import ./proofs/marks { order_is_whole, order_sorts, separators_fit, interleaved_ends }
 import ./rules/calls as rules
 
 // One of the bird's copies of the contig. The allele is 0 for the reference, or the number of an
@@ -89,11 +89,11 @@ pub fn call_for(call: [CalledAllele], alternative: Size) -> List<CalledAllele> {
   var own = call.map(called => CalledAllele { ..called, allele: called.allele_for(alternative) })
   if is_phased(call) {
     prove marks_for(own, 1) == ordered and separators_of(own) == separators_of(call)
-    proof written_is_spelled(own)
+    proof written_is_interleaved(own)
     return own
   }
 
-  // Counting is much faster than going through `places_for`, and gives the same alleles.
+  // Counting is much faster than going through `allele_places`, and gives the same alleles.
   first_zero = own.count(called => called.allele is none)
   first_one = first_zero + own.count(called => called.allele == 0)
   prove first_zero == marks.count_of('.') and first_one == first_zero + marks.count_of('0')
@@ -102,13 +102,13 @@ pub fn call_for(call: [CalledAllele], alternative: Size) -> List<CalledAllele> {
   }
 
   prove marks_for(own, 1) == ordered and separators_of(own) == separators_of(call)
-  proof written_is_spelled(own)
+  proof written_is_interleaved(own)
   own
 }
 
 // Returns the place in the row's call that each allele of the record's call comes from. A phased
 // call keeps its order. Any other has its unknown alleles first, then each 0, and then each 1.
-pub fn places_for(call: [CalledAllele], alternative: Size) -> List<Size> {
+pub fn allele_places(call: [CalledAllele], alternative: Size) -> List<Size> {
   claim result == order_for(call, alternative)
 
   if is_phased(call) { return List.filled_by(call.size, place => Size(place)) }
@@ -127,7 +127,7 @@ fn add_places(edit places: List<Size>, call: [CalledAllele], alternative: Size, 
 
   spec marks = marks_for(call, alternative)
   spec mark = mark_for(allele, 1)
-  claim places == old places + rules.places_of(marks, mark)
+  claim places == old places + rules.places_with(marks, mark)
 
   for place, called in call {
     invariant places == old places + range_list(0, place).filter(other => marks[other] == mark)
@@ -164,7 +164,7 @@ pub spec fn written(call: [CalledAllele]) -> [u8] {
 
 pub spec fn written_for(call: [CalledAllele], alternative: Int) -> [u8] {
   marks = marks_for(call, alternative)
-  rules.spelled(separators_of(call), order_for(call, alternative).map(place => marks[place]))
+  rules.interleaved(separators_of(call), order_for(call, alternative).map(place => marks[place]))
 }
 
 pub spec fn order_for(call: [CalledAllele], alternative: Int) -> [Int] {
@@ -184,15 +184,15 @@ spec fn mark_for(allele: Size?, alternative: Int) -> u8 {
   if number == alternative { '1' } else { '0' }
 }
 
-proof fn written_is_spelled(call: [CalledAllele]) {
+proof fn written_is_interleaved(call: [CalledAllele]) {
   require every called in call { (called.allele else 0) <= 1 }
-  claim written(call) == rules.spelled(separators_of(call), marks_for(call, 1))
+  claim written(call) == rules.interleaved(separators_of(call), marks_for(call, 1))
   decreases call.size
 
   if call.size > 0 {
     last = call.size - 1
-    written_is_spelled(call[..last])
-    spelled_ends(separators_of(call), marks_for(call, 1))
+    written_is_interleaved(call[..last])
+    interleaved_ends(separators_of(call), marks_for(call, 1))
     prove separators_of(call)[..last] == separators_of(call[..last])
   }
 }

@@ -48,7 +48,7 @@ export fn Combiner.add_row(edit self, table_index: Size, line: Str, reference: R
 
   claim if succeeds {
     records = @tables[table_index].records
-    records.size == before.records.size + rules.alleles_in(line).size
+    records.size == before.records.size + rules.alt_alleles_in(line).size
       and records[..before.records.size] == before.records
       and every i, record in records[before.records.size..] {
         rules.is_standard_site(record.site, line, i, reference)

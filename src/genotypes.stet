@@ -59,7 +59,7 @@ pub fn ploidy_of(alleles: Size, genotypes: Size) -> Size? {
 
 // Returns the places of the genotypes that have 0, 1, 2 and so on copies of one alternative, and no
 // other alternative. They're the same however many alternatives come after it.
-pub fn places_for(alternative: Size, ploidy: Size) -> List<Int> {
+pub fn genotype_places(alternative: Size, ploidy: Size) -> List<Int> {
   require alternative >= 1
   claim result.size == ploidy + 1
   claim every copies in 0..=ploidy { result[copies] == place_of(alternative, ploidy, copies) }

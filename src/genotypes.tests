@@ -1,7 +1,7 @@
 // The VCF specification lists these for three alleles:
 //   ploidy 2: 00 01 11 02 12 22
 //   ploidy 3: 000 001 011 111 002 012 112 022 122 222
-test places_for {
+test genotype_places {
   1, 1 => [0, 1]
   2, 1 => [0, 2]
   1, 2 => [0, 1, 2]

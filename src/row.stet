@@ -2,7 +2,7 @@
 
 part proofs/row
 
-import ./calls { CalledAllele, call_for, parse_call, places_for, stated_ploidy, write_call }
+import ./calls { CalledAllele, call_for, parse_call, allele_places, stated_ploidy, write_call }
 import ./end { End }
 import ./header { Declaration, Header, first_bird_column, format_column }
 import ./letters { are_codes, is_dna, is_spelled }
@@ -344,7 +344,7 @@ fn write_bird(edit out: Text, bird: [BirdField], alternative: Size) {
       :values(values) => values.write(edit out, alternative)
       :called_values(items) => {
         :call(call) = bird[0] else panic("these values come after a call")
-        write_at(edit out, items, places_for(call, alternative))
+        write_at(edit out, items, allele_places(call, alternative))
       }
     }
   }

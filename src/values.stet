@@ -1,6 +1,6 @@
 // The values of one INFO or FORMAT field, and which of them go with each alternative.
 
-import ./genotypes { genotype_count, place_of, places_for, ploidy_of, ploidy_with }
+import ./genotypes { genotype_count, place_of, genotype_places, ploidy_of, ploidy_with }
 import ./header { Declaration, Number, ValueType }
 import ./problem { FieldFault }
 import ./rules/values as rules
@@ -139,7 +139,7 @@ pub fn Values.for_alternative(self, alternative: Size) -> List<Str> {
     :common => @items
     :per_alternative => [@items[alternative - 1]]
     :per_allele => [@items[0], @items[alternative]]
-    :per_genotype(ploidy) => places_for(alternative, ploidy).map(place => @items[place])
+    :per_genotype(ploidy) => genotype_places(alternative, ploidy).map(place => @items[place])
   }
 }
 

@@ -1,6 +1,6 @@
 part of genotypes
 
-// The place that `places_for` gives is inside the field, and holds the genotype that's wanted.
+// The place that `genotype_places` gives is inside the field, and holds the genotype that's wanted.
 pub proof fn place_is_right(alleles: Int, alternative: Int, ploidy: Int, copies: Int) {
   require 1 <= alternative < alleles, 0 <= copies <= ploidy
   claim 0 <= place_of(alternative, ploidy, copies) < genotype_count(alleles, ploidy)

@@ -1,6 +1,8 @@
 // What putting a call in order does to its alleles, and that its text can be taken apart again.
 
-import ../rules/calls { alleles_in, first_allele, order_of, places_of, separators_in, spelled }
+import ../rules/calls {
+  alleles_in, first_allele, order_of, places_with, separators_in, interleaved,
+}
 
 pub spec fn are_marks(marks: [u8]) -> Bool {
   every mark in marks { mark is '.' | '0' | '1' }
@@ -14,8 +16,8 @@ pub spec fn are_separators(separators: [[u8]]) -> Bool {
 }
 
 proof fn places_are_right(marks: [u8], mark: u8) {
-  claim places_of(marks, mark).size == marks.count_of(mark)
-  claim every place in places_of(marks, mark) { 0 <= place < marks.size and marks[place] == mark }
+  claim places_with(marks, mark).size == marks.count_of(mark)
+  claim every place in places_with(marks, mark) { 0 <= place < marks.size and marks[place] == mark }
 }
 
 pub proof fn order_is_whole(marks: [u8], is_phased: Bool) {
@@ -82,32 +84,32 @@ pub proof fn separators_fit(text: [u8]) {
   if end < text.size { separators_fit(text[end..]) }
 }
 
-pub proof fn spelled_reads_back(separators: [[u8]], marks: [u8]) {
+pub proof fn interleaved_reads_back(separators: [[u8]], marks: [u8]) {
   require separators.size == marks.size, marks.size > 0
   require are_separators(separators), are_marks(marks)
-  claim separators_in(spelled(separators, marks)) == separators
-  claim alleles_in(spelled(separators, marks)) == marks.map(mark => [mark][..])
+  claim separators_in(interleaved(separators, marks)) == separators
+  claim alleles_in(interleaved(separators, marks)) == marks.map(mark => [mark][..])
   decreases marks.size
 
-  if marks.size > 1 { spelled_reads_back(separators[1..], marks[1..]) }
+  if marks.size > 1 { interleaved_reads_back(separators[1..], marks[1..]) }
 }
 
-pub proof fn spelled_ends(separators: [[u8]], marks: [u8]) {
+pub proof fn interleaved_ends(separators: [[u8]], marks: [u8]) {
   require separators.size == marks.size, marks.size > 0
 
   spec last = marks.size - 1
-  claim spelled(separators, marks)
-    == spelled(separators[..last], marks[..last]) + separators[last] + [marks[last]]
+  claim interleaved(separators, marks)
+    == interleaved(separators[..last], marks[..last]) + separators[last] + [marks[last]]
 
   decreases marks.size
 
-  if last > 0 { spelled_ends(separators[1..], marks[1..]) }
+  if last > 0 { interleaved_ends(separators[1..], marks[1..]) }
 }
 
-pub proof fn spelled_lacks(separators: [[u8]], marks: [u8], byte: u8) {
+pub proof fn interleaved_lacks(separators: [[u8]], marks: [u8], byte: u8) {
   require not marks.has(byte), every separator in separators { not separator.has(byte) }
-  claim not spelled(separators, marks).has(byte)
+  claim not interleaved(separators, marks).has(byte)
   decreases marks.size
 
-  if separators.size > 0 and marks.size > 0 { spelled_lacks(separators[1..], marks[1..], byte) }
+  if separators.size > 0 and marks.size > 0 { interleaved_lacks(separators[1..], marks[1..], byte) }
 }

@@ -97,7 +97,11 @@ proof fn call_lacks(text: [u8], alternative: Int, byte: u8) {
 
   spec marks = marks_for(text, alternative)
   separators_fit(text)
-  spelled_lacks(separators_in(text), order_for(text, alternative).map(place => marks[place]), byte)
+  interleaved_lacks(
+    separators_in(text),
+    order_for(text, alternative).map(place => marks[place]),
+    byte,
+  )
 }
 
 proof fn called_values_lack(text: [u8], call: [u8], alternative: Int, byte: u8) {

@@ -1,7 +1,7 @@
 // What a call such as 0/1 means, and what it becomes in each record, in terms of its text alone.
 
 import ../proofs/marks {
-  order_is_whole, order_keeps_counts, order_sorts, separators_fit, spelled_reads_back,
+  order_is_whole, order_keeps_counts, order_sorts, separators_fit, interleaved_reads_back,
 }
 
 // A call names only the reference and the row's alternatives, or has a dot for what's unknown.
@@ -25,7 +25,7 @@ pub spec fn ploidy_in(text: [u8]) -> Int? {
 // Each allele is renumbered and takes its place in the record's order. What's between them stays.
 pub spec fn call_text_for(text: [u8], alternative: Int) -> [u8] {
   marks = marks_for(text, alternative)
-  spelled(separators_in(text), order_for(text, alternative).map(place => marks[place]))
+  interleaved(separators_in(text), order_for(text, alternative).map(place => marks[place]))
 }
 
 // A list with a value for each allele of the call goes into the same order as they do.
@@ -40,10 +40,10 @@ pub spec fn order_for(text: [u8], alternative: Int) -> [Int] {
 
 pub spec fn order_of(marks: [u8], is_phased: Bool) -> [Int] {
   if is_phased { return range_list(0, marks.size) }
-  places_of(marks, '.') + places_of(marks, '0') + places_of(marks, '1')
+  places_with(marks, '.') + places_with(marks, '0') + places_with(marks, '1')
 }
 
-pub spec fn places_of(marks: [u8], mark: u8) -> [Int] {
+pub spec fn places_with(marks: [u8], mark: u8) -> [Int] {
   range_list(0, marks.size).filter(place => marks[place] == mark)
 }
 
@@ -52,11 +52,12 @@ pub spec fn marks_for(text: [u8], alternative: Int) -> [u8] {
   alleles_in(text).map(allele => allele_for(allele, alternative))
 }
 
-pub spec fn spelled(separators: [[u8]], marks: [u8]) -> [u8] {
+// A call's text, which has each separator and then the mark that follows it.
+pub spec fn interleaved(separators: [[u8]], marks: [u8]) -> [u8] {
   decreases marks.size
 
   if separators.is_empty() or marks.is_empty() { return [] }
-  separators[0] + [marks[0]] + spelled(separators[1..], marks[1..])
+  separators[0] + [marks[0]] + interleaved(separators[1..], marks[1..])
 }
 
 pub spec fn allele_for(text: [u8], alternative: Int) -> u8 {
@@ -116,7 +117,7 @@ pub proof fn call_keeps_its_meaning(text: [u8], alternative: Int) {
   order_is_whole(marks, text.has('|'))
   order_sorts(marks)
   separators_fit(text)
-  spelled_reads_back(separators_in(text), order.map(place => marks[place]))
+  interleaved_reads_back(separators_in(text), order.map(place => marks[place]))
 }
 
 // A researcher who counts a bird's alleles gets the row's numbers, whatever their order.
@@ -158,6 +159,6 @@ proof fn marks_read_back(text: [u8], alternative: Int) {
 
   order_is_whole(marks, text.has('|'))
   separators_fit(text)
-  spelled_reads_back(separators_in(text), ordered)
+  interleaved_reads_back(separators_in(text), ordered)
   prove every mark in ordered { allele_for([mark], 1) == mark }
 }

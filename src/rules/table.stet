@@ -12,7 +12,7 @@ import ./values { is_text }
 pub spec fn is_accepted(text: [u8], header: Header, reference: Reference) -> Bool {
   contig = contig_of(text, reference) else return false
   if declared_length(text, header) is some(length) and length != contig.size { return false }
-  is_readable(text, header) and every i in 0..alleles_in(text).size {
+  is_readable(text, header) and every i in 0..alt_alleles_in(text).size {
     site_in(text, i) is some(site)
       and agrees(contig, site)
       and site.alternative != site.reference
@@ -42,12 +42,12 @@ pub spec fn declared_length(text: [u8], header: Header) -> u64? {
 }
 
 // What ALT lists, which is just a dot if the row has no alternative.
-pub spec fn alleles_in(text: [u8]) -> [[u8]] {
+pub spec fn alt_alleles_in(text: [u8]) -> [[u8]] {
   alt = columns_in(text).get(4) else return []
   alt.parts(',')
 }
 
 pub spec fn site_in(text: [u8], index: Int) -> Site? {
-  allele = alleles_in(text).get(index) else return none
+  allele = alt_alleles_in(text).get(index) else return none
   site_of(columns_in(text)[1], columns_in(text)[3], allele)
 }
