@@ -1,10 +1,12 @@
 // Rewrites VCF rows in one standard form: a record for each alternative, trimmed, shifted left and
-// sorted. The caller reads and writes the files, and supplies the reference.
+// sorted. A Normalizer does that for one table. A Combiner, in src/combiner.stet, does it for
+// several, and joins their records into one table. The caller reads and writes the files, and
+// supplies the reference.
 
 part src/combiner, src/proofs/combiner
 
 import ./proved { site_reads_back }
-import ./src/birds { Share, birds_before, shows_shares, write_birds }
+import ./src/combined_birds { Share, birds_before, shows_shares, write_birds }
 import ./src/combined_header { CombineProblem, combine_headers, names_birds }
 import ./src/header {
   Declaration, Header, HeaderProblem, first_bird_column, format_column, info_column,

@@ -1,6 +1,6 @@
 // FORMAT and the birds' columns of a combined line.
 
-part proofs/birds
+part proofs/combined_birds
 
 import ./proofs/pieces { joined_lacks }
 import ./rules/combined { are_distinct, value_under }

@@ -1,4 +1,4 @@
-part of birds
+part of combined_birds
 
 // The columns that a share is written as, and what a reader finds in them.
 
