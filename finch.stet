@@ -156,25 +156,29 @@ export fn Normalizer.take_records(edit self) -> List<Text> {
   lines
 }
 
-// Contigs that the header doesn't declare share the last rank, so their names order them.
 fn sorted(take records: List<Record>) -> List<Record> {
   claim is_permutation(result, old records)
   claim every i in 1..result.size { not comes_before(result[i], result[i - 1]) }
   claim keeps_ties(result, old records, comes_before)
 
-  records.sort_by(
-    record => (
-      record.contig_rank,
-      record.contig[..],
-      record.site.position,
-      record.site.reference[..],
-      record.site.alternative[..],
-    )
-  )
-
+  records.sort_by(record => record.sort_key())
   records
 }
 
+// Contigs that the header doesn't declare share the last rank, so their names order them. The
+// table's index breaks ties when tables are combined. A pair of it and this key would sort slower.
+fn Record.sort_key(self, table_index: Size = 0) -> (Size, Str, Int, [u8], [u8], Size) {
+  (
+    @contig_rank,
+    @contig[..],
+    @site.position,
+    @site.reference[..],
+    @site.alternative[..],
+    table_index,
+  )
+}
+
+// The same order for claims, written apart so that one slip can't change both.
 spec fn comes_before(a: Record, b: Record) -> Bool {
   (a.contig_rank, a.contig, a.site.position, a.site.reference, a.site.alternative)
     < (b.contig_rank, b.contig, b.site.position, b.site.reference, b.site.alternative)

@@ -186,17 +186,7 @@ fn grouped(take by_table: List<List<Record>>) -> List<List<HeldRecord>> {
 fn sorted_by_table(take held: List<HeldRecord>) -> List<HeldRecord> {
   claim is_permutation(result, old held) and is_sorted_by_table(result)
 
-  held.sort_by(
-    item => (
-      item.record.contig_rank,
-      item.record.contig[..],
-      item.record.site.position,
-      item.record.site.reference[..],
-      item.record.site.alternative[..],
-      item.table_index,
-    )
-  )
-
+  held.sort_by(item => item.record.sort_key(item.table_index))
   held
 }
 
