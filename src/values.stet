@@ -74,8 +74,9 @@ fn is_free_text(declared: Declaration) -> Bool {
   declared.number is :fixed(1) and declared.value_type is :string
 }
 
-// Returns none if a field with this Number can't have `count` values.
-fn layout_of(number: Number, count: Size, alternatives: Size, ploidy: Size?) -> Layout? {
+// Returns none if a field with this Number can't have `count` values. It's inline because it
+// runs for each field of each bird.
+inline fn layout_of(number: Number, count: Size, alternatives: Size, ploidy: Size?) -> Layout? {
   claim (result is not none) == rules.is_right_count(number, count, alternatives, ploidy)
   claim if alternatives > 0 and result is some(layout) {
     match number {
