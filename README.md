@@ -78,7 +78,7 @@ fn main() -> Result<(), Box<dyn std::error::Error>> {
 
 **Your own job has to check that a table ends with a line feed.** The library takes text with or without
 a line ending, and `0/1:35` that's cut to `0/1:3` or `0` is still a good call. Rust's `lines()` hides the
-difference, so read the lines as hosts/rust/src/main.rs does.
+difference, so read the lines as hosts/rust/src/table.rs does.
 
 Records stay in memory until you take them. With a 1.1 GB reference, the caller took 25 seconds and
 5.5 GB for a 1.6 GB table of 300,000 rows and 200 birds. If a larger table is grouped by contig, call

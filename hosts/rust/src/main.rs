@@ -1,6 +1,8 @@
 //! A small analysis job: reads a FASTA reference and a VCF table, and prints the table in its
 //! standard form. Given several tables, it combines them into one. Exits with 1 if a row was
 //! reported and left out, or with 2 if the job failed.
+mod table;
+
 use std::{
     env,
     error::Error,
@@ -9,9 +11,9 @@ use std::{
     io::{self, BufRead, BufReader, BufWriter, Write},
     path::{Path, PathBuf},
     process::ExitCode,
-    str,
 };
 use stet_finch::{stet, CombinedRowProblem, Combiner, Normalizer, Reference, RowProblem};
+use table::{Row, Table, ROW_CUT_SHORT};
 
 type Result<T> = std::result::Result<T, Box<dyn Error>>;
 
@@ -48,11 +50,10 @@ fn run() -> Result<usize> {
 fn rewrite(table: &mut Table, reference: &Reference) -> Result<usize> {
     let mut normalizer =
         Normalizer::new(&table.header).map_err(|error| in_file(table.path, error))?;
-    let reported = table
-        .add_rows(RowProblem::OtherTable, |row| {
-            normalizer.add_row(row, reference)
-        })
-        .map_err(|error| in_file(table.path, error))?;
+    let reported = add_rows(table, RowProblem::OtherTable, |row| {
+        normalizer.add_row(row, reference)
+    })
+    .map_err(|error| in_file(table.path, error))?;
     print_table(&normalizer.header_text()?, normalizer.take_records()?)?;
     Ok(reported)
 }
@@ -71,9 +72,10 @@ fn combine(tables: &mut [Table], reference: &Reference) -> Result<usize> {
         let other_table = CombinedRowProblem::BadRow {
             problem: RowProblem::OtherTable,
         };
-        reported += table
-            .add_rows(other_table, |row| combiner.add_row(index, row, reference))
-            .map_err(|error| in_file(table.path, error))?;
+        reported += add_rows(table, other_table, |row| {
+            combiner.add_row(index, row, reference)
+        })
+        .map_err(|error| in_file(table.path, error))?;
     }
     print_table(&combiner.header_text()?, combiner.take_lines()?)?;
     Ok(reported)
@@ -113,71 +115,30 @@ fn read_reference(path: &Path) -> Result<Reference> {
     Ok(reference)
 }
 
-const CUT_SHORT: &str = "so the table may have been cut short";
-
-/// A table is read as bytes, and only its whole lines as text, since a cut can be inside a letter.
-fn text_of(lines: &[u8]) -> Result<&str> {
-    Ok(str::from_utf8(lines).map_err(|_| "stream did not contain valid UTF-8")?)
-}
-
-/// A VCF file that has been read as far as its first row.
-struct Table<'a> {
-    path: &'a Path,
-    header: String,
-    rows: BufReader<File>,
-}
-
-impl Table<'_> {
-    fn open(path: &Path) -> Result<Table<'_>> {
-        let mut rows = BufReader::new(File::open(path)?);
-        let mut bytes = Vec::new();
-        while rows.fill_buf()?.starts_with(b"#") {
-            rows.read_until(b'\n', &mut bytes)?;
-            if !bytes.ends_with(b"\n") {
-                return Err(format!("the header has no last line feed, {CUT_SHORT}").into());
-            }
-        }
-        let header = text_of(&bytes)?.to_owned();
-        Ok(Table { path, header, rows })
-    }
-
-    /// Gives each row to `add`, and returns how many were reported.
-    fn add_rows<Problem: Error + PartialEq + 'static>(
-        &mut self,
-        other_table: Problem,
-        mut add: impl FnMut(&str) -> std::result::Result<(), stet::Error<Problem>>,
-    ) -> Result<usize> {
-        let path = self.path.display();
-        let mut reported = 0;
-        let mut bytes = Vec::new();
-        for line_number in self.header.lines().count() + 1.. {
-            bytes.clear();
-            if self.rows.read_until(b'\n', &mut bytes)? == 0 {
-                break;
-            }
-            // What's left of a row can be a good row with another call, so the library can't tell.
-            let Some(line) = bytes.strip_suffix(b"\n") else {
-                let problem = format!("the row has no line feed, {CUT_SHORT}");
-                writeln!(io::stderr(), "{path}:{line_number}: {problem}")?;
-                return Ok(reported + 1);
-            };
-            let line = text_of(line.strip_suffix(b"\r").unwrap_or(line))?;
-            if line.is_empty() {
-                continue;
-            }
-            match add(line) {
+/// Gives each row to `add`, and returns how many were reported.
+fn add_rows<Problem: Error + PartialEq + 'static>(
+    table: &mut Table,
+    other_table: Problem,
+    mut add: impl FnMut(&str) -> std::result::Result<(), stet::Error<Problem>>,
+) -> Result<usize> {
+    let path = table.path.display();
+    let mut reported = 0;
+    while let Some((line_number, row)) = table.next_row()? {
+        let report = match row {
+            Row::CutShort => ROW_CUT_SHORT.to_owned(),
+            Row::Whole(text) => match add(text) {
+                Ok(()) => continue,
                 // In tables that were joined, the next rows would get the first one's birds' names.
                 Err(stet::Error::Failed(problem)) if problem == other_table => {
                     let stop = format!("line {line_number} starts a table with other columns");
                     return Err(stop.into());
                 }
-                Err(stet::Error::Failed(problem)) => {
-                    writeln!(io::stderr(), "{path}:{line_number}: {problem}")?;
-                    reported += 1;
-                }
-                other => other?,
-            }
-        }
-        Ok(reported)
+                Err(stet::Error::Failed(problem)) => problem.to_string(),
+                Err(error) => return Err(error.into()),
+            },
+        };
+        writeln!(io::stderr(), "{path}:{line_number}: {report}")?;
+        reported += 1;
     }
+    Ok(reported)
 }
