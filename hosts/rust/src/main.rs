@@ -12,7 +12,9 @@ use std::{
     path::{Path, PathBuf},
     process::ExitCode,
 };
-use stet_finch::{stet, CombinedRowProblem, Combiner, Normalizer, Reference, RowProblem};
+use stet_finch::{
+    stet::Error::Failed, CombinedRowProblem, Combiner, Normalizer, Reference, RowProblem,
+};
 use table::{Row, Table, ROW_CUT_SHORT};
 
 type Result<T> = std::result::Result<T, Box<dyn Error>>;
@@ -41,57 +43,109 @@ fn run() -> Result<usize> {
         tables.push(Table::open(path).map_err(|error| in_file(path, error))?);
     }
 
-    match &mut tables[..] {
-        [table] => rewrite(table, &reference),
-        several => combine(several, &reference),
+    let mut job = Job::new(&tables)?;
+    let mut reported = 0;
+    for (table_index, table) in tables.iter_mut().enumerate() {
+        reported += add_rows(table, |row| job.add_row(table_index, row, &reference))
+            .map_err(|error| in_file(table.path, error))?;
     }
-}
-
-fn rewrite(table: &mut Table, reference: &Reference) -> Result<usize> {
-    let mut normalizer =
-        Normalizer::new(&table.header).map_err(|error| in_file(table.path, error))?;
-    let reported = add_rows(table, RowProblem::OtherTable, |row| {
-        normalizer.add_row(row, reference)
-    })
-    .map_err(|error| in_file(table.path, error))?;
-    print_table(&normalizer.header_text()?, normalizer.take_records()?)?;
+    job.print()?;
     Ok(reported)
 }
 
-fn combine(tables: &mut [Table], reference: &Reference) -> Result<usize> {
-    let headers: Vec<String> = tables.iter().map(|table| table.header.clone()).collect();
-    let mut combiner = match Combiner::new(&headers) {
-        Err(stet::Error::Failed(problem)) => {
-            return Err(in_file(tables[problem.table_index].path, problem.cause).into());
-        }
-        other => other?,
-    };
+/// One table is rewritten and several are combined, by the same steps.
+enum Job {
+    Rewrite(Normalizer),
+    Combine(Combiner),
+}
 
-    let mut reported = 0;
-    for (index, table) in tables.iter_mut().enumerate() {
-        let other_table = CombinedRowProblem::BadRow {
-            problem: RowProblem::OtherTable,
-        };
-        reported += add_rows(table, other_table, |row| {
-            combiner.add_row(index, row, reference)
-        })
-        .map_err(|error| in_file(table.path, error))?;
+impl Job {
+    fn new(tables: &[Table]) -> Result<Job> {
+        if let [table] = tables {
+            let normalizer =
+                Normalizer::new(&table.header).map_err(|error| in_file(table.path, error))?;
+            return Ok(Job::Rewrite(normalizer));
+        }
+
+        let headers: Vec<String> = tables.iter().map(|table| table.header.clone()).collect();
+        match Combiner::new(&headers) {
+            Err(Failed(problem)) => {
+                Err(in_file(tables[problem.table_index].path, problem.cause).into())
+            }
+            other => Ok(Job::Combine(other?)),
+        }
     }
-    print_table(&combiner.header_text()?, combiner.take_lines()?)?;
+
+    fn add_row(&mut self, table_index: usize, row: &str, reference: &Reference) -> Result<Outcome> {
+        Ok(match self {
+            Job::Rewrite(normalizer) => match normalizer.add_row(row, reference) {
+                Ok(()) => Outcome::Added,
+                Err(Failed(RowProblem::OtherTable)) => Outcome::OtherTable,
+                Err(Failed(problem)) => Outcome::Refused(problem.to_string()),
+                Err(error) => return Err(error.into()),
+            },
+            Job::Combine(combiner) => match combiner.add_row(table_index, row, reference) {
+                Ok(()) => Outcome::Added,
+                Err(Failed(CombinedRowProblem::BadRow {
+                    problem: RowProblem::OtherTable,
+                })) => Outcome::OtherTable,
+                Err(Failed(problem)) => Outcome::Refused(problem.to_string()),
+                Err(error) => return Err(error.into()),
+            },
+        })
+    }
+
+    fn print(&mut self) -> Result<()> {
+        let (header, lines) = match self {
+            Job::Rewrite(normalizer) => (normalizer.header_text()?, normalizer.take_records()?),
+            Job::Combine(combiner) => (combiner.header_text()?, combiner.take_lines()?),
+        };
+
+        let mut out = BufWriter::new(io::stdout().lock());
+        write!(out, "{header}")?;
+        for line in lines {
+            writeln!(out, "{line}")?;
+        }
+        Ok(out.flush()?)
+    }
+}
+
+/// What became of a row.
+enum Outcome {
+    Added,
+    /// The row was left out for this reason, and the job goes on.
+    Refused(String),
+    /// The job has to stop, since the next rows would get the first table's birds' names.
+    OtherTable,
+}
+
+/// Gives each row to `add`, reports those that are left out, and returns how many they were.
+fn add_rows(table: &mut Table, mut add: impl FnMut(&str) -> Result<Outcome>) -> Result<usize> {
+    let path = table.path.display();
+    let mut reported = 0;
+    while let Some((line_number, row)) = table.next_row()? {
+        let outcome = match row {
+            Row::Whole(text) => add(text)?,
+            Row::CutShort => Outcome::Refused(ROW_CUT_SHORT.to_owned()),
+        };
+        match outcome {
+            Outcome::Added => {}
+            Outcome::Refused(reason) => {
+                // Standard error has no buffer, so a report is quicker to write in one piece.
+                let report = format!("{path}:{line_number}: {reason}\n");
+                io::stderr().write_all(report.as_bytes())?;
+                reported += 1;
+            }
+            Outcome::OtherTable => {
+                return Err(format!("line {line_number} starts a table with other columns").into());
+            }
+        }
+    }
     Ok(reported)
 }
 
 fn in_file(path: &Path, error: impl Display) -> String {
     format!("{}: {error}", path.display())
-}
-
-fn print_table(header: &str, lines: Vec<String>) -> io::Result<()> {
-    let mut out = BufWriter::new(io::stdout().lock());
-    write!(out, "{header}")?;
-    for line in lines {
-        writeln!(out, "{line}")?;
-    }
-    out.flush()
 }
 
 fn read_reference(path: &Path) -> Result<Reference> {
@@ -113,32 +167,4 @@ fn read_reference(path: &Path) -> Result<Reference> {
     let (name, letters) = contig.ok_or("it has no contigs")?;
     reference.add_contig(&name, &letters)?;
     Ok(reference)
-}
-
-/// Gives each row to `add`, and returns how many were reported.
-fn add_rows<Problem: Error + PartialEq + 'static>(
-    table: &mut Table,
-    other_table: Problem,
-    mut add: impl FnMut(&str) -> std::result::Result<(), stet::Error<Problem>>,
-) -> Result<usize> {
-    let path = table.path.display();
-    let mut reported = 0;
-    while let Some((line_number, row)) = table.next_row()? {
-        let report = match row {
-            Row::CutShort => ROW_CUT_SHORT.to_owned(),
-            Row::Whole(text) => match add(text) {
-                Ok(()) => continue,
-                // In tables that were joined, the next rows would get the first one's birds' names.
-                Err(stet::Error::Failed(problem)) if problem == other_table => {
-                    let stop = format!("line {line_number} starts a table with other columns");
-                    return Err(stop.into());
-                }
-                Err(stet::Error::Failed(problem)) => problem.to_string(),
-                Err(error) => return Err(error.into()),
-            },
-        };
-        writeln!(io::stderr(), "{path}:{line_number}: {report}")?;
-        reported += 1;
-    }
-    Ok(reported)
 }
