@@ -1,7 +1,17 @@
 //! Runs the caller on the files in sample/.
-use std::{fs, process::Command};
+use std::{
+    fs,
+    path::{Path, PathBuf},
+    process::Command,
+};
 
 const ROOT: &str = concat!(env!("CARGO_MANIFEST_DIR"), "/../..");
+
+const FORMAT: &str = "##fileformat=VCFv4.3";
+const COLUMNS: &str = "#CHROM POS ID REF ALT QUAL FILTER INFO FORMAT";
+
+const CUT_ROW: &str = "the row has no line feed, so the table may have been cut short";
+const CUT_HEADER: &str = "the header has no last line feed, so the table may have been cut short";
 
 fn caller() -> Command {
     let mut command = Command::new(env!("CARGO_BIN_EXE_finch-norm"));
@@ -19,8 +29,42 @@ fn run(args: &[&str]) -> (i32, String, String) {
     )
 }
 
+fn sample(name: &str) -> String {
+    fs::read_to_string(format!("{ROOT}/sample/{name}")).unwrap()
+}
+
 fn normalized() -> String {
-    fs::read_to_string(format!("{ROOT}/sample/normalized.vcf")).unwrap()
+    sample("normalized.vcf")
+}
+
+/// Tests run side by side, so each needs names of its own.
+fn temporary_path(name: impl AsRef<Path>) -> PathBuf {
+    Path::new(env!("CARGO_TARGET_TMPDIR")).join(name)
+}
+
+/// Writes a temporary file, and returns its path.
+fn file(name: &str, contents: impl AsRef<[u8]>) -> String {
+    let path = temporary_path(name);
+    fs::write(&path, contents).unwrap();
+    path.to_str().unwrap().to_owned()
+}
+
+/// Writes a table of sample/reference.fa's contigs, with spaces for tabs, and returns its path.
+fn table(name: &str, lines: &[&str]) -> String {
+    file(name, lines.join("\n").replace(' ', "\t") + "\n")
+}
+
+/// A table so small that its record stays in the caller's buffer until the end.
+fn one_deletion(name: &str) -> String {
+    let columns = "#CHROM POS ID REF ALT QUAL FILTER INFO";
+    table(name, &[FORMAT, columns, "1A 7 . ACA A . . ."])
+}
+
+/// Copies a file without its last bytes, and returns the copy's path.
+fn cut_short(path: &str, removed: usize) -> String {
+    let (bytes, copy) = (fs::read(path).unwrap(), format!("{path}.cut"));
+    fs::write(&copy, &bytes[..bytes.len() - removed]).unwrap();
+    copy
 }
 
 #[test]
@@ -51,33 +95,20 @@ fn a_file_of_the_wrong_kind_stops_the_job() {
 #[test]
 fn windows_line_endings_and_blank_lines_lose_no_row_and_keep_its_line_number() {
     let [fasta, vcf] = ["reference.fa", "calls.vcf"].map(|name| {
-        let text = fs::read_to_string(format!("{ROOT}/sample/{name}")).unwrap();
-        let spaced: String = text
+        let spaced: String = sample(name)
             .lines()
             .map(|line| match line.starts_with('#') {
                 true => format!("{line}\r\n"),
                 false => format!("\r\n{line}\r\n"),
             })
             .collect();
-        let path = format!("{}/{name}", env!("CARGO_TARGET_TMPDIR"));
-        fs::write(&path, spaced).unwrap();
-        path
+        file(name, spaced)
     });
 
     let report = format!("{vcf}:14: REF is G, but the reference has T\n");
     let fasta = cut_short(&fasta, 2); // It needs no last line ending.
     assert_eq!(run(&[&fasta, &vcf]), (1, normalized(), report));
 }
-
-/// Writes a table of sample/reference.fa's contigs, with spaces for tabs, and returns its path.
-fn table(name: &str, lines: &[&str]) -> String {
-    let path = format!("{}/{name}", env!("CARGO_TARGET_TMPDIR"));
-    fs::write(&path, lines.join("\n").replace(' ', "\t") + "\n").unwrap();
-    path
-}
-
-const FORMAT: &str = "##fileformat=VCFv4.3";
-const COLUMNS: &str = "#CHROM POS ID REF ALT QUAL FILTER INFO FORMAT";
 
 #[test]
 fn a_second_table_with_its_birds_swapped_stops_the_job() {
@@ -136,9 +167,9 @@ fn a_report_that_cant_be_written_stops_the_job() {
 #[cfg(target_os = "linux")]
 #[test]
 fn a_files_name_neednt_be_utf8() {
-    use std::{ffi::OsStr, os::unix::ffi::OsStrExt, path::Path};
+    use std::{ffi::OsStr, os::unix::ffi::OsStrExt};
 
-    let vcf = Path::new(env!("CARGO_TARGET_TMPDIR")).join(OsStr::from_bytes(b"gal\xe1pagos.vcf"));
+    let vcf = temporary_path(OsStr::from_bytes(b"gal\xe1pagos.vcf"));
     fs::write(&vcf, normalized()).unwrap();
     let output = caller()
         .arg("sample/reference.fa")
@@ -147,12 +178,6 @@ fn a_files_name_neednt_be_utf8() {
         .unwrap();
     assert_eq!(output.status.code(), Some(0));
     assert_eq!(output.stdout, normalized().into_bytes());
-}
-
-/// A table so small that its record stays in the caller's buffer until the end.
-fn one_deletion(name: &str) -> String {
-    let columns = "#CHROM POS ID REF ALT QUAL FILTER INFO";
-    table(name, &[FORMAT, columns, "1A 7 . ACA A . . ."])
 }
 
 #[cfg(target_os = "linux")]
@@ -172,10 +197,9 @@ fn records_that_cant_be_written_fail_the_job() {
 #[test]
 fn white_space_ends_a_contigs_name_and_isnt_among_its_letters() {
     let vcf = one_deletion("spaced.vcf");
-    let fasta = format!("{}/spaced.fa", env!("CARGO_TARGET_TMPDIR"));
     for (after_name, after_letters) in [("\t", " "), (" ", "\t"), ("\x0c", "  ")] {
         let text = format!(">1A{after_name}first contig\nGGGCAC{after_letters}\nACAGGG\n");
-        fs::write(&fasta, text).unwrap();
+        let fasta = file("spaced.fa", text);
         let (code, output, reports) = run(&[&fasta, &vcf]);
         let records: Vec<_> = output.lines().skip(2).collect();
         assert_eq!((code, &reports[..]), (0, ""));
@@ -185,7 +209,7 @@ fn white_space_ends_a_contigs_name_and_isnt_among_its_letters() {
 
 #[test]
 fn the_samples_two_tables_are_combined_into_one_in_standard_form() {
-    let combined = fs::read_to_string(format!("{ROOT}/sample/combined.vcf")).unwrap();
+    let combined = sample("combined.vcf");
     let report = "sample/calls.vcf:11: REF is G, but the reference has T\n";
     let outcome = run(&[
         "sample/reference.fa",
@@ -278,16 +302,6 @@ fn another_table_inside_a_file_stops_the_combining() {
     let outcome = run(&["sample/reference.fa", "sample/normalized.vcf", &vcf]);
     assert_eq!(outcome, (2, String::new(), report));
 }
-
-/// Copies a file without its last bytes, and returns the copy's path.
-fn cut_short(path: &str, removed: usize) -> String {
-    let (bytes, copy) = (fs::read(path).unwrap(), format!("{path}.cut"));
-    fs::write(&copy, &bytes[..bytes.len() - removed]).unwrap();
-    copy
-}
-
-const CUT_ROW: &str = "the row has no line feed, so the table may have been cut short";
-const CUT_HEADER: &str = "the header has no last line feed, so the table may have been cut short";
 
 #[test]
 fn a_row_that_stops_inside_its_last_bird_is_reported_and_left_out() {
@@ -392,9 +406,8 @@ fn wherever_a_table_is_cut_just_its_whole_lines_count_and_the_rest_is_reported()
 
 #[test]
 fn a_whole_line_that_isnt_utf8_stops_the_job() {
-    let vcf = format!("{}/latin1.vcf", env!("CARGO_TARGET_TMPDIR"));
     for start in [format!("{FORMAT}\n##isle="), normalized()] {
-        fs::write(&vcf, [start.as_bytes(), b"Espa\xf1ola\n"].concat()).unwrap();
+        let vcf = file("latin1.vcf", [start.as_bytes(), b"Espa\xf1ola\n"].concat());
         let report = format!("finch-norm: {vcf}: stream did not contain valid UTF-8\n");
         let outcome = run(&["sample/reference.fa", &vcf]);
         assert_eq!(outcome, (2, String::new(), report));
