@@ -1,53 +1,43 @@
 # Finch Variant Records
 
-A library for Rust programs that rewrites VCF rows in one standard form. It splits each row into a
-record for each alternative, trims shared letters, shifts insertions and deletions to the left, puts
-unphased calls in order, and sorts the records. Each bird's call and counts follow their alternative.
-Your program keeps the files and supplies the reference. It can also combine the tables of several
-labs into one.
-
-On the reference `GGGCACACAGGG`, the first row becomes the other two:
-
-    POS  REF  ALT    INFO    GT:AD
-    7    ACA  ATA,A  AC=1,2  1/2:0,8,5
-
-    3    GCA  G      AC=2    0/1:0,5
-    8    C    T      AC=1    0/1:0,8
-
-An unphased call has its unknown alleles first, then each 0 and then each 1, so `1/0` is written `0/1`
-and `1/.` is `./1`. A call with a `|` anywhere is phased, and keeps its order. Values that are declared
-with Number=P, one for each allele of the call, move with their alleles: `1/0:8,5` becomes `0/1:5,8`.
-
-A row that disagrees with the reference, or with the header, is reported and gives no records.
-So is every row of a contig whose ##contig line gives another length than the reference has, since that
-suggests the wrong assembly. If you know that a length is untrue, you can remove it from the header.
-A ##contig line that could hide its length, such as `<ID="1A",length=99>`, `<ID=1A,Length=99>` or
-`<ID=1A,length=12,000>`, gets the header refused.
-NOTES.md has the choices that were made where the spec is silent.
-
-Three limits matter when you read the records:
-- **A 0 in a split record may stand for another alternative.** The bird above has no copy of the
-  reference's letters, though each of its calls has a 0.
-- **CIGAR, ANN and the like still describe the row as it came.** Only END is rewritten when a variant is
-  trimmed or moved. A list that follows a call's order without Number=P, such as HQ, isn't reordered.
-- **Shifting can make a bird's variants overlap, or leave a `*` behind.** Each record is right alone, but
-  they can't always be applied together. `5 A T` and `7 ACA A` on one copy of the contig become `5 A T`
-  and `3 GCA G`, which deletes the letter at 5. A `*` stays where it was when its deletion moves away.
+VCF tables list the places where birds' DNA differs from a reference sequence. The same difference can
+be written at several positions, and one row may hold several alternatives, so tables are hard to
+compare. This library, which Rust programs call, rewrites the rows in one standard form, and keeps each
+bird's call and counts with their alternative. It can also combine several labs' tables into one. Your
+program keeps the files and supplies the reference.
 
 ## Try it
-Build the crate, and run the small caller in hosts/rust on the sample:
+You need `stet` and `cargo`. From this folder, build the crate, and run the small caller in hosts/rust
+on the sample:
 
     stet release finch.stet --lib rust -o dist/rust
     cargo run --quiet --release --manifest-path hosts/rust/Cargo.toml -- sample/reference.fa sample/calls.vcf
 
-It prints what's in sample/normalized.vcf, and reports the sample's one wrong row on standard error.
-It exits with 1 if it reported a row, or with 2 if it couldn't do the job.
+The sample has these four rows:
 
-A table whose last line has no line feed may have been cut short. If that line is a row, the caller
-reports it and leaves it out, and if it's the header's, the job fails with 2. **A cut at a line's end
-can't be noticed.** A FASTA file needs no last line feed.
+    #CHROM	POS	ID	REF	ALT	QUAL	FILTER	INFO	FORMAT	fortis	scandens
+    Z	8	.	TT	T	48	PASS	AC=1	GT:AD:PL	0/0:12,0:0,36,410	1:0,6:220,0
+    1A	7	.	ACA	ATA,A	61	PASS	AC=1,2	GT:AD:PL	1/2:0,8,5:400,150,130,260,0,240	./2:1,0,3:.
+    1A	13	.	G	A	35	PASS	AC=1	GT	0/1	0/0
+    1A	5	.	A	G	52	PASS	AC=1	GT	0|1	./.
 
-## Call it
+The caller reports the one that disagrees with the reference, on standard error:
+
+    sample/calls.vcf:11: REF is G, but the reference has T
+
+It then prints the sample's ## lines unchanged, and these after them, as in sample/normalized.vcf:
+
+    #CHROM	POS	ID	REF	ALT	QUAL	FILTER	INFO	FORMAT	fortis	scandens
+    1A	3	.	GCA	G	61	PASS	AC=2	GT:AD:PL	0/1:0,5:400,260,240	./1:1,3:.
+    1A	5	.	A	G	52	PASS	AC=1	GT	0|1	./.
+    1A	8	.	C	T	61	PASS	AC=1	GT:AD:PL	0/1:0,8:400,150,130	./0:1,0:.
+    Z	5	.	GT	G	48	PASS	AC=1	GT:AD:PL	0/0:12,0:0,36,410	1:0,6:220,0
+
+The row at 7 has become two records, which are the deletion at 3 and the change of one letter at 8. The
+caller exits with 1 here, because it reported a row. It exits with 0 if it reported none, or with 2 if
+it couldn't do the job.
+
+## Call it from Rust
 Add `stet_finch = { path = "dist/rust" }` to your dependencies, with the path from your crate.
 
 ```rust
@@ -76,13 +66,51 @@ fn main() -> Result<(), Box<dyn std::error::Error>> {
 }
 ```
 
+This prints the header and the records `3 GCA G` and `8 C T`, and reports the second row's wrong REF.
+
 **Your own job has to check that a table ends with a line feed.** The library takes text with or without
 a line ending, and `0/1:35` that's cut to `0/1:3` or `0` is still a good call. Rust's `lines()` hides the
-difference, so read the lines as hosts/rust/src/table.rs does.
+difference, so read the lines as hosts/rust/src/table.rs does, or copy that file. If a table's last line
+has no line feed and is a row, the small caller reports it and leaves it out. If it's the header's, the
+job fails with 2. **A cut at a line's end can't be noticed.** A FASTA file needs no last line feed.
 
 Records stay in memory until you take them. With a 1.1 GB reference, the caller took 25 seconds and
 5.5 GB for a 1.6 GB table of 300,000 rows and 200 birds. If a larger table is grouped by contig, call
 `take_records` after each contig, since no record moves to another. Threads can share a `Reference`.
+
+## What becomes of a row
+The library splits each row into a record for each alternative, trims shared letters, shifts insertions
+and deletions to the left, puts unphased calls in order, and sorts the records. On the reference
+`GGGCACACAGGG`, the first row here becomes the other two:
+
+    POS  REF  ALT    INFO    GT:AD
+    7    ACA  ATA,A  AC=1,2  1/2:0,8,5
+
+    3    GCA  G      AC=2    0/1:0,5
+    8    C    T      AC=1    0/1:0,8
+
+An unphased call has its unknown alleles first, then each 0 and then each 1, so `1/0` is written `0/1`
+and `1/.` is `./1`. A call with a `|` anywhere is phased, and keeps its order. Values that are declared
+with Number=P, one for each allele of the call, move with their alleles: `1/0:8,5` becomes `0/1:5,8`.
+
+A row that disagrees with the reference, or with the header, is reported and gives no records. So is
+every row of a contig whose ##contig line gives another length than the reference has, since that
+suggests the wrong assembly. If you know that a length is untrue, you can remove it from the header.
+Some misspellings that could hide a length get the header refused, such as `<ID="1A",length=99>`,
+`<ID=1A,Length=99>` and `<ID=1A,length=12,000>`. NOTES.md has the choices that were made where the spec
+is silent.
+
+Four limits matter when you read the records:
+- **A 0 in a split record may stand for another alternative.** The bird with `1/2` above has no copy
+  of the reference's letters, though each of its calls has a 0.
+- **CIGAR, ANN and the like still describe the row as it came.** Only END is rewritten when a variant is
+  trimmed or moved. A list that follows a call's order without Number=P, such as HQ, isn't reordered.
+- **Shifting can make a bird's variants overlap, or leave a `*` behind.** Each record is right alone, but
+  they can't always be applied together. `5 A T` and `7 ACA A` on one copy of the contig become `5 A T`
+  and `3 GCA G`, which deletes the letter at 5. A `*` stays where it was when its deletion moves away.
+- **The wrong assembly can go unnoticed.** Any other misspelling, such as `lenght=99` or `##Contig=`, isn't
+  refused, and leaves the contig's length unchecked. A contig's md5 is never compared, either with the
+  reference or between tables that are combined.
 
 ## Combine several tables
 Given several tables, the small caller combines them. This prints what's in sample/combined.vcf:
@@ -180,7 +208,7 @@ then finds in that text.
   of the bird's Number=P values is in the same place as the allele that it came with.
 - **Counts.** A field with Number=A, R or G has the values of the record's own alternative. For G,
   that's by VCF's ordering of genotypes, with any ploidy and any number of alternatives. A list in a
-  reserved field, such as AC, AD or PL (NOTES.md names them all), is never copied whole to several
+  reserved field, such as AC, AD or PL (NOTES.md's rule 3 names them all), is never copied whole to several
   records, unless it has Number=P and a value for each allele of the bird's call. But a single value
   with Number=1 goes to every record, even in a reserved field.
 - **The rest of the line.** Each bird stays in its column, and each of its fields under its key. If the
@@ -206,11 +234,12 @@ combined declarations, so one lab's header can change how another's rows are rea
   millionth, with halves going up.
 
 ## What's only tested
+These things have tests, but no proof:
 - **Reading the header:** which headers are accepted, each field's Number and Type, the order and
   lengths of contigs, and the text that's written back. It's proved that the header that's read has no
   CR in it, and leaves none of the reserved fields in NOTES.md with an open Number. That each gets the
   right one is only tested. It's also proved that a structural field with `Number=.` can't have a list in
-  a row of several alternatives. That other fields can, and that a misspelled ##contig line is refused,
+  a row of several alternatives. That other fields can, and which misspelled ##contig lines are refused,
   are only tested. Generated declarations are read back.
 - **Combining the headers:** which are refused, the ## lines that are kept, and that every table is read
   by the combined declarations, with their order of contigs.
@@ -227,3 +256,15 @@ combined declarations, so one lab's header can change how another's rows are rea
 - **That src/rules/ says what VCF means.** Generated tables are compared with a slow model that tries
   every variant and lists every genotype. The output hasn't been compared with another program's, such
   as bcftools.
+
+## Working on it
+finch.stet has the `Normalizer`, and src/combiner.stet has the `Combiner`. The rest of their code is in
+src/, where a module's own tests are beside it. The tests of whole tables are in finch.tests and in
+tests/, which has a file for each group of rules, the two slow models and their shared helpers. The
+small caller's tests are in hosts/rust/tests/.
+
+src/rules/ and the slow models say again what the code does, in order to check it, so keep them apart
+from it. A change has to pass both of these:
+
+    stet prove --thorough
+    stet test --thorough --scripts
